@@ -1,0 +1,3 @@
+# Parts That Must Fit
+
+An inspection game, served over HTTP. SPEC.md describes it.
