@@ -5,9 +5,14 @@ import server/verbs { Verbs }
 import ./access
 import ./game { Game }
 import ./state { database }
-import ./views
+import ./views { GameList, GameView }
 
-pub fn add_routes(edit router: http.Router<Text>) { router.write("POST /games", start) }
+pub fn add_routes(edit router: http.Router<Text>) {
+  router.write("POST /games", start)
+  router.read("GET /games", list)
+  router.read("GET /games/:id", show)
+  router.write("DELETE /games/:id", delete)
+}
 
 fn start(caller: SignedIn<Text>, request: Request) -> Response {
   database.write(request, caller, (state, tx) => {
@@ -15,5 +20,31 @@ fn start(caller: SignedIn<Text>, request: Request) -> Response {
     game = Game.new()
     state.games.insert(access.writer_for(tx).key(id), Private(tx.user_id, game))
     Created(views.of_game(id, game)).respond()
+  })
+}
+
+// The quota keeps this list short, so it has no pages.
+fn list(caller: SignedIn<Text>, request: Request) -> GameList {
+  database.read(request, state => {
+    viewer = access.viewer_for(caller)
+    keys = state.games.all().under(viewer.player()).keys()
+    GameList {
+      games: keys.map(((_, id)) => views.summary(id, access.find_game(state, viewer, id))),
+    }
+  })
+}
+
+fn show(caller: SignedIn<Text>, request: Request, id: Str) -> GameView {
+  database.read(request, state => {
+    views.of_game(id, access.find_game(state, access.viewer_for(caller), id))
+  })
+}
+
+fn delete(caller: SignedIn<Text>, request: Request, id: Str) -> Response {
+  database.write(request, caller, (state, tx) => {
+    viewer = access.writer_for(tx)
+    _ = access.find_game(state, viewer, id)  // This fails unless the viewer has such a game.
+    state.games.remove(viewer.key(id))
+    http.empty(204)
   })
 }

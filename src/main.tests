@@ -1,7 +1,8 @@
 // These tests run the real server on a simulated network, disk and clock.
 import server/access_test { Customer }
 import server/request_search
-import server/scenarios { TestClient, anonymous, as_user, day, kill, start, stored_rows, wait }
+import server/scenarios { TestClient, anonymous, as_user, day, kill, start, wait }
+import server/two_worlds
 
 fn with_server(scenario: fn()) { scenarios.run(main, scenario) }
 
@@ -23,12 +24,28 @@ test "a game is started once for each idempotency key, and survives a crash" wit
 
     kill()
     start([])
-    expect stored_rows("games").size == 1
+    expect ann.get("/games").int_at("games.size") == 1
+  })
+}
+
+// Returns the new game's path.
+fn start_game(player: TestClient) -> Text { "/games/{player.post("/games", "").text_at("id")}" }
+
+test "only its player can see or delete a game" with scenarios {
+  with_server(() => {
+    (ann, bo) = (sign_up("ann"), sign_up("bo"))
+    game = start_game(ann)
+    expect anonymous().get(game).status() == 401
+    expect bo.get(game).status() == 404 and bo.delete(game).status() == 404
+    expect ann.get(game).int_at("day") == 1
+    expect ann.delete(game).status() == 204
+    expect ann.get(game).status() == 404
   })
 }
 
 fn set_up_customer(name: Str) -> Customer {
   (owner, spare) = (sign_up(name), log_in(name))
+  _ = start_game(owner)
   Customer { people: [owner], leavers: [(spare, spare.new_request("POST", "/logout", ""))] }
 }
 
@@ -41,6 +58,13 @@ test "each route keeps players apart" with scenarios {
 // a panic or gets a 500.
 test "no sequence of requests breaks a rule" (seed: request_search.Seed) with scenarios {
   request_search.run(with_server, seed, set_up_customer)
+}
+
+test "nobody else can tell that Ann has a game" with scenarios {
+  two_worlds.run(with_server, worlds => {
+    (ann, bo) = (sign_up("ann"), sign_up("bo"))
+    _ = worlds.secretly(owner: ann, outsiders: [bo, anonymous()], () => ann.post("/games", ""))
+  })
 }
 
 test "an old session needs the password to delete the account" with scenarios {
