@@ -43,6 +43,16 @@ test "only its player can see or delete a game" with scenarios {
   })
 }
 
+test "a new game shows its parts' limits, and not their true sizes" with scenarios {
+  with_server(() => {
+    ann = sign_up("ann")
+    bench = ann.get(start_game(ann))
+    expect bench.int_at("parts.size") == 24
+    expect bench.json_at("parts.23")
+      == `{"number":24,"kind":"spacer","limits":{"thickness":{"low":1975,"high":2025}}}`
+  })
+}
+
 fn set_up_customer(name: Str) -> Customer {
   (owner, spare) = (sign_up(name), log_in(name))
   _ = start_game(owner)
@@ -63,6 +73,10 @@ test "no sequence of requests breaks a rule" (seed: request_search.Seed) with sc
 test "nobody else can tell that Ann has a game" with scenarios {
   two_worlds.run(with_server, worlds => {
     (ann, bo) = (sign_up("ann"), sign_up("bo"))
+
+    // Ann uses her session in both worlds. If only one saved when it was last used, that write
+    // would shift the simulation's random numbers, and with them the tokens of later logins.
+    _ = ann.get("/games")
     _ = worlds.secretly(owner: ann, outsiders: [bo, anonymous()], () => ann.post("/games", ""))
   })
 }
