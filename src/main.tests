@@ -53,9 +53,36 @@ test "a new game shows its parts' limits, and not their true sizes" with scenari
   })
 }
 
+const one_measurement = `{"measurements":[{"part":1,"feature":"span","gauge":"micrometer"}]}`
+
+test "a queued measurement narrows a part's limits once the queue has run" with scenarios {
+  with_server(() => {
+    ann = sign_up("ann")
+    game = start_game(ann)
+    expect ann.post("{game}/queue", one_measurement).int_at("minutes_free") == 284
+    expect ann.delete("{game}/queue").int_at("minutes_free") == 300
+    expect ann.post("{game}/queue", one_measurement).int_at("queue.size") == 1
+
+    value = ann.post("{game}/queue/run", "").int_at("readings.0.value")
+    bench = ann.get(game)
+    expect bench.int_at("parts.0.limits.span.low") == max(value - 4, 39_960)
+    expect bench.int_at("parts.0.limits.span.high") == min(value + 4, 40_040)
+
+    refused = ann.post("{game}/queue", one_measurement.replace("span", "length"))
+    expect (refused.status(), refused.text_at("error")) == (400, "no_such_feature")
+  })
+}
+
 fn set_up_customer(name: Str) -> Customer {
   (owner, spare) = (sign_up(name), log_in(name))
-  _ = start_game(owner)
+  game = start_game(owner)
+  for (part, feature) in [(1, "span"), (7, "length"), (7, "diameter"), (13, "thickness")] {
+    wanted = `{"part":PART,"feature":"FEATURE","gauge":"caliper"}`
+      .replace("PART", "{part}")
+      .replace("FEATURE", feature)
+    expect owner.post("{game}/queue", "\{\"measurements\":[{wanted}]\}").status() == 200
+  }
+
   Customer { people: [owner], leavers: [(spare, spare.new_request("POST", "/logout", ""))] }
 }
 

@@ -1,27 +1,39 @@
 // Parts, and the supplier who delivers them.
+import ./chance
 import ./dimension { Dimension }
 import ./drawing { Feature, Kind }
+import ./gauges { Gauge }
 
 pub const hinges_per_lot = 6
 
 pub data Part { kind: Kind, dimensions: List<Dimension> }
 
-// Returns a number from `-margin` to `margin`, each equally likely.
-pub fn random_error(margin: u8) -> Int {
-  claim -Int(margin) <= result <= margin
+// Returns the feature's position in `dimensions`.
+pub fn Part.find(self, feature: Feature) -> Int? {
+  @dimensions.find_where(it => it.feature == feature)
+}
 
-  Random.below(2 * Int(margin) + 1) - margin
+pub fn Part.measure(edit self, feature: Feature, gauge: Gauge) -> Int {
+  claim @has_sizes_of(old self)
+
+  at = @find(feature) else panic("a feature is checked before it's queued")
+  @dimensions[at].measure(gauge)
+}
+
+pub spec fn Part.has_sizes_of(self, earlier: Part) -> Bool {
+  @dimensions.size == earlier.dimensions.size
+    and every at in 0..@dimensions.size { @dimensions[at].has_size_of(earlier.dimensions[at]) }
 }
 
 // One day's parts. They share a drift, so it can pay to keep a part for another day's lot.
 pub fn new_lot() -> List<Part> {
-  drifts = Map.of(Feature.all, feature => (feature, random_error(u8(feature.drift))))
+  drifts = Map.of(Feature.all, feature => (feature, chance.error_within(u8(feature.drift))))
   var lot = List<Part>()
   for kind in Kind.all {
     for _ in 0..hinges_per_lot * kind.per_hinge {
       dimensions = drawing.features_of(kind).map(feature => {
         drift = drifts.get(feature) else panic("every feature has a drift")
-        Dimension(feature, drift + random_error(u8(feature.scatter)))
+        Dimension(feature, drift + chance.error_within(u8(feature.scatter)))
       })
 
       lot.push(Part { kind, dimensions })

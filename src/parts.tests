@@ -10,9 +10,3 @@ test "the parts of a lot differ" {
   housings = new_lot().filter(part => part.kind is :housing)
   expect housings.any(part => part != housings[0])
 }
-
-test "a random error reaches both ends of its range" {
-  var seen = Set<Int>()
-  for _ in 0..200 { seen.add(random_error(2)) }
-  expect seen.keys().sorted() == [-2, -1, 0, 1, 2]
-}

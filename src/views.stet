@@ -3,6 +3,7 @@
 import json { Json }
 import ./drawing { Kind, Limits }
 import ./game { Game }
+import ./gauges { Measurement, Reading }
 
 pub data PartView is Json { number: Int, kind: Kind, limits: Map<Text, Limits> }
 
@@ -12,12 +13,28 @@ pub fn of_part(game: Game, number: Int) -> PartView {
   PartView { number, kind: part.kind, limits }
 }
 
-pub data GameView is Json { id: Text, day: Int, parts: List<PartView> }
+pub data GaugesView is Json { minutes_free: Int, queue: List<Measurement>, readings: List<Reading> }
+
+pub fn of_gauges(game: Game) -> GaugesView {
+  GaugesView { minutes_free: game.minutes_free(), queue: game.queue, readings: game.readings }
+}
+
+pub data GameView is Json {
+  id: Text,
+  day: Int,
+  minutes_free: Int,
+  queue: List<Measurement>,
+  readings: List<Reading>,
+  parts: List<PartView>,
+}
 
 pub fn of_game(id: Str, game: Game) -> GameView {
   GameView {
     id,
     day: game.day,
+    minutes_free: game.minutes_free(),
+    queue: game.queue,
+    readings: game.readings,
     parts: List.filled_by(game.parts.size, at => of_part(game, at + 1)),
   }
 }

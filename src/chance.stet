@@ -1,0 +1,14 @@
+// The game's only source of luck. It takes no seed, so a player can't replay or predict it.
+
+// Returns a number from `-margin` to `margin`, each equally likely.
+pub fn error_within(margin: u8) -> Int {
+  claim -Int(margin) <= result <= margin
+
+  Random.below(2 * Int(margin) + 1) - margin
+}
+
+test "an error reaches both ends of its range" {
+  var seen = Set<Int>()
+  for _ in 0..200 { seen.add(error_within(2)) }
+  expect seen.keys().sorted() == [-2, -1, 0, 1, 2]
+}

@@ -1,0 +1,69 @@
+import ./drawing { Kind }
+import ./gauges { Gauge }
+
+fn part_with(kind: Kind, deviations: [Int]) -> Part {
+  features = drawing.features_of(kind)
+  dimensions = List.filled_by(features.size, at => Dimension(features[at], deviations[at]))
+  Part { kind, dimensions }
+}
+
+// Parts 1 to 4 are a housing, a shaft and two spacers, all exactly nominal.
+fn perfect_game() -> Game {
+  spacer = part_with(:spacer, [0])
+  Game { parts: [part_with(:housing, [0, 0]), part_with(:shaft, [0, 0]), spacer, spacer] }
+}
+
+fn measuring(part: Int, feature: Feature, gauge: Gauge, times: Size = 1) -> Move {
+  :enqueue(List.filled(times, Measurement { part, feature, gauge }))
+}
+
+test "a reading is as close as its gauge promises, and narrows only that dimension" {
+  gauge = each(Gauge.all)
+  var game = perfect_game()
+  game.play(measuring(1, :span, gauge))
+  expect game.parts == perfect_game().parts
+
+  game.play(:run_queue)
+  expect game.readings is [reading] and (reading.value - 40_000).abs() <= gauge.uncertainty
+  (value, limits) = (game.readings[0].value, game.parts[0].dimensions[0].limits)
+  expect (limits.low, limits.high) == (value - gauge.uncertainty, value + gauge.uncertainty)
+  expect game.parts[0].dimensions[1] == perfect_game().parts[0].dimensions[1]
+}
+
+test "repeated readings close in on the true size" {
+  var game = perfect_game()
+  game.play(measuring(3, :thickness, :caliper, times: 100))
+  game.play(:run_queue)
+  limits = game.parts[2].dimensions[0].limits
+  expect limits.has(2_000) and limits.high - limits.low <= 6
+}
+
+test "each gauge is set up once for each run" {
+  var game = perfect_game()
+  game.play(measuring(1, :span, :caliper, times: 2))
+  game.play(measuring(1, :bore, :comparator))
+  expect (game.minutes_left, game.minutes_free()) == (300, 300 - 9 - 35)
+
+  game.play(:run_queue)
+  game.play(measuring(1, :span, :caliper))
+  game.play(:run_queue)
+  game.play(:run_queue)
+  expect game.minutes_left == 300 - 9 - 35 - 7 and game.readings.size == 1
+}
+
+test "the queue may fill the shift but not overrun it, and clearing it gives the time back" {
+  var game = perfect_game()
+  game.play(measuring(1, :span, :caliper, times: 130))
+  game.play(measuring(1, :span, :comparator))
+  expect game.minutes_free() == 0
+  expect game.play(measuring(1, :span, :caliper)) fails :out_of_time
+
+  game.play(:clear_queue)
+  expect game.minutes_free() == 300
+}
+
+test "only a feature that a part has can be measured" {
+  var game = perfect_game()
+  expect game.play(measuring(3, :bore, :caliper)) fails :no_such_feature
+  expect game.play(measuring(each(Int.min_value(), 0, 5), :span, :caliper)) fails :no_such_part
+}

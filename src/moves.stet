@@ -1,0 +1,50 @@
+// The routes that make a move in a game.
+import json { Json }
+import server/http { Request, Response, SignedIn }
+import server/private_rows { Private }
+import server/verbs { Verbs }
+import ./access
+import ./game { Game, Move }
+import ./gauges { Measurement }
+import ./state { database }
+import ./views
+
+pub fn add_routes(edit router: http.Router<Text>) {
+  router.write("POST /games/:id/queue", enqueue)
+  router.write("DELETE /games/:id/queue", clear_queue)
+  router.write("POST /games/:id/queue/run", run_queue)
+}
+
+// The move is checked and saved in one change, so moves that arrive together take turns.
+fn play(
+  caller: SignedIn<Text>,
+  request: Request,
+  id: Str,
+  move: Move,
+  respond: fn(Game) -> Response,
+) -> Response {
+  database.write(request, caller, (state, tx) => {
+    viewer = access.writer_for(tx)
+    var game = access.find_game(state, viewer, id)
+    game.play(move) catch refusal { fail refusal.as_error() }
+    response = respond(game)
+    state.games.put(viewer.key(id), Private(tx.user_id, game))
+    response
+  })
+}
+
+fn show_gauges(game: Game) -> Response { http.json_of(200, views.of_gauges(game)) }
+
+data Measurements is Json { measurements: List<Measurement> }
+
+fn enqueue(caller: SignedIn<Text>, request: Request, id: Str, body: Measurements) -> Response {
+  play(caller, request, id, :enqueue(body.measurements), show_gauges)
+}
+
+fn clear_queue(caller: SignedIn<Text>, request: Request, id: Str) -> Response {
+  play(caller, request, id, :clear_queue, show_gauges)
+}
+
+fn run_queue(caller: SignedIn<Text>, request: Request, id: Str) -> Response {
+  play(caller, request, id, :run_queue, show_gauges)
+}
