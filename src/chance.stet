@@ -7,6 +7,13 @@ pub fn error_within(margin: u8) -> Int {
   Random.below(2 * Int(margin) + 1) - margin
 }
 
+// Returns a number from 0 to `most`, each equally likely.
+pub fn up_to(most: u8) -> Int {
+  claim 0 <= result <= most
+
+  Random.below(Int(most) + 1)
+}
+
 test "an error reaches both ends of its range" {
   var seen = Set<Int>()
   for _ in 0..200 { seen.add(error_within(2)) }

@@ -3,9 +3,21 @@ import server/store
 import ./chance
 import ./drawing { Feature, Limits }
 import ./gauges { Gauge }
+import ./refusals { Refusal }
+
+// A cut removes the depth that was asked for, and up to this much more.
+pub const max_overcut: u8 = 2
+
+// Rework may not risk taking a size further than this from nominal.
+pub const rework_allowance = 200
+
+pub const max_depth = 50
+
+pub type Depth = Int where 1 <= it <= max_depth
 
 pub type Dimension { pub readonly feature: Feature, pub readonly limits: Limits, actual: Int }
   claim @limits.low <= @actual <= @limits.high
+  claim @actual > 0
 
 pub Dimension is store.Row
 pub Dimension is Equal
@@ -46,4 +58,40 @@ pub fn Dimension.measure(edit self, gauge: Gauge) -> Int {
   }
 
   reading
+}
+
+// How much material has gone since `earlier`. It would be negative if any had been added.
+pub spec fn Dimension.removed_since(self, earlier: Dimension) -> Int {
+  match earlier.feature {
+    :span | :bore => @actual - earlier.actual
+    :length | :diameter | :thickness => earlier.actual - @actual
+  }
+}
+
+pub spec fn Dimension.is_cut_from(self, earlier: Dimension, depth: Depth) -> Bool {
+  @feature == earlier.feature and depth <= @removed_since(earlier) <= depth + max_overcut
+}
+
+fn limits_after_cut(feature: Feature, limits: Limits, depth: Depth) -> Limits {
+  match feature.side {
+    :inside => Limits { low: limits.low + depth, high: limits.high + depth + max_overcut }
+    :outside => Limits { low: limits.low - depth - max_overcut, high: limits.high - depth }
+  }
+}
+
+// Only the limits decide whether a cut is allowed, so a refusal gives nothing away.
+pub fn Dimension.cut(edit self, depth: Depth) {
+  claim if succeeds { @is_cut_from(old self, depth) } else { identical(self, old self) }
+  claim if succeeds { @limits == limits_after_cut(@feature, old @limits, depth) }
+
+  limits = limits_after_cut(@feature, @limits, depth)
+  allowed = @feature.around_nominal(rework_allowance)
+  if not (allowed.has(limits.low) and allowed.has(limits.high)) { fail Refusal.too_deep }
+
+  removed = depth + chance.up_to(max_overcut)
+  @limits = limits
+  match @feature.side {
+    :inside => @actual += removed
+    :outside => @actual -= removed
+  }
 }

@@ -1,6 +1,6 @@
 // One trainee's course at the bench. `Game.play` is the only way to change it.
 import server/store
-import ./dimension { Dimension }
+import ./dimension { Depth }
 import ./drawing { Feature }
 import ./gauges { Measurement, Reading }
 import ./parts { Part }
@@ -8,6 +8,7 @@ import ./refusals { Refusal }
 
 pub const last_day = 5
 pub const shift_minutes = 300
+pub const rework_minutes = 10
 
 pub type Day = Int where 1 <= it <= last_day
 pub type Minutes = Int where 0 <= it <= shift_minutes
@@ -24,22 +25,41 @@ pub Game is store.Row
 
 pub fn Game.new() -> Game { Game { parts: parts.new_lot() } }
 
-pub type Move = enqueue(List<Measurement>) | clear_queue | run_queue
+pub data Cut { part: Int, feature: Feature, depth: Depth }
+
+pub type Move = enqueue(List<Measurement>) | clear_queue | run_queue | rework(Cut)
 
 // Makes the move, or fails with a Refusal and changes nothing.
 pub fn Game.play(edit self, move: Move) {
   claim if fails { identical(self, old self) }
-  claim keeps_sizes(old @parts, @parts)
+
+  // True sizes change only through rework, which only removes material.
+  claim if succeeds and move is :rework(cut) {
+    makes_only(cut, old @parts, @parts)
+  } else {
+    keeps_sizes(old @parts, @parts)
+  }
 
   match move {
     :enqueue(measurements) => @enqueue(measurements)
     :clear_queue => @queue.clear()
     :run_queue => @run_queue()
+    :rework(cut) => @rework(cut)
   }
 }
 
 spec fn keeps_sizes(before: [Part], after: [Part]) -> Bool {
   before.size <= after.size and every at in 0..before.size { after[at].has_sizes_of(before[at]) }
+}
+
+spec fn makes_only(cut: Cut, before: [Part], after: [Part]) -> Bool {
+  before.size == after.size and 1 <= cut.part <= before.size and every at in 0..before.size {
+    if at + 1 == cut.part {
+      after[at].is_cut_from(before[at], cut.feature, cut.depth)
+    } else {
+      after[at].has_sizes_of(before[at])
+    }
+  }
 }
 
 // Time that the queue will need is set aside, so that the queue can always run.
@@ -74,4 +94,11 @@ fn Game.run_queue(edit self) {
     value = @parts[part - 1].measure(feature, gauge)
     @readings.push(Reading { part, feature, gauge, value })
   }
+}
+
+fn Game.rework(edit self, cut: Cut) {
+  _ = @part_on_bench(cut.part)
+  if @minutes_free() < rework_minutes { fail Refusal.out_of_time }
+  @parts[cut.part - 1].cut(cut.feature, cut.depth)
+  @minutes_left -= rework_minutes
 }

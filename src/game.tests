@@ -3,7 +3,8 @@ import ./gauges { Gauge }
 
 fn part_with(kind: Kind, deviations: [Int]) -> Part {
   features = drawing.features_of(kind)
-  dimensions = List.filled_by(features.size, at => Dimension(features[at], deviations[at]))
+  dimensions =
+    List.filled_by(features.size, at => dimension.Dimension(features[at], deviations[at]))
   Part { kind, dimensions }
 }
 
@@ -66,4 +67,36 @@ test "only a feature that a part has can be measured" {
   var game = perfect_game()
   expect game.play(measuring(3, :bore, :caliper)) fails :no_such_feature
   expect game.play(measuring(each(Int.min_value(), 0, 5), :span, :caliper)) fails :no_such_part
+}
+
+fn cutting(part: Int, feature: Feature, depth: Depth) -> Move {
+  :rework(Cut { part, feature, depth })
+}
+
+fn Game.limits_of(self, part: Int) -> List<(Int, Int)> {
+  @parts[part - 1].dimensions.map(it => (it.limits.low, it.limits.high))
+}
+
+test "rework opens a bore and shortens a shaft, and leaves each less certain" {
+  var game = perfect_game()
+  game.play(cutting(1, :bore, 5))
+  game.play(cutting(2, :length, 50))
+  expect game.limits_of(1) == [(39_960, 40_040), (8_017, 8_059)]
+  expect game.limits_of(2) == [(35_848, 35_930), (7_980, 8_020)]
+  expect game.minutes_left == 280
+}
+
+test "rework stops at the allowance" {
+  var game = perfect_game()
+  for _ in 0..3 { game.play(cutting(3, :thickness, 50)) }
+  expect game.play(cutting(3, :thickness, 18)) fails :too_deep
+  game.play(cutting(3, :thickness, 17))
+  expect game.limits_of(3)[0].0 == 1_800
+}
+
+test "rework can't take the time that's set aside for the queue" {
+  var game = perfect_game()
+  game.play(measuring(1, :span, :micrometer, times: 45))
+  for _ in 0..2 { game.play(cutting(1, :span, 1)) }
+  expect game.play(cutting(1, :span, 1)) fails :out_of_time
 }

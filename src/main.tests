@@ -1,4 +1,5 @@
 // These tests run the real server on a simulated network, disk and clock.
+import json
 import server/access_test { Customer }
 import server/request_search
 import server/scenarios { TestClient, anonymous, as_user, day, kill, start, wait }
@@ -73,6 +74,19 @@ test "a queued measurement narrows a part's limits once the queue has run" with 
   })
 }
 
+test "a cut has to remove something" with scenarios {
+  with_server(() => {
+    ann = sign_up("ann")
+    path = "{start_game(ann)}/parts/13/rework"
+    for depth in ["-5", "0", "1.5", "51"] {
+      expect ann.post(path, `{"feature":"thickness","depth":N}`.replace("N", depth)).status() == 400
+    }
+
+    spacer = ann.post(path, `{"feature":"thickness","depth":5}`)
+    expect spacer.json_at("limits.thickness") == `{"low":1968,"high":2020}`
+  })
+}
+
 fn set_up_customer(name: Str) -> Customer {
   (owner, spare) = (sign_up(name), log_in(name))
   game = start_game(owner)
@@ -81,6 +95,8 @@ fn set_up_customer(name: Str) -> Customer {
       .replace("PART", "{part}")
       .replace("FEATURE", feature)
     expect owner.post("{game}/queue", "\{\"measurements\":[{wanted}]\}").status() == 200
+    cut = json.object().put("feature", feature).put("depth", 1).finish()
+    expect owner.post("{game}/parts/{part}/rework", cut).status() == 200
   }
 
   Customer { people: [owner], leavers: [(spare, spare.new_request("POST", "/logout", ""))] }

@@ -4,7 +4,9 @@ import server/http { Request, Response, SignedIn }
 import server/private_rows { Private }
 import server/verbs { Verbs }
 import ./access
-import ./game { Game, Move }
+import ./dimension { Depth }
+import ./drawing { Feature }
+import ./game { Cut, Game, Move }
 import ./gauges { Measurement }
 import ./state { database }
 import ./views
@@ -13,6 +15,7 @@ pub fn add_routes(edit router: http.Router<Text>) {
   router.write("POST /games/:id/queue", enqueue)
   router.write("DELETE /games/:id/queue", clear_queue)
   router.write("POST /games/:id/queue/run", run_queue)
+  router.write("POST /games/:id/parts/:part/rework", rework)
 }
 
 // The move is checked and saved in one change, so moves that arrive together take turns.
@@ -47,4 +50,11 @@ fn clear_queue(caller: SignedIn<Text>, request: Request, id: Str) -> Response {
 
 fn run_queue(caller: SignedIn<Text>, request: Request, id: Str) -> Response {
   play(caller, request, id, :run_queue, show_gauges)
+}
+
+data Rework is Json { feature: Feature, depth: Depth }
+
+fn rework(caller: SignedIn<Text>, request: Request, id: Str, part: Int, body: Rework) -> Response {
+  cut = Cut { part, feature: body.feature, depth: body.depth }
+  play(caller, request, id, :rework(cut), game => http.json_of(200, views.of_part(game, part)))
 }

@@ -1,8 +1,9 @@
 // Parts, and the supplier who delivers them.
 import ./chance
-import ./dimension { Dimension }
+import ./dimension { Depth, Dimension }
 import ./drawing { Feature, Kind }
 import ./gauges { Gauge }
+import ./refusals { Refusal }
 
 pub const hinges_per_lot = 6
 
@@ -23,6 +24,24 @@ pub fn Part.measure(edit self, feature: Feature, gauge: Gauge) -> Int {
 pub spec fn Part.has_sizes_of(self, earlier: Part) -> Bool {
   @dimensions.size == earlier.dimensions.size
     and every at in 0..@dimensions.size { @dimensions[at].has_size_of(earlier.dimensions[at]) }
+}
+
+pub fn Part.cut(edit self, feature: Feature, depth: Depth) {
+  claim if succeeds { @is_cut_from(old self, feature, depth) } else { identical(self, old self) }
+
+  at = @find(feature) else fail Refusal.no_such_feature
+  @dimensions[at].cut(depth)
+}
+
+// One size lost material, and it was the feature's. The others are as they were.
+pub spec fn Part.is_cut_from(self, earlier: Part, feature: Feature, depth: Depth) -> Bool {
+  @dimensions.size == earlier.dimensions.size
+    and earlier.find(feature) is some(cut)
+    and earlier.dimensions[cut].feature == feature
+    and @dimensions[cut].is_cut_from(earlier.dimensions[cut], depth)
+    and every at in 0..@dimensions.size {
+      at == cut or @dimensions[at].has_size_of(earlier.dimensions[at])
+    }
 }
 
 // One day's parts. They share a drift, so it can pay to keep a part for another day's lot.
