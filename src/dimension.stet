@@ -85,8 +85,7 @@ pub fn Dimension.cut(edit self, depth: Depth) {
   claim if succeeds { @limits == limits_after_cut(@feature, old @limits, depth) }
 
   limits = limits_after_cut(@feature, @limits, depth)
-  allowed = @feature.around_nominal(rework_allowance)
-  if not (allowed.has(limits.low) and allowed.has(limits.high)) { fail Refusal.too_deep }
+  if not @feature.around_nominal(rework_allowance).contains(limits) { fail Refusal.too_deep }
 
   removed = depth + chance.up_to(max_overcut)
   @limits = limits

@@ -7,6 +7,9 @@ pub Limits is Json
 
 pub fn Limits.has(self, size: Int) -> Bool { @low <= size <= @high }
 
+pub fn Limits.contains(self, other: Limits) -> Bool { @low <= other.low and other.high <= @high }
+pub fn Limits.overlaps(self, other: Limits) -> Bool { @low <= other.high and other.low <= @high }
+
 // An inside size grows when material is removed, and an outside size shrinks.
 pub type Side = inside | outside
 
