@@ -6,3 +6,5 @@ limits src/main.stet
   may read $BACKUP_SENT
   // `including` lets an operator link a subfolder to another disk, which they name in MORE_DATA.
   may edit ($DATA or data) including $MORE_DATA
+  // True sizes reach a player only through a gauge or the overnight report.
+  only src/overnight may use src/dimension.Dimension.true_size

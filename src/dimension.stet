@@ -32,6 +32,9 @@ pub fn Dimension.new(feature: Feature, deviation: Int) -> Dimension {
   Dimension { feature, limits: feature.as_delivered(), actual: feature.nominal + deviation }
 }
 
+// package.stet lets only the overnight test call this.
+pub fn Dimension.true_size(self) -> Int { @actual }
+
 // The true size, for claims.
 pub spec fn Dimension.size(self) -> Int { @actual }
 

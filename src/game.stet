@@ -1,8 +1,11 @@
 // One trainee's course at the bench. `Game.play` is the only way to change it.
 import server/store
+import ./assembly { Assembly, Pairing }
+import ./designs { Design }
 import ./dimension { Depth }
 import ./drawing { Feature }
 import ./gauges { Measurement, Reading }
+import ./overnight { Report, TestedHinge }
 import ./parts { Part }
 import ./refusals { Refusal }
 
@@ -19,7 +22,19 @@ pub type Game {
   pub readonly parts: List<Part>,  // All that were ever delivered. Part 1 is the first.
   pub readonly queue: List<Measurement> = [],
   pub readonly readings: List<Reading> = [],  // From the queue's latest run.
+  pub readonly assemblies: Map<Int, Assembly> = Map(),
+  pub readonly last_assembly: Int = 0,      // An assembly's number is never used again.
+  pub readonly reports: List<Report> = [],  // One for each day that has ended.
 }
+  claim every number, _ in @assemblies { number <= @last_assembly }
+
+  // No part goes into two assemblies, or into one twice.
+  // allow(slow-guard): A course has parts for only 30 assemblies.
+  claim every number, one in @assemblies {
+    one.pairing.is_four_parts() and every other_number, other in @assemblies {
+      number == other_number or not one.pairing.shares_a_part_with(other.pairing)
+    }
+  }
 
 pub Game is store.Row
 
@@ -27,7 +42,15 @@ pub fn Game.new() -> Game { Game { parts: parts.new_lot() } }
 
 pub data Cut { part: Int, feature: Feature, depth: Depth }
 
-pub type Move = enqueue(List<Measurement>) | clear_queue | run_queue | rework(Cut)
+pub type Move =
+  | enqueue(List<Measurement>)
+  | clear_queue
+  | run_queue
+  | rework(Cut)
+  | pair(Design, Pairing)
+  | take_apart(Int)
+  | ship(Int)
+  | end_day(Int)
 
 // Makes the move, or fails with a Refusal and changes nothing.
 pub fn Game.play(edit self, move: Move) {
@@ -40,11 +63,32 @@ pub fn Game.play(edit self, move: Move) {
     keeps_sizes(old @parts, @parts)
   }
 
+  // Shipping is final, so its parts are never free again, and nor can they be reworked.
+  claim every number, was in old @assemblies {
+    if was.is_shipped() { @assemblies.get(number) == some(was) }
+  }
+
+  claim if succeeds and move is :rework(cut) {
+    every _, each in @assemblies { not each.pairing.has(cut.part) }
+  }
+
+  // Only ending a day adds a report, and no report is ever rewritten.
+  claim if succeeds and move is :end_day(_) {
+    @reports.size == old @reports.size + 1 and @reports[..old @reports.size] == old @reports
+  } else {
+    @reports == old @reports
+  }
+
+  if @is_over() { fail Refusal.game_over }
   match move {
     :enqueue(measurements) => @enqueue(measurements)
     :clear_queue => @queue.clear()
     :run_queue => @run_queue()
     :rework(cut) => @rework(cut)
+    :pair(design, pairing) => @pair(design, pairing)
+    :take_apart(number) => @take_apart(number)
+    :ship(number) => @ship(number)
+    :end_day(day) => @end_day(day)
   }
 }
 
@@ -62,12 +106,41 @@ spec fn makes_only(cut: Cut, before: [Part], after: [Part]) -> Bool {
   }
 }
 
+pub fn Game.is_over(self) -> Bool { @reports.size >= last_day }
+
+pub fn Game.score(self) -> Int { @reports.sum(it => it.points) }
+
 // Time that the queue will need is set aside, so that the queue can always run.
 pub fn Game.minutes_free(self) -> Int { @minutes_left - gauges.minutes_to_run(@queue) }
 
+// A part is on the bench from its delivery until it ships.
+pub fn Game.is_on_bench(self, part: Int) -> Bool {
+  1 <= part <= @parts.size
+    and not @assemblies.any((_, it) => it.is_shipped() and it.pairing.has(part))
+}
+
+pub fn Game.parts_on_bench(self) -> List<Int> {
+  List.filled_by(@parts.size, at => at + 1).filter(number => @is_on_bench(number))
+}
+
 fn Game.part_on_bench(self, number: Int) -> read Part {
-  if not (1 <= number <= @parts.size) { fail Refusal.no_such_part }
+  if not @is_on_bench(number) { fail Refusal.no_such_part }
   @parts[number - 1]
+}
+
+pub fn Game.assembly_with(self, part: Int) -> Int? {
+  claim (result is none) == every _, each in @assemblies { not each.pairing.has(part) }
+
+  for number, each in @assemblies {
+    if each.pairing.has(part) { return number }
+  }
+
+  none
+}
+
+fn Game.check_loose(self, part: Int) {
+  _ = @part_on_bench(part)
+  if @assembly_with(part) is not none { fail Refusal.part_in_use }
 }
 
 fn Game.enqueue(edit self, measurements: [Measurement]) {
@@ -97,8 +170,61 @@ fn Game.run_queue(edit self) {
 }
 
 fn Game.rework(edit self, cut: Cut) {
-  _ = @part_on_bench(cut.part)
+  @check_loose(cut.part)
   if @minutes_free() < rework_minutes { fail Refusal.out_of_time }
   @parts[cut.part - 1].cut(cut.feature, cut.depth)
   @minutes_left -= rework_minutes
+}
+
+// Fails unless the parts are on the bench and would make a hinge.
+pub fn Game.check_pairing(self, pairing: Pairing) {
+  kinds = pairing.numbers().map(number => @part_on_bench(number).kind)
+  if kinds != [:housing, :shaft, :spacer, :spacer] or not pairing.is_four_parts() {
+    fail Refusal.wrong_parts
+  }
+}
+
+fn Game.pair(edit self, design: Design, pairing: Pairing) {
+  @check_pairing(pairing)
+  for part in pairing.numbers() { @check_loose(part) }
+  @last_assembly += 1
+  @assemblies[@last_assembly] = Assembly { design, pairing }
+}
+
+fn Game.assembly_on_bench(self, number: Int) -> Assembly {
+  found = @assemblies.get(number) else fail Refusal.no_such_assembly
+  if found.is_shipped() { fail Refusal.already_shipped }
+  found
+}
+
+fn Game.take_apart(edit self, number: Int) {
+  _ = @assembly_on_bench(number)
+  @assemblies.retain((each, _) => each != number)
+}
+
+fn Game.ship(edit self, number: Int) {
+  found = @assembly_on_bench(number)
+  @assemblies[number] = Assembly { ..found, shipped_on: @day }
+  @queue.retain(it => not found.pairing.has(it.part))
+}
+
+// The player names the day, so that a request that's sent twice can't end two.
+fn Game.end_day(edit self, day: Int) {
+  if day != @day { fail Refusal.not_today }
+  @run_queue()
+  @reports.push(overnight.report(day, @test_shipments(), @parts_on_bench().size))
+  if day == last_day {
+    @minutes_left = 0
+  } else {
+    @day += 1
+    @minutes_left = shift_minutes
+    @parts.append(parts.new_lot())
+  }
+}
+
+fn Game.test_shipments(self) -> List<TestedHinge> {
+  @assemblies.filter_map((number, each) => {
+    if each.shipped_on != some(@day) { return none }
+    overnight.test_hinge(number, each.pairing.hinge(@parts), each.design)
+  })
 }

@@ -100,3 +100,86 @@ test "rework can't take the time that's set aside for the queue" {
   for _ in 0..2 { game.play(cutting(1, :span, 1)) }
   expect game.play(cutting(1, :span, 1)) fails :out_of_time
 }
+
+fn pairing_of(housing: Int, shaft: Int, left_spacer: Int, right_spacer: Int) -> Move {
+  :pair(:gatewing, Pairing { housing, shaft, left_spacer, right_spacer })
+}
+
+test "a hinge takes a housing, a shaft and two different spacers" {
+  var game = perfect_game()
+  expect game.play(pairing_of(2, 1, 3, 4)) fails :wrong_parts
+  expect game.play(pairing_of(1, 2, 3, 3)) fails :wrong_parts
+  expect game.play(pairing_of(1, 2, 3, 5)) fails :no_such_part
+}
+
+test "a paired part can be measured, but not paired or reworked until it's taken apart" {
+  var game = Game.new()
+  game.play(pairing_of(1, 7, 13, 14))
+  game.play(measuring(1, :span, :caliper))
+  expect game.play(cutting(1, :span, 1)) fails :part_in_use
+  overlapping = each([1, 8, 15, 16], [2, 7, 15, 16], [2, 8, 14, 16], [2, 8, 15, 13])
+  again = pairing_of(overlapping[0], overlapping[1], overlapping[2], overlapping[3])
+  expect game.play(again) fails :part_in_use
+
+  game.play(:take_apart(1))
+  game.play(again)
+  expect game.assemblies.keys() == [2]
+  expect game.play(:ship(1)) fails :no_such_assembly
+}
+
+test "shipping is final, and cancels the parts' queued measurements" {
+  var game = Game.new()
+  game.play(pairing_of(1, 7, 13, 14))
+  for part in [1, 2] { game.play(measuring(part, :span, :caliper)) }
+  game.play(:ship(1))
+  expect game.queue.map(it => it.part) == [2]
+  expect game.play(each(Move.ship(1), :take_apart(1))) fails :already_shipped
+  expect game.play(
+    each(measuring(1, :span, :caliper), pairing_of(1, 8, 15, 16))
+  ) fails :no_such_part
+}
+
+test "the night tests what was shipped, pays for good fits and charges for the rest" {
+  var game = perfect_game()
+  game.parts.append([part_with(:housing, [11, -7]), part_with(:shaft, [0, 0])])
+  for _ in 0..3 { game.parts.push(part_with(:spacer, [0])) }
+  game.play(pairing_of(1, 2, 3, 4))
+  game.play(:pair(:stargazer, Pairing { housing: 5, shaft: 6, left_spacer: 7, right_spacer: 8 }))
+  for number in [1, 2] { game.play(:ship(number)) }
+  game.play(:end_day(1))
+
+  report = game.reports[0]
+  expect report.good_fits.map(it => it.assembly) == [1]
+  expect report.escaped_faults.map(it => it.assembly) == [2]
+  gaps = report.escaped_faults[0].gaps
+  expect gaps.map(it => (it.size, it.verdict)) == [(71, :rattles), (25, :binds)]
+  expect gaps[0].stack.map(it => (it.part, it.size)) == [(7, 2_000), (6, 35_940), (8, 2_000)]
+  expect (report.parts_stored, report.points) == (1, 20 - 120 - 2)
+}
+
+test "an assembly that's held back is tested only on the night that it ships" {
+  var game = perfect_game()
+  game.play(pairing_of(1, 2, 3, 4))
+  game.play(:end_day(1))
+  game.play(:ship(1))
+  for day in 2..=3 { game.play(:end_day(day)) }
+  expect game.reports.map(it => (it.good_fits.size, it.parts_stored)) == [(0, 4), (1, 24), (0, 48)]
+}
+
+test "what's still queued is measured before the next shift starts" {
+  var game = perfect_game()
+  game.play(measuring(1, :span, :comparator))
+  game.play(:end_day(1))
+  expect game.queue.is_empty() and game.readings.size == 1 and game.minutes_free() == 300
+}
+
+test "each day ends once, and the course ends after the fifth" {
+  var game = Game.new()
+  for day in 1..=5 {
+    for other in [day - 1, day + 1] { expect game.play(:end_day(other)) fails :not_today }
+    game.play(:end_day(day))
+  }
+
+  expect game.is_over() and game.parts.size == 120 and game.score() == -720
+  expect game.play(each(Move.end_day(5), pairing_of(1, 7, 13, 14))) fails :game_over
+}

@@ -1,16 +1,21 @@
 // The routes that start, list, show and delete a player's games.
+import error
 import server/http { Created, Reply, Request, Response, SignedIn }
 import server/private_rows { Private }
 import server/verbs { Verbs }
 import ./access
+import ./assembly { Pairing }
 import ./game { Game }
+import ./overnight { Report }
 import ./state { database }
-import ./views { GameList, GameView }
+import ./views { GameList, GameView, TrialView }
 
 pub fn add_routes(edit router: http.Router<Text>) {
   router.write("POST /games", start)
   router.read("GET /games", list)
   router.read("GET /games/:id", show)
+  router.read("GET /games/:id/trial", trial)
+  router.read("GET /games/:id/days/:day/report", show_report)
   router.write("DELETE /games/:id", delete)
 }
 
@@ -37,6 +42,26 @@ fn list(caller: SignedIn<Text>, request: Request) -> GameList {
 fn show(caller: SignedIn<Text>, request: Request, id: Str) -> GameView {
   database.read(request, state => {
     views.of_game(id, access.find_game(state, access.viewer_for(caller), id))
+  })
+}
+
+fn show_report(caller: SignedIn<Text>, request: Request, id: Str, day: Int) -> Report {
+  database.read(request, state => {
+    game = access.find_game(state, access.viewer_for(caller), id)
+    error.found(game.reports.first_where(it => it.day == day))
+  })
+}
+
+data Trial is http.Query { housing: Int, shaft: Int, left_spacer: Int, right_spacer: Int }
+
+// Shows how some parts would fit without pairing them, even if they're in assemblies now.
+fn trial(caller: SignedIn<Text>, request: Request, id: Str, wanted: Trial) -> TrialView {
+  Trial { housing, shaft, left_spacer, right_spacer } = wanted
+  pairing = Pairing { housing, shaft, left_spacer, right_spacer }
+  database.read(request, state => {
+    game = access.find_game(state, access.viewer_for(caller), id)
+    game.check_pairing(pairing) catch refusal { fail refusal.as_error() }
+    views.of_trial(game, pairing)
   })
 }
 

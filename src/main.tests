@@ -1,9 +1,11 @@
 // These tests run the real server on a simulated network, disk and clock.
 import json
+import tasks
 import server/access_test { Customer }
 import server/request_search
 import server/scenarios { TestClient, anonymous, as_user, day, kill, start, wait }
 import server/two_worlds
+import ./assembly { Pairing }
 
 fn with_server(scenario: fn()) { scenarios.run(main, scenario) }
 
@@ -87,6 +89,86 @@ test "a cut has to remove something" with scenarios {
   })
 }
 
+// Pairs the first day's nth housing, shaft and two spacers, counting from 0.
+fn nth_hinge(n: Int) -> Text {
+  parts = Pairing {
+    housing: 1 + n,
+    shaft: 7 + n,
+    left_spacer: 13 + 2 * n,
+    right_spacer: 14 + 2 * n,
+  }
+
+  json.object().put("design", "gatewing").put("parts", parts).finish()
+}
+
+test "an assembly shows its gaps' limits, and its parts leave when it ships" with scenarios {
+  with_server(() => {
+    ann = sign_up("ann")
+    game = start_game(ann)
+    paired = ann.post("{game}/assemblies", nth_hinge(0))
+    expect (paired.status(), paired.text_at("label")) == (201, "may_fit")
+    expect paired.json_at("end_play") == `{"low":-70,"high":190}`
+    expect paired.json_at("clearance") == `{"low":-8,"high":72}`
+    expect ann.get(game).int_at("parts.0.assembly") == 1
+
+    expect ann.post("{game}/assemblies/1/ship", "").int_at("shipped_on") == 1
+    expect ann.get(game).int_at("parts.size") == 20
+    expect ann.delete("{game}/assemblies/1").text_at("error") == "already_shipped"
+  })
+}
+
+const first_trial = "trial?housing=1&shaft=7&left_spacer=13&right_spacer=14"
+
+test "a trial labels parts for every design, and pairs nothing" with scenarios {
+  with_server(() => {
+    ann = sign_up("ann")
+    game = start_game(ann)
+    expect ann.get("{game}/{first_trial}").text_at("labels.gatewing") == "may_fit"
+
+    // The clearance is then at least 42, which is too loose for a stargazer alone.
+    _ = ann.post("{game}/parts/1/rework", `{"feature":"bore","depth":50}`)
+    expect ann.get("{game}/{first_trial}").json_at("labels")
+      == `{"gatewing":"may_fit","larkspur":"may_fit","stargazer":"cannot_fit"}`
+    expect ann.get(game).int_at("assemblies.size") == 0
+    expect ann.get("{game}/{first_trial.replace("14", "13")}").text_at("error") == "wrong_parts"
+  })
+}
+
+test "when three requests pair the same parts, only one succeeds" with scenarios {
+  with_server(() => {
+    ann = sign_up("ann")
+    game = start_game(ann)
+    statuses = simulate(only: [], () => {
+      tasks.map_index(3, _ => ann.post("{game}/assemblies", nth_hinge(0)).status())
+    })
+
+    expect statuses.sorted() == [201, 409, 409]
+  })
+}
+
+test "whatever fails, an acknowledged night is kept, and a retry doesn't end another day"
+    with scenarios {
+  with_server(() => {
+    ann = sign_up("ann")
+    game = start_game(ann)
+    _ = ann.post("{game}/assemblies", nth_hinge(0))
+    _ = ann.post("{game}/assemblies/1/ship", "")
+    expect ann.get("{game}/days/1/report").status() == 404
+
+    replies = simulate(() => tasks.map_index(2, _ => ann.post("{game}/days/1/end", "")))
+    for reply in replies {
+      if reply.end is :status(200) { expect ann.get("{game}/days/1/report").body == reply.body }
+    }
+
+    day_before_retry = ann.get(game).int_at("day")
+    expect ann.post("{game}/days/1/end", "").status()
+      == if day_before_retry == 1 { 200 } else { 409 }
+    report = ann.get("{game}/days/1/report")
+    expect report.int_at("good_fits.size") + report.int_at("escaped_faults.size") == 1
+    expect ann.get(game).int_at("day") == 2 and ann.get(game).int_at("parts.size") == 44
+  })
+}
+
 fn set_up_customer(name: Str) -> Customer {
   (owner, spare) = (sign_up(name), log_in(name))
   game = start_game(owner)
@@ -99,6 +181,12 @@ fn set_up_customer(name: Str) -> Customer {
     expect owner.post("{game}/parts/{part}/rework", cut).status() == 200
   }
 
+  for n in 0..2 {
+    expect owner.post("{game}/assemblies", nth_hinge(n)).status() == 201
+  }
+
+  expect owner.get("{game}/{first_trial}").status() == 200
+  expect owner.post("{game}/days/1/end", "").status() == 200
   Customer { people: [owner], leavers: [(spare, spare.new_request("POST", "/logout", ""))] }
 }
 

@@ -4,6 +4,8 @@ import server/http { Request, Response, SignedIn }
 import server/private_rows { Private }
 import server/verbs { Verbs }
 import ./access
+import ./assembly { Pairing }
+import ./designs { Design }
 import ./dimension { Depth }
 import ./drawing { Feature }
 import ./game { Cut, Game, Move }
@@ -16,6 +18,10 @@ pub fn add_routes(edit router: http.Router<Text>) {
   router.write("DELETE /games/:id/queue", clear_queue)
   router.write("POST /games/:id/queue/run", run_queue)
   router.write("POST /games/:id/parts/:part/rework", rework)
+  router.write("POST /games/:id/assemblies", pair)
+  router.write("DELETE /games/:id/assemblies/:number", take_apart)
+  router.write("POST /games/:id/assemblies/:number/ship", ship)
+  router.write("POST /games/:id/days/:day/end", end_day)
 }
 
 // The move is checked and saved in one change, so moves that arrive together take turns.
@@ -57,4 +63,30 @@ data Rework is Json { feature: Feature, depth: Depth }
 fn rework(caller: SignedIn<Text>, request: Request, id: Str, part: Int, body: Rework) -> Response {
   cut = Cut { part, feature: body.feature, depth: body.depth }
   play(caller, request, id, :rework(cut), game => http.json_of(200, views.of_part(game, part)))
+}
+
+data NewAssembly is Json { design: Design, parts: Pairing }
+
+fn pair(caller: SignedIn<Text>, request: Request, id: Str, body: NewAssembly) -> Response {
+  play(caller, request, id, :pair(body.design, body.parts), game => {
+    http.json_of(201, views.of_assembly(game, game.last_assembly))
+  })
+}
+
+fn take_apart(caller: SignedIn<Text>, request: Request, id: Str, number: Int) -> Response {
+  play(caller, request, id, :take_apart(number), _ => http.empty(204))
+}
+
+fn ship(caller: SignedIn<Text>, request: Request, id: Str, number: Int) -> Response {
+  play(
+    caller,
+    request,
+    id,
+    :ship(number),
+    game => http.json_of(200, views.of_assembly(game, number)),
+  )
+}
+
+fn end_day(caller: SignedIn<Text>, request: Request, id: Str, day: Int) -> Response {
+  play(caller, request, id, :end_day(day), game => http.json_of(200, game.reports[day - 1]))
 }
