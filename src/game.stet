@@ -5,7 +5,7 @@ import ./designs { Design }
 import ./dimension { Depth }
 import ./drawing { Feature }
 import ./gauges { Measurement, Reading }
-import ./overnight { Report, TestedHinge }
+import ./overnight { Report, TestedHinge, TestedPart }
 import ./parts { Part }
 import ./refusals { Refusal }
 
@@ -23,8 +23,9 @@ pub type Game {
   pub readonly queue: List<Measurement> = [],
   pub readonly readings: List<Reading> = [],  // From the queue's latest run.
   pub readonly assemblies: Map<Int, Assembly> = Map(),
-  pub readonly last_assembly: Int = 0,      // An assembly's number is never used again.
-  pub readonly reports: List<Report> = [],  // One for each day that has ended.
+  pub readonly last_assembly: Int = 0,              // An assembly's number is never used again.
+  pub readonly scrapped_on: Map<Int, Day> = Map(),  // By the part's number.
+  pub readonly reports: List<Report> = [],          // One for each day that has ended.
 }
   claim every number, _ in @assemblies { number <= @last_assembly }
 
@@ -34,6 +35,12 @@ pub type Game {
     one.pairing.is_four_parts() and every other_number, other in @assemblies {
       number == other_number or not one.pairing.shares_a_part_with(other.pairing)
     }
+  }
+
+  // A scrapped part goes into none.
+  // allow(slow-guard): A course has only 120 parts.
+  claim every part, _ in @scrapped_on {
+    every _, one in @assemblies { not one.pairing.has(part) }
   }
 
 pub Game is store.Row
@@ -50,6 +57,7 @@ pub type Move =
   | pair(Design, Pairing)
   | take_apart(Int)
   | ship(Int)
+  | scrap(Int)
   | end_day(Int)
 
 // Makes the move, or fails with a Refusal and changes nothing.
@@ -72,6 +80,9 @@ pub fn Game.play(edit self, move: Move) {
     every _, each in @assemblies { not each.pairing.has(cut.part) }
   }
 
+  // So is scrapping.
+  claim every part, day in old @scrapped_on { @scrapped_on.get(part) == some(day) }
+
   // Only ending a day adds a report, and no report is ever rewritten.
   claim if succeeds and move is :end_day(_) {
     @reports.size == old @reports.size + 1 and @reports[..old @reports.size] == old @reports
@@ -88,6 +99,7 @@ pub fn Game.play(edit self, move: Move) {
     :pair(design, pairing) => @pair(design, pairing)
     :take_apart(number) => @take_apart(number)
     :ship(number) => @ship(number)
+    :scrap(part) => @scrap(part)
     :end_day(day) => @end_day(day)
   }
 }
@@ -113,9 +125,10 @@ pub fn Game.score(self) -> Int { @reports.sum(it => it.points) }
 // Time that the queue will need is set aside, so that the queue can always run.
 pub fn Game.minutes_free(self) -> Int { @minutes_left - gauges.minutes_to_run(@queue) }
 
-// A part is on the bench from its delivery until it ships.
+// A part is on the bench from its delivery until it ships or is scrapped.
 pub fn Game.is_on_bench(self, part: Int) -> Bool {
   1 <= part <= @parts.size
+    and not @scrapped_on.has(part)
     and not @assemblies.any((_, it) => it.is_shipped() and it.pairing.has(part))
 }
 
@@ -208,11 +221,17 @@ fn Game.ship(edit self, number: Int) {
   @queue.retain(it => not found.pairing.has(it.part))
 }
 
+fn Game.scrap(edit self, part: Int) {
+  @check_loose(part)
+  @scrapped_on[part] = @day
+  @queue.retain(it => it.part != part)
+}
+
 // The player names the day, so that a request that's sent twice can't end two.
 fn Game.end_day(edit self, day: Int) {
   if day != @day { fail Refusal.not_today }
   @run_queue()
-  @reports.push(overnight.report(day, @test_shipments(), @parts_on_bench().size))
+  @reports.push(overnight.report(day, @test_shipments(), @test_scrap(), @parts_on_bench().size))
   if day == last_day {
     @minutes_left = 0
   } else {
@@ -226,5 +245,12 @@ fn Game.test_shipments(self) -> List<TestedHinge> {
   @assemblies.filter_map((number, each) => {
     if each.shipped_on != some(@day) { return none }
     overnight.test_hinge(number, each.pairing.hinge(@parts), each.design)
+  })
+}
+
+fn Game.test_scrap(self) -> List<TestedPart> {
+  @scrapped_on.filter_map((number, day) => {
+    if day != @day { return none }
+    overnight.test_part(number, @parts[number - 1])
   })
 }

@@ -183,3 +183,36 @@ test "each day ends once, and the course ends after the fifth" {
   expect game.is_over() and game.parts.size == 120 and game.score() == -720
   expect game.play(each(Move.end_day(5), pairing_of(1, 7, 13, 14))) fails :game_over
 }
+
+test "scrapping a part is needless only if every size is within tolerance" {
+  var game = Game {
+    parts: [
+      part_with(:housing, [24, -12]),
+      part_with(:housing, [25, 0]),
+      part_with(:shaft, [0, -13]),
+      part_with(:spacer, [-15]),
+      part_with(:spacer, [16]),
+    ],
+  }
+
+  for part in 1..=5 { game.play(:scrap(part)) }
+  for day in 1..=2 { game.play(:end_day(day)) }
+  expect game.reports[0].needlessly_scrapped.map(it => it.part) == [1, 4]
+  expect game.reports[0].rightly_scrapped.map(it => it.part) == [2, 3, 5]
+  expect game.reports.map(it => it.points) == [-20, -48]
+}
+
+test "a scrapped part is gone, along with its queued measurements" {
+  var game = perfect_game()
+  game.play(measuring(1, :span, :caliper))
+  game.play(:scrap(1))
+  expect game.queue.is_empty()
+  move = each(Move.scrap(1), pairing_of(1, 2, 3, 4), cutting(1, :span, 1))
+  expect game.play(move) fails :no_such_part
+}
+
+test "a paired part can't be scrapped" {
+  var game = perfect_game()
+  game.play(pairing_of(1, 2, 3, 4))
+  expect game.play(:scrap(each(1..=4))) fails :part_in_use
+}

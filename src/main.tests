@@ -34,13 +34,16 @@ test "a game is started once for each idempotency key, and survives a crash" wit
 // Returns the new game's path.
 fn start_game(player: TestClient) -> Text { "/games/{player.post("/games", "").text_at("id")}" }
 
-test "only its player can see or delete a game" with scenarios {
+test "only its player can see, play or delete a game" with scenarios {
   with_server(() => {
     (ann, bo) = (sign_up("ann"), sign_up("bo"))
     game = start_game(ann)
     expect anonymous().get(game).status() == 401
     expect bo.get(game).status() == 404 and bo.delete(game).status() == 404
     expect ann.get(game).int_at("day") == 1
+    expect bo.post("{game}/days/1/end", "").status() == 404
+    expect ann.post("{game}/days/1/end", "").status() == 200
+    expect bo.get("{game}/days/1/report").status() == 404
     expect ann.delete(game).status() == 204
     expect ann.get(game).status() == 404
   })
@@ -172,7 +175,13 @@ test "whatever fails, an acknowledged night is kept, and a retry doesn't end ano
 fn set_up_customer(name: Str) -> Customer {
   (owner, spare) = (sign_up(name), log_in(name))
   game = start_game(owner)
-  for (part, feature) in [(1, "span"), (7, "length"), (7, "diameter"), (13, "thickness")] {
+  for (part, feature) in [
+    (1, "span"),
+    (1, "bore"),
+    (7, "length"),
+    (7, "diameter"),
+    (13, "thickness"),
+  ] {
     wanted = `{"part":PART,"feature":"FEATURE","gauge":"caliper"}`
       .replace("PART", "{part}")
       .replace("FEATURE", feature)
@@ -186,6 +195,7 @@ fn set_up_customer(name: Str) -> Customer {
   }
 
   expect owner.get("{game}/{first_trial}").status() == 200
+  expect owner.post("{game}/parts/24/scrap", "").status() == 204
   expect owner.post("{game}/days/1/end", "").status() == 200
   Customer { people: [owner], leavers: [(spare, spare.new_request("POST", "/logout", ""))] }
 }

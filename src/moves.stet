@@ -18,6 +18,7 @@ pub fn add_routes(edit router: http.Router<Text>) {
   router.write("DELETE /games/:id/queue", clear_queue)
   router.write("POST /games/:id/queue/run", run_queue)
   router.write("POST /games/:id/parts/:part/rework", rework)
+  router.write("POST /games/:id/parts/:part/scrap", scrap)
   router.write("POST /games/:id/assemblies", pair)
   router.write("DELETE /games/:id/assemblies/:number", take_apart)
   router.write("POST /games/:id/assemblies/:number/ship", ship)
@@ -63,6 +64,10 @@ data Rework is Json { feature: Feature, depth: Depth }
 fn rework(caller: SignedIn<Text>, request: Request, id: Str, part: Int, body: Rework) -> Response {
   cut = Cut { part, feature: body.feature, depth: body.depth }
   play(caller, request, id, :rework(cut), game => http.json_of(200, views.of_part(game, part)))
+}
+
+fn scrap(caller: SignedIn<Text>, request: Request, id: Str, part: Int) -> Response {
+  play(caller, request, id, :scrap(part), _ => http.empty(204))
 }
 
 data NewAssembly is Json { design: Design, parts: Pairing }

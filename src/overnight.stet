@@ -1,11 +1,14 @@
 // The overnight test. This is the only module that may look at a true size.
 import json { Json }
 import ./designs { Design, Gap }
-import ./drawing { Feature, Limits }
+import ./drawing { Feature, Kind, Limits }
 import ./hinge { Hinge, Label, Link }
+import ./parts { Part }
 
 // Each part that's still on the bench costs this for the night.
 pub const storage_cost = 2
+
+pub const needless_scrap_penalty = 10
 
 pub data Contact { part: Int, feature: Feature, size: Int }
 
@@ -53,23 +56,58 @@ pub fn test_hinge(number: Int, stacked: Hinge, design: Design) -> TestedHinge {
 
 fn TestedHinge.is_good(self) -> Bool { @gaps.all(it => it.verdict is :fits) }
 
+pub data TestedSize { feature: Feature, size: Int, sound: Limits }
+pub data TestedPart { part: Int, kind: Kind, sizes: List<TestedSize> }
+
+pub fn test_part(number: Int, part: Part) -> TestedPart {
+  claim result.is_sound() == every it in part.dimensions {
+    (it.size() - it.feature.nominal).abs() <= it.feature.tolerance
+  }
+
+  sizes = part.dimensions.map(it => {
+    TestedSize { feature: it.feature, size: it.true_size(), sound: it.feature.sound() }
+  })
+
+  TestedPart { part: number, kind: part.kind, sizes }
+}
+
+fn TestedPart.is_sound(self) -> Bool { @sizes.all(it => it.sound.has(it.size)) }
+
 // A report is saved as it was written, so a later change to the prices doesn't alter old scores.
 pub data Report {
   day: Int,
   points: Int,
   good_fits: List<TestedHinge>,
   escaped_faults: List<TestedHinge>,
+  needlessly_scrapped: List<TestedPart>,
+  rightly_scrapped: List<TestedPart>,
   parts_stored: Int,
 }
 
 pub Report is Json
 
-pub fn report(day: Int, shipped: [TestedHinge], parts_stored: Int) -> Report {
+pub fn report(
+  day: Int,
+  shipped: [TestedHinge],
+  scrapped: [TestedPart],
+  parts_stored: Int,
+) -> Report {
   good_fits = shipped.filter(it => it.is_good())
   escaped_faults = shipped.filter(it => not it.is_good())
+  needlessly_scrapped = scrapped.filter(it => it.is_sound())
+  rightly_scrapped = scrapped.filter(it => not it.is_sound())
   points = good_fits.sum(it => it.design.reward)
     - escaped_faults.sum(it => it.design.penalty)
+    - needlessly_scrapped.size * needless_scrap_penalty
     - parts_stored * storage_cost
 
-  Report { day, points, good_fits, escaped_faults, parts_stored }
+  Report {
+    day,
+    points,
+    good_fits,
+    escaped_faults,
+    needlessly_scrapped,
+    rightly_scrapped,
+    parts_stored,
+  }
 }
