@@ -12,6 +12,7 @@ import server/saved_state
 import ./access
 import ./accounts
 import ./games
+import ./handbook
 import ./moves
 import ./state { database }
 
@@ -20,6 +21,7 @@ claim never uses private_rows.read_as except [access.viewer_for, access.writer_f
 
 fn add_routes(edit router: http.Router<Text>) {
   accounts.add_routes(edit router)
+  handbook.add_routes(edit router)
   games.add_routes(edit router)
   moves.add_routes(edit router)
   router.health("/healthz", () => true)

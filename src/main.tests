@@ -172,6 +172,16 @@ test "whatever fails, an acknowledged night is kept, and a retry doesn't end ano
   })
 }
 
+test "anyone can read the handbook" with scenarios {
+  with_server(() => {
+    book = anonymous().get("/handbook")
+    expect book.json_at("gauges.0")
+      == `{"gauge":"caliper","uncertainty":12,"minutes":2,"setup_minutes":5}`
+    expect book.json_at("designs.2.end_play") == `{"low":50,"high":70}`
+    expect book.json_at("parts.2.features.0.sound") == `{"low":1985,"high":2015}`
+  })
+}
+
 fn set_up_customer(name: Str) -> Customer {
   (owner, spare) = (sign_up(name), log_in(name))
   game = start_game(owner)
