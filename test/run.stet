@@ -7,7 +7,17 @@ import web
 
 data Login is Json { name: Text, password: Text }
 data Joined is Json { token: Text }
-data Game is Json { id: Text, day: Int }
+data Part is Json { number: Int, kind: Text, limits: Map<Text, json.RawJson> }
+data Game is Json { id: Text, is_over: Bool, parts: List<Part> }
+data Measurement is Json { part: Int, feature: Text, gauge: Text }
+data Gauges is Json { minutes_free: Int, readings: List<json.RawJson> }
+data Trial is Json { labels: Map<Text, Text> }
+data Pairing is Json { housing: Int, shaft: Int, left_spacer: Int, right_spacer: Int }
+data Assembly is Json { number: Int }
+
+data Report is Json { good_fits: List<json.RawJson>, escaped_faults: List<json.RawJson> }
+
+const no_body = `{}`
 
 // Starts the server, and waits until it says that it's ready.
 fn start() -> exec.Child {
@@ -18,13 +28,99 @@ fn start() -> exec.Child {
   server
 }
 
+fn measure(api: web.Client, id: Str, measurements: List<Measurement>) -> Gauges {
+  body = json.object().put("measurements", measurements).finish()
+  _ = api.post_json<Gauges>("/games/{id}/queue", body)
+  api.post_json<Gauges>("/games/{id}/queue/run", no_body)
+}
+
+// Returns the best-paid design that these parts are certain to fit.
+fn certain_design(api: web.Client, id: Str, parts: Pairing) -> Text? {
+  Pairing { housing, shaft, left_spacer: left, right_spacer: right } = parts
+  trial = api.get_json<Trial>(
+    "/games/{id}/trial?housing={housing}&shaft={shaft}&left_spacer={left}&right_spacer={right}"
+  )
+
+  designs: List<Text> = ["stargazer", "larkspur", "gatewing"]
+  designs.first_where(design => trial.labels.get(design) == some("certain_to_fit"))
+}
+
+// Ships the first hinge that's certain to fit, and returns false if it finds none.
+fn ship_one(api: web.Client, id: Str) -> Bool {
+  bench = api.get_json<Game>("/games/{id}").parts
+  spacers = bench.filter(it => it.kind == "spacer")
+  for housing in bench.filter(it => it.kind == "housing") {
+    for shaft in bench.filter(it => it.kind == "shaft") {
+      for at in 1..spacers.size {
+        parts = Pairing {
+          housing: housing.number,
+          shaft: shaft.number,
+          left_spacer: spacers[at - 1].number,
+          right_spacer: spacers[at].number,
+        }
+
+        design = certain_design(api, id, parts) else continue
+        body = json.object().put("design", design).put("parts", parts).finish()
+        paired = api.post_json<Assembly>("/games/{id}/assemblies", body)
+        _ = api.post_json<Assembly>("/games/{id}/assemblies/{paired.number}/ship", no_body)
+        return true
+      }
+    }
+  }
+
+  false
+}
+
+// Plays a whole course with the micrometer, and ships only what's labeled certain to fit.
+fn play_carefully(api: web.Client) -> Text {
+  id = api.post_json<Game>("/games", no_body).id
+  var total_shipped = 0
+  for day in 1..=5 {
+    lot = api.get_json<Game>("/games/{id}").parts.filter(it => it.number > 24 * (day - 1))
+    _ = measure(api, id, lot.flat_map(part => part.limits.keys().map(feature => {
+      Measurement { part: part.number, feature, gauge: "micrometer" }
+    })))
+
+    var shipped = 0
+    while ship_one(api, id) { shipped += 1 }
+    report = api.post_json<Report>("/games/{id}/days/{day}/end", no_body)
+    if not report.escaped_faults.is_empty() { panic("a certain fit failed") }
+    if report.good_fits.size != shipped { panic("a shipped hinge wasn't reported") }
+    total_shipped += shipped
+  }
+
+  if total_shipped == 0 { panic("nothing was ever certain to fit") }
+  id
+}
+
+// Runs the longest queue that a shift allows on every day, and keeps every part.
+fn play_largest(api: web.Client) {
+  id = api.post_json<Game>("/games", no_body).id
+  for day in 1..=5 {
+    queue = List.filled(147, Measurement { part: 1, feature: "span", gauge: "caliper" })
+    ran = measure(api, id, queue)
+    if ran.readings.size != 147 or ran.minutes_free != 1 { panic("the longest queue didn't run") }
+    _ = api.post_json<Report>("/games/{id}/days/{day}/end", no_body)
+  }
+
+  if api.get_json<Game>("/games/{id}").parts.size != 120 { panic("a part is lost") }
+}
+
 fn main() {
   url = settings.url("URL") else panic("URL isn't set")
   var api = web.Client { site: web.site(url) }, server = start()
   login = Login { name: "ann", password: "a long password" }
   token = api.post_json<Joined>("/join", json.encode(login)).token
   api.auth = web.bearer_from_secret(copy token, url)
-  if api.post_json<Game>("/games", "\{}").day != 1 { panic("a game starts on day 1") }
+  play_largest(api)
+  id = play_carefully(api)
+  finished = api.get_json<json.RawJson>("/games/{id}")
+
+  // The game is really on the disk.
+  _ = exec.stop(server, :kill, 0s)
+  server = start()
+  if api.get_json<json.RawJson>("/games/{id}") != finished { panic("the game changed") }
+  if not api.get_json<Game>("/games/{id}").is_over { panic("the course didn't end") }
 
   // On Windows, :term is a kill.
   stopped = exec.stop(server, :term, 10s)
