@@ -17,3 +17,14 @@
 5. I can't learn a true dimension, except by measuring it or from the overnight report.
 6. The overnight report tells the truth about all that I shipped and scrapped that day, once.
 7. Nobody else can see or play my game, and a move that was acknowledged is never lost.
+
+## Other rules
+- Minutes are set aside when a measurement is queued, so rework can't use them. A batch that doesn't
+  fit in the shift is refused whole. Unused minutes don't carry over to the next day.
+- Whatever is still queued when the day ends is measured before the overnight test.
+- A game shows the readings of the queue's latest run. Running an empty queue leaves them in place.
+- Shipping or scrapping a part cancels its queued measurements, and gives their minutes back.
+- A paired part can be measured, but has to be taken out before it's reworked or scrapped.
+- A cut is refused if the part's limits could then be more than 200 from nominal.
+- Parts are numbered in order of delivery. An assembly's number is never used again.
+- The last night charges for storage too. After it, the game can only be read or deleted.

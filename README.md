@@ -1,3 +1,118 @@
 # Parts That Must Fit
 
-An inspection game, served over HTTP. SPEC.md describes it.
+An inspection game, served as JSON over HTTP. You're a trainee on a five-day course, building hinges
+from parts whose true sizes you can't see. Measure them, pair them so that their errors cancel, and
+ship what you trust before the overnight test.
+
+## Running it
+
+    stet build
+    tmp/main
+
+It listens on `HOST`:`PORT` (127.0.0.1:8080), and keeps its data in the folder `DATA` (./data). Set
+`HOSTS` to the names that it's served under, if any. A first day, in another shell:
+
+    S=http://127.0.0.1:8080
+    TOKEN=$(curl -s $S/join --json '{"name":"ann","password":"a long password"}' | sed 's/.*"token":"\([^"]*\)".*/\1/')
+    api() { curl -s -H "Authorization: Bearer $TOKEN" "$@"; echo; }
+    G=$S/games/$(api -X POST $S/games | cut -d'"' -f4)
+
+    api $G/queue --json '{"measurements":[{"part":1,"feature":"bore","gauge":"micrometer"},
+                                          {"part":7,"feature":"diameter","gauge":"micrometer"}]}'
+    api -X POST $G/queue/run
+    api $G/parts/13/rework --json '{"feature":"thickness","depth":5}'
+    api $G/assemblies --json '{"design":"gatewing",
+      "parts":{"housing":1,"shaft":7,"left_spacer":13,"right_spacer":14}}'
+    api -X POST $G/assemblies/1/ship
+    api -X POST $G/parts/24/scrap
+    api -X POST $G/days/1/end
+
+## The game
+
+    |<---------------------- housing's span ---------------------->|
+    | left spacer |        shaft's length        | right spacer |  |  <- end play
+
+Sizes are whole micrometers. A hinge has two gaps, and fits if both are in its design's windows.
+**End play** is span − left spacer − length − right spacer, and **clearance** is bore − diameter.
+
+| Design | End play | Clearance | Good fit | Escaped fault |
+|-|-|-|-|-|
+| `gatewing` | 20 to 100 | 12 to 52 | +20 | −60 |
+| `larkspur` | 38 to 82 | 20 to 44 | +40 | −80 |
+| `stargazer` | 50 to 70 | 26 to 38 | +80 | −120 |
+
+Each morning brings 6 housings, 6 shafts, 12 spacers and a shift of 300 minutes. A day's parts tend
+to be off in the same direction.
+
+| Part | Feature | Nominal | Sound within | Delivered within |
+|-|-|-|-|-|
+| housing | `span` | 40,000 | ±24 | ±40 |
+| housing | `bore` | 8,032 | ±12 | ±20 |
+| shaft | `length` | 35,940 | ±24 | ±40 |
+| shaft | `diameter` | 8,000 | ±12 | ±20 |
+| spacer | `thickness` | 2,000 | ±15 | ±25 |
+
+- **Measure.** Queue measurements, and then run the queue. Each reading narrows that size's *limits*.
+  A gauge is set up once for each run, so planning ahead saves time.
+
+  | Gauge | Off by at most | Minutes a reading | Minutes to set up |
+  |-|-|-|-|
+  | `caliper` | 12 | 2 | 5 |
+  | `micrometer` | 4 | 6 | 10 |
+  | `comparator` | 1 | 15 | 20 |
+
+- **Rework.** A cut takes 10 minutes, and removes the `depth` that you ask for (1 to 50) and up to 2
+  more. Spans and bores grow, and the rest shrink, so it can loosen a hinge but never tighten one.
+- **Pair.** An assembly is labeled `certain_to_fit`, `may_fit` or `cannot_fit`, from its parts' limits
+  alone. You may ship it whatever its label says. Pairing and taking apart take no time.
+- **End the day.** The report adds up the true sizes of all that you shipped, and lists good fits,
+  escaped faults and scrap. A sound part that you scrapped costs 10, and a faulty one nothing. Each
+  part that's still on the bench costs 2 for the night, even in an assembly.
+
+## Routes
+
+| Route | What it does |
+|-|-|
+| `POST /join`, `POST /login` | Take a `name` and `password`, and return a bearer `token` |
+| `POST /logout`, `DELETE /me` | End the session, or delete the account and its games |
+| `GET /handbook`, `GET /healthz` | The numbers above, and a health check. These need no token |
+| `POST /games`, `GET /games` | Start a game, or list yours with their scores |
+| `GET /games/:id`, `DELETE /games/:id` | Show the bench, or delete the game |
+| `POST /games/:id/queue`, `DELETE /games/:id/queue` | Add `measurements` to the queue, or empty it |
+| `POST /games/:id/queue/run` | Run the queue, and return its readings |
+| `POST /games/:id/parts/:part/rework` | Cut a `feature` by a `depth` |
+| `POST /games/:id/parts/:part/scrap` | Scrap a part |
+| `GET /games/:id/trial?housing=1&shaft=7&left_spacer=13&right_spacer=14` | Label those parts for every design, without pairing them |
+| `POST /games/:id/assemblies` | Pair `parts` for a `design` |
+| `DELETE /games/:id/assemblies/:number` | Take an assembly apart |
+| `POST /games/:id/assemblies/:number/ship` | Ship it |
+| `POST /games/:id/days/:day/end` | End that day, and return its report |
+| `GET /games/:id/days/:day/report` | Show a report again |
+
+A refusal is a 4xx such as `{"error":"out_of_time","message":"…"}`. To retry a move safely, send the
+same `idempotency-key` header each time.
+
+## What's proved, and what's tested
+
+Proved:
+- No move changes a true size except rework, which removes material from just the feature that was
+  named, by the depth that was asked for and at most 2 more.
+- A size's limits always contain its true value. A reading is as close as its gauge promises, and
+  narrows the limits to just the sizes that could have given it.
+- A hinge is labeled `certain_to_fit` exactly when every value within its limits would fit, and
+  `cannot_fit` only when none would. Its true sizes never contradict the label, and a paired part
+  can't be reworked.
+- No part is in two assemblies, or twice in one, and a scrapped part is in none. Shipping and
+  scrapping are never undone.
+- The overnight test passes a hinge exactly when its true sizes fit, and calls a part sound exactly
+  when they're within tolerance. A report is never rewritten.
+- A refused move changes nothing.
+
+Checked by the compiler: only the overnight test may call the function that returns a true size.
+
+Checked at run time, on every write: players change only their own games, and keep at most 100.
+
+Only tested: which moves are allowed, the bench's minutes, which hinges and parts go into a night's
+report, and the points, all against a plain model. So are the numbers in the tables above, that the
+queue measures what was asked for, what the routes send, that players can't see each other's games,
+and that acknowledged moves survive crashes, disk faults and races.
