@@ -13,7 +13,7 @@ data Measurement is Json { part: Int, feature: Text, gauge: Text }
 data Gauges is Json { minutes_free: Int, readings: List<json.RawJson> }
 data Trial is Json { labels: Map<Text, Text> }
 data Pairing is Json { housing: Int, shaft: Int, left_spacer: Int, right_spacer: Int }
-data Assembly is Json { number: Int }
+data Assembly is Json { number: Int, label: Text }
 
 data Report is Json { good_fits: List<json.RawJson>, escaped_faults: List<json.RawJson> }
 
@@ -62,6 +62,7 @@ fn ship_one(api: web.Client, id: Str) -> Bool {
         design = certain_design(api, id, parts) else continue
         body = json.object().put("design", design).put("parts", parts).finish()
         paired = api.post_json<Assembly>("/games/{id}/assemblies", body)
+        if paired.label != "certain_to_fit" { panic("an assembly and its trial disagree") }
         _ = api.post_json<Assembly>("/games/{id}/assemblies/{paired.number}/ship", no_body)
         return true
       }
