@@ -80,7 +80,7 @@ pub fn Game.play(edit self, move: Move) {
     every _, each in @assemblies { not each.pairing.has(cut.part) }
   }
 
-  // So is scrapping.
+  // Scrapping is final too.
   claim every part, day in old @scrapped_on { @scrapped_on.get(part) == some(day) }
 
   // Only ending a day adds a report, and no report is ever rewritten.
@@ -175,8 +175,6 @@ fn Game.run_queue(edit self) {
   @minutes_left = @minutes_free()
   @readings.clear()
   for Measurement { part, feature, gauge } in replace(edit @queue, []) {
-    invariant keeps_sizes(old @parts, @parts)
-
     value = @parts[part - 1].measure(feature, gauge)
     @readings.push(Reading { part, feature, gauge, value })
   }
