@@ -1,8 +1,8 @@
 // Which parts are paired with which.
 import json { Json }
 import ./designs { Design }
-import ./drawing { Feature }
-import ./hinge { Hinge, Link }
+import ./drawing { Feature, Limits }
+import ./hinge { Hinge, Label, Link, Sizes }
 import ./parts { Part }
 
 // The numbers of a hinge's parts.
@@ -61,6 +61,57 @@ fn link(all: [Part], number: Int, feature: Feature) -> Link {
 spec fn is_link(found: Link, all: [Part], number: Int, feature: Feature) -> Bool {
   found.part == number
     and found.dimension.feature == feature
-    and 1 <= number <= all.size
-    and all[number - 1].dimensions.has(found.dimension)
+    and parts.dimension_of(all, number, feature) == some(found.dimension)
+}
+
+// What follows is for claims. It goes straight from the parts' numbers to their sizes, so that it
+// doesn't depend on how the code builds a Hinge.
+pub spec fn Pairing.true_sizes(self, all: [Part]) -> Sizes {
+  Sizes {
+    span: parts.size_of(all, @housing, :span),
+    bore: parts.size_of(all, @housing, :bore),
+    length: parts.size_of(all, @shaft, :length),
+    diameter: parts.size_of(all, @shaft, :diameter),
+    left: parts.size_of(all, @left_spacer, :thickness),
+    right: parts.size_of(all, @right_spacer, :thickness),
+  }
+}
+
+spec fn Pairing.allows(self, all: [Part], sizes: Sizes) -> Bool {
+  could_be(all, @housing, :span, sizes.span)
+    and could_be(all, @housing, :bore, sizes.bore)
+    and could_be(all, @shaft, :length, sizes.length)
+    and could_be(all, @shaft, :diameter, sizes.diameter)
+    and could_be(all, @left_spacer, :thickness, sizes.left)
+    and could_be(all, @right_spacer, :thickness, sizes.right)
+}
+
+spec fn could_be(all: [Part], number: Int, feature: Feature, size: Int) -> Bool {
+  limits = parts.limits_of(all, number, feature)
+  limits.low <= size <= limits.high
+}
+
+pub spec fn Pairing.deserves(self, label: Label, all: [Part], design: Design) -> Bool {
+  all_fit = every sizes: Sizes {
+    if @allows(all, sizes) { sizes.fit(design) }
+  }
+
+  none_fit = every sizes: Sizes {
+    if @allows(all, sizes) { not sizes.fit(design) }
+  }
+
+  (label is :certain_to_fit) == all_fit and (label is :cannot_fit) == none_fit
+}
+
+pub spec fn Pairing.has_gaps(self, end_play: Limits, clearance: Limits, all: [Part]) -> Bool {
+  span = parts.limits_of(all, @housing, :span)
+  bore = parts.limits_of(all, @housing, :bore)
+  length = parts.limits_of(all, @shaft, :length)
+  diameter = parts.limits_of(all, @shaft, :diameter)
+  left = parts.limits_of(all, @left_spacer, :thickness)
+  right = parts.limits_of(all, @right_spacer, :thickness)
+  end_play.low == span.low - left.high - length.high - right.high
+    and end_play.high == span.high - left.low - length.low - right.low
+    and clearance.low == bore.low - diameter.high
+    and clearance.high == bore.high - diameter.low
 }

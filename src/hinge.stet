@@ -34,10 +34,8 @@ pub fn Hinge.label(self, design: Design) -> Label {
     if @allows(sizes) { sizes.fit(design) }
   }
 
-  claim if result is :cannot_fit {
-    every sizes: Sizes {
-      if @allows(sizes) { not sizes.fit(design) }
-    }
+  claim (result is :cannot_fit) == every sizes: Sizes {
+    if @allows(sizes) { not sizes.fit(design) }
   }
 
   // Whatever the limits say, a player who trusts the label is never let down.
@@ -46,6 +44,9 @@ pub fn Hinge.label(self, design: Design) -> Label {
 
   // If any sizes don't fit, then the tightest or the loosest don't.
   prove @allows(@tightest()) and @allows(@loosest())
+
+  // If any sizes fit, then these do.
+  prove @allows(@just_loose_enough(design))
 
   if Gap.all.all(gap => designs.window(design, gap).contains(@chain(gap).limits())) {
     :certain_to_fit
@@ -110,4 +111,19 @@ spec fn Hinge.loosest(self) -> Sizes {
     left: @left.dimension.limits.low,
     right: @right.dimension.limits.low,
   }
+}
+
+// Starts from the tightest sizes, and loosens one at a time until neither gap binds.
+spec fn Hinge.just_loose_enough(self, design: Design) -> Sizes {
+  (tight, loose) = (@tightest(), @loosest())
+  play = designs.window(design, :end_play).low
+  span = (play + tight.left + tight.length + tight.right).clamp(tight.span, loose.span)
+  length = (span - play - tight.left - tight.right).clamp(loose.length, tight.length)
+  left = (span - play - length - tight.right).clamp(loose.left, tight.left)
+  right = (span - play - length - left).clamp(loose.right, tight.right)
+
+  clearance = designs.window(design, :clearance).low
+  bore = (clearance + tight.diameter).clamp(tight.bore, loose.bore)
+  diameter = (bore - clearance).clamp(loose.diameter, tight.diameter)
+  Sizes { span, bore, length, diameter, left, right }
 }

@@ -1,7 +1,7 @@
 // Parts, and the supplier who delivers them.
 import ./chance
 import ./dimension { Depth, Dimension }
-import ./drawing { Feature, Kind }
+import ./drawing { Feature, Kind, Limits }
 import ./gauges { Gauge }
 import ./refusals { Refusal }
 
@@ -42,6 +42,21 @@ pub spec fn Part.is_cut_from(self, earlier: Part, feature: Feature, depth: Depth
     and every at in 0..@dimensions.size {
       at == cut or @dimensions[at].has_size_of(earlier.dimensions[at])
     }
+}
+
+// These three look up one feature of one of a game's parts, for claims.
+pub spec fn dimension_of(all: [Part], number: Int, feature: Feature) -> Dimension? {
+  if number < 1 or number > all.size { return none }
+  dimensions = all[number - 1].dimensions
+  dimensions[try dimensions.find_where(it => it.feature == feature)]
+}
+
+pub spec fn size_of(all: [Part], number: Int, feature: Feature) -> Int {
+  if dimension_of(all, number, feature) is some(found) { found.size() } else { 0 }
+}
+
+pub spec fn limits_of(all: [Part], number: Int, feature: Feature) -> Limits {
+  dimension_of(all, number, feature)?.limits else Limits { low: 0, high: 0 }
 }
 
 // One day's parts. They share a drift, so it can pay to keep a part for another day's lot.

@@ -10,7 +10,20 @@ import ./hinge { Label }
 
 pub data PartView is Json { number: Int, kind: Kind, limits: Map<Text, Limits>, assembly: Int? }
 
+// Each of the part's features is shown with its own limits, and nothing else is.
+pub spec fn PartView.is_true_of(self, game: Game) -> Bool {
+  1 <= @number <= game.parts.size
+    and every it in game.parts[@number - 1].dimensions { @limits.has(it.feature.name) }
+    and every name, limits in @limits {
+      any it in game.parts[@number - 1].dimensions {
+        name == it.feature.name and limits == it.limits
+      }
+    }
+}
+
 pub fn of_part(game: Game, number: Int) -> PartView {
+  claim result.number == number and result.is_true_of(game)
+
   part = game.parts[number - 1]
   limits = Map.of(part.dimensions, it => (Text(it.feature.name), it.limits))
   PartView { number, kind: part.kind, limits, assembly: game.assembly_with(number) }
@@ -26,7 +39,24 @@ pub data AssemblyView is Json {
   shipped_on: Int?,
 }
 
+pub spec fn AssemblyView.is_true_of(self, game: Game) -> Bool {
+  game.assemblies.get(@number) is some(own)
+    and (@design, @parts, @shipped_on) == (own.design, own.pairing, own.shipped_on)
+    and own.pairing.has_gaps(@end_play, @clearance, game.parts)
+    and own.pairing.deserves(@label, game.parts, own.design)
+}
+
 pub fn of_assembly(game: Game, number: Int) -> AssemblyView {
+  claim result.number == number and result.is_true_of(game)
+
+  // A player who trusts what they're shown is never let down.
+  spec truth = game.assemblies[number].pairing.true_sizes(game.parts)
+  claim if result.label is :certain_to_fit { truth.fit(result.design) }
+  claim result.end_play.low
+    <= truth.span - truth.left - truth.length - truth.right
+    <= result.end_play.high
+  claim result.clearance.low <= truth.bore - truth.diameter <= result.clearance.high
+
   found = game.assemblies.get(number) else panic("only an assembly that exists is shown")
   stacked = found.pairing.hinge(game.parts)
   AssemblyView {
@@ -42,7 +72,15 @@ pub fn of_assembly(game: Game, number: Int) -> AssemblyView {
 
 pub data TrialView is Json { end_play: Limits, clearance: Limits, labels: Map<Text, Label> }
 
+pub spec fn TrialView.is_true_of(self, game: Game, pairing: Pairing) -> Bool {
+  pairing.has_gaps(@end_play, @clearance, game.parts) and every design: Design {
+    @labels.get(design.name) is some(label) and pairing.deserves(label, game.parts, design)
+  }
+}
+
 pub fn of_trial(game: Game, pairing: Pairing) -> TrialView {
+  claim result.is_true_of(game, pairing)
+
   stacked = pairing.hinge(game.parts)
   TrialView {
     end_play: stacked.chain(:end_play).limits(),
@@ -69,7 +107,15 @@ pub data GameView is Json {
   assemblies: List<AssemblyView>,
 }
 
+pub spec fn GameView.is_true_of(self, game: Game) -> Bool {
+  @assemblies.map(it => it.number) == game.assemblies.keys()
+    and every it in @assemblies { it.is_true_of(game) }
+    and every it in @parts { it.is_true_of(game) }
+}
+
 pub fn of_game(id: Str, game: Game) -> GameView {
+  claim result.is_true_of(game)
+
   GameView {
     id,
     day: game.day,
