@@ -35,8 +35,18 @@ pub fn read_game(viewer: Viewer, stored: Private<Game>) -> Game? {
   stored.read(viewer.reader)
 }
 
+pub spec fn saved_game(state: State, viewer: Viewer, id: Str) -> Game? {
+  (try state.games.row(viewer.key(id))).read(viewer.reader)
+}
+
 // Someone else's game gets 404, as if it didn't exist.
 pub fn find_game(state: State, viewer: Viewer, id: Str) -> Game {
+  claim if saved_game(state, viewer, id) is some(saved) {
+    succeeds and identical(result, saved)
+  } else {
+    fails
+  }
+
   stored = error.found(state.games.get(viewer.key(id)))
   error.found(read_game(viewer, stored))
 }

@@ -71,6 +71,10 @@ pub fn Game.play(edit self, move: Move) {
     keeps_sizes(old @parts, @parts)
   }
 
+  claim if succeeds and move is :pair(design, pairing) {
+    @assemblies.get(@last_assembly) == some(Assembly { design, pairing })
+  }
+
   // Shipping is final, so its parts are never free again, and nor can they be reworked.
   claim every number, was in old @assemblies {
     if was.is_shipped() { @assemblies.get(number) == some(was) }

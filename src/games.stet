@@ -40,12 +40,22 @@ fn list(caller: SignedIn<Text>, request: Request) -> GameList {
 }
 
 fn show(caller: SignedIn<Text>, request: Request, id: Str) -> GameView {
+  claim if succeeds {
+    any access.find_game(_, _, asked) returned game { asked == id and result.is_true_of(game) }
+  }
+
   database.read(request, state => {
     views.of_game(id, access.find_game(state, access.viewer_for(caller), id))
   })
 }
 
 fn show_report(caller: SignedIn<Text>, request: Request, id: Str, day: Int) -> Report {
+  claim if succeeds {
+    any access.find_game(_, _, asked) returned game {
+      asked == id and result.day == day and game.reports.has(result)
+    }
+  }
+
   database.read(request, state => {
     game = access.find_game(state, access.viewer_for(caller), id)
     error.found(game.reports.first_where(it => it.day == day))
@@ -54,10 +64,24 @@ fn show_report(caller: SignedIn<Text>, request: Request, id: Str, day: Int) -> R
 
 data Trial is http.Query { housing: Int, shaft: Int, left_spacer: Int, right_spacer: Int }
 
+fn Trial.pairing(self) -> Pairing {
+  Pairing {
+    housing: @housing,
+    shaft: @shaft,
+    left_spacer: @left_spacer,
+    right_spacer: @right_spacer,
+  }
+}
+
 // Shows how some parts would fit without pairing them, even if they're in assemblies now.
 fn trial(caller: SignedIn<Text>, request: Request, id: Str, wanted: Trial) -> TrialView {
-  Trial { housing, shaft, left_spacer, right_spacer } = wanted
-  pairing = Pairing { housing, shaft, left_spacer, right_spacer }
+  claim if succeeds {
+    any access.find_game(_, _, asked) returned game {
+      asked == id and result.is_true_of(game, wanted.pairing())
+    }
+  }
+
+  pairing = wanted.pairing()
   database.read(request, state => {
     game = access.find_game(state, access.viewer_for(caller), id)
     game.check_pairing(pairing) catch refusal { fail refusal.as_error() }

@@ -3,9 +3,10 @@ import json
 import tasks
 import server/access_test { Customer }
 import server/request_search
-import server/scenarios { TestClient, anonymous, as_user, day, kill, start, wait }
+import server/scenarios { Reply, TestClient, anonymous, as_user, day, kill, start, wait }
 import server/two_worlds
 import ./assembly { Pairing }
+import ./drawing { Limits }
 
 fn with_server(scenario: fn()) { scenarios.run(main, scenario) }
 
@@ -117,6 +118,53 @@ test "an assembly shows its gaps' limits, and its parts leave when it ships" wit
     expect ann.post("{game}/assemblies/1/ship", "").int_at("shipped_on") == 1
     expect ann.get(game).int_at("parts.size") == 20
     expect ann.delete("{game}/assemblies/1").text_at("error") == "already_shipped"
+  })
+}
+
+// Works out a gap's limits from those that the bench shows for its parts, opening first.
+fn gap_on(bench: Reply, chain: [(Int, Str)]) -> Limits {
+  ends = chain.map(((part, feature)) => {
+    path = "parts.{part - 1}.limits.{feature}"
+    (bench.int_at("{path}.low"), bench.int_at("{path}.high"))
+  })
+
+  Limits { low: ends[0].0 - ends[1..].sum(it => it.1), high: ends[0].1 - ends[1..].sum(it => it.0) }
+}
+
+test "each route shows an assembly with the limits and the label of its own parts" with scenarios {
+  with_server(() => {
+    ann = sign_up("ann")
+    game = start_game(ann)
+
+    // Each of the second hinge's parts has limits of its own, and only a stargazer is ruled out.
+    for (part, feature, depth) in [
+      (2, "bore", 50),
+      (8, "length", 3),
+      (15, "thickness", 7),
+      (16, "thickness", 19),
+    ] {
+      cut = json.object().put("feature", feature).put("depth", depth).finish()
+      expect ann.post("{game}/parts/{part}/rework", cut).int_at("number") == part
+    }
+
+    _ = ann.post("{game}/assemblies", nth_hinge(0))
+    paired = ann.post("{game}/assemblies", nth_hinge(1).replace("gatewing", "stargazer"))
+    _ = ann.post("{game}/assemblies", nth_hinge(2))
+    bench = ann.get(game)
+    expect bench.json_at("assemblies.1") == paired.body
+    expect List.filled_by(3, at => bench.text_at("assemblies.{at}.label"))
+      == ["may_fit", "cannot_fit", "may_fit"]
+
+    end_play = gap_on(bench, [(2, "span"), (8, "length"), (15, "thickness"), (16, "thickness")])
+    clearance = gap_on(bench, [(2, "bore"), (8, "diameter")])
+    tried = ann.get("{game}/trial?housing=2&shaft=8&left_spacer=15&right_spacer=16")
+    shipped = ann.post("{game}/assemblies/2/ship", "")
+    for reply in [paired, tried, shipped] {
+      expect reply.json_at("end_play") == json.encode(end_play)
+      expect reply.json_at("clearance") == json.encode(clearance)
+    }
+
+    expect (shipped.int_at("number"), shipped.text_at("label")) == (2, "cannot_fit")
   })
 }
 

@@ -3,15 +3,15 @@ import json { Json }
 import server/http { Request, Response, SignedIn }
 import server/private_rows { Private }
 import server/verbs { Verbs }
-import ./access
+import ./access { Viewer }
 import ./assembly { Pairing }
 import ./designs { Design }
 import ./dimension { Depth }
 import ./drawing { Feature }
-import ./game { Cut, Game, Move }
+import ./game { Cut, Move }
 import ./gauges { Measurement }
-import ./state { database }
-import ./views
+import ./state { database, State }
+import ./views { MoveView }
 
 pub fn add_routes(edit router: http.Router<Text>) {
   router.write("POST /games/:id/queue", enqueue)
@@ -26,72 +26,74 @@ pub fn add_routes(edit router: http.Router<Text>) {
 }
 
 // The move is checked and saved in one change, so moves that arrive together take turns.
-fn play(
-  caller: SignedIn<Text>,
-  request: Request,
-  id: Str,
-  move: Move,
-  respond: fn(Game) -> Response,
-) -> Response {
+fn play(caller: SignedIn<Text>, request: Request, id: Str, move: Move) -> Response {
   database.write(request, caller, (state, tx) => {
-    viewer = access.writer_for(tx)
-    var game = access.find_game(state, viewer, id)
-    game.play(move) catch refusal { fail refusal.as_error() }
-    response = respond(game)
-    state.games.put(viewer.key(id), Private(tx.user_id, game))
-    response
+    respond(make_move(edit state, access.writer_for(tx), id, move))
   })
 }
 
-fn show_gauges(game: Game) -> Response { http.json_of(200, views.of_gauges(game)) }
+fn make_move(edit state: State, viewer: Viewer, id: Str, move: Move) -> MoveView {
+  // What's shown is true of the game as it's saved.
+  claim if succeeds {
+    access.saved_game(state, viewer, id) is some(saved) and result.is_true_of(saved, move)
+  }
+
+  var game = access.find_game(state, viewer, id)
+  game.play(move) catch refusal { fail refusal.as_error() }
+  view = views.of_move(game, move)
+  state.games.put(viewer.key(id), Private(viewer.player(), game))
+  view
+}
+
+fn respond(view: MoveView) -> Response {
+  match view {
+    :gauges(gauges) => http.json_of(200, gauges)
+    :part(part) => http.json_of(200, part)
+    :paired(paired) => http.json_of(201, paired)
+    :shipped(shipped) => http.json_of(200, shipped)
+    :report(report) => http.json_of(200, report)
+    :empty => http.empty(204)
+  }
+}
 
 data Measurements is Json { measurements: List<Measurement> }
 
 fn enqueue(caller: SignedIn<Text>, request: Request, id: Str, body: Measurements) -> Response {
-  play(caller, request, id, :enqueue(body.measurements), show_gauges)
+  play(caller, request, id, :enqueue(body.measurements))
 }
 
 fn clear_queue(caller: SignedIn<Text>, request: Request, id: Str) -> Response {
-  play(caller, request, id, :clear_queue, show_gauges)
+  play(caller, request, id, :clear_queue)
 }
 
 fn run_queue(caller: SignedIn<Text>, request: Request, id: Str) -> Response {
-  play(caller, request, id, :run_queue, show_gauges)
+  play(caller, request, id, :run_queue)
 }
 
 data Rework is Json { feature: Feature, depth: Depth }
 
 fn rework(caller: SignedIn<Text>, request: Request, id: Str, part: Int, body: Rework) -> Response {
-  cut = Cut { part, feature: body.feature, depth: body.depth }
-  play(caller, request, id, :rework(cut), game => http.json_of(200, views.of_part(game, part)))
+  play(caller, request, id, :rework(Cut { part, feature: body.feature, depth: body.depth }))
 }
 
 fn scrap(caller: SignedIn<Text>, request: Request, id: Str, part: Int) -> Response {
-  play(caller, request, id, :scrap(part), _ => http.empty(204))
+  play(caller, request, id, :scrap(part))
 }
 
 data NewAssembly is Json { design: Design, parts: Pairing }
 
 fn pair(caller: SignedIn<Text>, request: Request, id: Str, body: NewAssembly) -> Response {
-  play(caller, request, id, :pair(body.design, body.parts), game => {
-    http.json_of(201, views.of_assembly(game, game.last_assembly))
-  })
+  play(caller, request, id, :pair(body.design, body.parts))
 }
 
 fn take_apart(caller: SignedIn<Text>, request: Request, id: Str, number: Int) -> Response {
-  play(caller, request, id, :take_apart(number), _ => http.empty(204))
+  play(caller, request, id, :take_apart(number))
 }
 
 fn ship(caller: SignedIn<Text>, request: Request, id: Str, number: Int) -> Response {
-  play(
-    caller,
-    request,
-    id,
-    :ship(number),
-    game => http.json_of(200, views.of_assembly(game, number)),
-  )
+  play(caller, request, id, :ship(number))
 }
 
 fn end_day(caller: SignedIn<Text>, request: Request, id: Str, day: Int) -> Response {
-  play(caller, request, id, :end_day(day), game => http.json_of(200, game.reports[day - 1]))
+  play(caller, request, id, :end_day(day))
 }

@@ -1,14 +1,16 @@
 // What a player is shown. Replies have types of their own, so that nothing stored is sent by
-// accident.
+// accident. Those with limits or a label have private fields, so that a route can't alter them.
 import json { Json }
 import ./assembly { Pairing }
 import ./designs { Design }
 import ./drawing { Kind, Limits }
-import ./game { Game }
+import ./game { Game, Move }
 import ./gauges { Measurement, Reading }
 import ./hinge { Label }
+import ./overnight { Report }
 
-pub data PartView is Json { number: Int, kind: Kind, limits: Map<Text, Limits>, assembly: Int? }
+pub type PartView { number: Int, kind: Kind, limits: Map<Text, Limits>, assembly: Int? }
+pub PartView is Json
 
 // Each of the part's features is shown with its own limits, and nothing else is.
 pub spec fn PartView.is_true_of(self, game: Game) -> Bool {
@@ -29,7 +31,7 @@ pub fn of_part(game: Game, number: Int) -> PartView {
   PartView { number, kind: part.kind, limits, assembly: game.assembly_with(number) }
 }
 
-pub data AssemblyView is Json {
+pub type AssemblyView {
   number: Int,
   design: Design,
   parts: Pairing,
@@ -38,6 +40,8 @@ pub data AssemblyView is Json {
   label: Label,
   shipped_on: Int?,
 }
+
+pub AssemblyView is Json
 
 pub spec fn AssemblyView.is_true_of(self, game: Game) -> Bool {
   game.assemblies.get(@number) is some(own)
@@ -70,7 +74,8 @@ pub fn of_assembly(game: Game, number: Int) -> AssemblyView {
   }
 }
 
-pub data TrialView is Json { end_play: Limits, clearance: Limits, labels: Map<Text, Label> }
+pub type TrialView { end_play: Limits, clearance: Limits, labels: Map<Text, Label> }
+pub TrialView is Json
 
 pub spec fn TrialView.is_true_of(self, game: Game, pairing: Pairing) -> Bool {
   pairing.has_gaps(@end_play, @clearance, game.parts) and every design: Design {
@@ -126,6 +131,39 @@ pub fn of_game(id: Str, game: Game) -> GameView {
     readings: game.readings,
     parts: game.parts_on_bench().map(number => of_part(game, number)),
     assemblies: game.assemblies.map((number, _) => of_assembly(game, number)),
+  }
+}
+
+pub type MoveView =
+  | gauges(GaugesView)
+  | part(PartView)
+  | paired(AssemblyView)
+  | shipped(AssemblyView)
+  | report(Report)
+  | empty
+
+pub spec fn MoveView.is_true_of(self, game: Game, move: Move) -> Bool {
+  match move {
+    :enqueue(_) | :clear_queue | :run_queue =>
+      self is :gauges(it) and it.queue == game.queue and it.readings == game.readings
+    :rework(cut) => self is :part(it) and it.number == cut.part and it.is_true_of(game)
+    :pair(design, pairing) =>
+      self is :paired(it) and it.design == design and it.parts == pairing and it.is_true_of(game)
+    :ship(number) => self is :shipped(it) and it.number == number and it.is_true_of(game)
+    :end_day(day) => self is :report(it) and game.reports.get(day - 1) == some(it)
+    :take_apart(_) | :scrap(_) => self is :empty
+  }
+}
+
+// `game` is as the move left it.
+pub fn of_move(game: Game, move: Move) -> MoveView {
+  match move {
+    :enqueue(_) | :clear_queue | :run_queue => :gauges(of_gauges(game))
+    :rework(cut) => :part(of_part(game, cut.part))
+    :pair(_, _) => :paired(of_assembly(game, game.last_assembly))
+    :ship(number) => :shipped(of_assembly(game, number))
+    :end_day(day) => :report(game.reports[day - 1])
+    :take_apart(_) | :scrap(_) => :empty
   }
 }
 
