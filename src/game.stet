@@ -8,6 +8,7 @@ import ./gauges { Measurement, Reading }
 import ./overnight { Report, TestedHinge, TestedPart }
 import ./parts { Part }
 import ./refusals { Refusal }
+import ./truth
 
 pub const last_day = 5
 pub const shift_minutes = 300
@@ -233,7 +234,7 @@ fn Game.scrap(edit self, part: Int) {
 fn Game.end_day(edit self, day: Int) {
   if day != @day { fail Refusal.not_today }
   @run_queue()
-  @reports.push(overnight.report(day, @test_shipments(), @test_scrap(), @parts_on_bench().size))
+  @reports.push(@tonights_report())
   if day == last_day {
     @minutes_left = 0
   } else {
@@ -243,7 +244,19 @@ fn Game.end_day(edit self, day: Int) {
   }
 }
 
+fn Game.tonights_report(self) -> Report {
+  claim result.day == @day and truth.is_true_report(result, self)
+
+  overnight.report(@day, @test_shipments(), @test_scrap(), @parts_on_bench().size)
+}
+
 fn Game.test_shipments(self) -> List<TestedHinge> {
+  claim every it in result { truth.is_true_hinge(it, self, it.is_good()) }
+  claim every number: Int {
+    result.count(it => it.assembly == number)
+      == Int(@assemblies.get(number)?.shipped_on == some(@day))
+  }
+
   @assemblies.filter_map((number, each) => {
     if each.shipped_on != some(@day) { return none }
     overnight.test_hinge(number, each.pairing.hinge(@parts), each.design)
@@ -251,6 +264,11 @@ fn Game.test_shipments(self) -> List<TestedHinge> {
 }
 
 fn Game.test_scrap(self) -> List<TestedPart> {
+  claim every it in result { truth.is_true_part(it, @parts, it.is_sound()) }
+  claim every number: Int {
+    result.count(it => it.part == number) == Int(@scrapped_on.get(number) == some(@day))
+  }
+
   @scrapped_on.filter_map((number, day) => {
     if day != @day { return none }
     overnight.test_part(number, @parts[number - 1])

@@ -54,7 +54,7 @@ pub fn test_hinge(number: Int, stacked: Hinge, design: Design) -> TestedHinge {
   TestedHinge { assembly: number, design, label: stacked.label(design), gaps: copy gaps[..] }
 }
 
-fn TestedHinge.is_good(self) -> Bool { @gaps.all(it => it.verdict is :fits) }
+pub fn TestedHinge.is_good(self) -> Bool { @gaps.all(it => it.verdict is :fits) }
 
 pub data TestedSize { feature: Feature, size: Int, sound: Limits }
 pub data TestedPart { part: Int, kind: Kind, sizes: List<TestedSize> }
@@ -71,7 +71,7 @@ pub fn test_part(number: Int, part: Part) -> TestedPart {
   TestedPart { part: number, kind: part.kind, sizes }
 }
 
-fn TestedPart.is_sound(self) -> Bool { @sizes.all(it => it.sound.has(it.size)) }
+pub fn TestedPart.is_sound(self) -> Bool { @sizes.all(it => it.sound.has(it.size)) }
 
 // A report is saved as it was written, so a later change to the prices doesn't alter old scores.
 pub data Report {
