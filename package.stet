@@ -7,4 +7,6 @@ limits src/main.stet
   // `including` lets an operator link a subfolder to another disk, which they name in MORE_DATA.
   may edit ($DATA or data) including $MORE_DATA
   // True sizes reach a player only through a gauge or the overnight report.
-  only src/overnight may use src/dimension.Dimension.true_size
+  only src/overnight, src/history may use src/dimension.Dimension.true_size
+  only src/state may use src/history.stet
+  nobody may use saved_state.Tx.skip_proof

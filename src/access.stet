@@ -29,7 +29,7 @@ pub fn Viewer.player(self) -> Str { @reader.owner }
 pub fn Viewer.key(self, id: Str) -> (Text, Text) { (@player(), id) }
 
 // Returns none if the game is someone else's.
-pub fn read_game(viewer: Viewer, stored: Private<Game>) -> Game? {
+pub fn read_game(viewer: Viewer, stored: Private<Game>) -> read Game? {
   claim if result is not none { stored.owner == viewer.reader.owner }
 
   stored.read(viewer.reader)

@@ -5,6 +5,7 @@ import ./designs { Design }
 import ./dimension { Depth }
 import ./drawing { Feature }
 import ./gauges { Measurement, Reading }
+import ./history
 import ./overnight { Report, TestedHinge, TestedPart }
 import ./parts { Part }
 import ./refusals { Refusal }
@@ -64,6 +65,9 @@ pub type Move =
 // Makes the move, or fails with a Refusal and changes nothing.
 pub fn Game.play(edit self, move: Move) {
   claim if fails { identical(self, old self) }
+
+  // The store accepts the game that any move leaves.
+  claim history.can_follow(old self, self)
 
   // True sizes change only through rework, which only removes material.
   claim if succeeds and move is :rework(cut) {

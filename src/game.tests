@@ -216,3 +216,64 @@ test "a paired part can't be scrapped" {
   game.play(pairing_of(1, 2, 3, 4))
   expect game.play(:scrap(each(1..=4))) fails :part_in_use
 }
+
+// The rest are changes that no move makes. They're here, and not beside history.stet, since only
+// this module can forge a Game.
+
+// Assembly 1 (parts 1 to 4) has shipped, assembly 2 (parts 5 to 8) hasn't, part 9 is scrapped, and
+// part 10 is a loose shaft. Some of the shift has been spent.
+fn game_on_second_day() -> Game {
+  var game = perfect_game()
+  game.parts += perfect_game().parts + perfect_game().parts
+  for move in [pairing_of(1, 2, 3, 4), pairing_of(5, 6, 7, 8), :ship(1), :scrap(9), :end_day(1)] {
+    game.play(move)
+  }
+
+  game.play(cutting(12, :thickness, 1))
+  game
+}
+
+fn can_become(forge: fn(edit Game)) -> Bool {
+  before = game_on_second_day()
+  var after = copy before
+  forge(edit after)
+  history.can_follow(before, after)
+}
+
+fn Game.forge_rework(edit self, number: Int, deviations: [Int]) {
+  @parts[number - 1] = part_with(@parts[number - 1].kind, deviations)
+  @minutes_left -= rework_minutes
+}
+
+test "a saved part changes only if it's loose, loses material and costs a rework" {
+  expect can_become(game => game.forge_rework(10, [-1, 0]))
+  expect not can_become(game => game.parts[9] = part_with(:shaft, [-1, 0]))
+  expect not can_become(game => game.forge_rework(10, [-1, 1]))
+  expect not can_become(game => game.forge_rework(each(1, 5, 9), [1, 0]))
+  expect not can_become(game => game.parts[9].kind = :housing)
+  expect not can_become(game => game.parts.push(part_with(:spacer, [0])))
+}
+
+test "a saved assembly keeps its design and its parts, and can only ship today" {
+  expect can_become(game => game.assemblies[2].shipped_on = 2)
+  expect not can_become(game => game.assemblies[2].shipped_on = each(1, 3))
+  expect not can_become(game => game.assemblies[1].shipped_on = each(none, some(2)))
+  expect not can_become(game => game.assemblies.retain((number, _) => number != 1))
+  expect not can_become(game => game.assemblies[2].design = :stargazer)
+  expect not can_become(game => game.assemblies[2].pairing.shaft = 10)
+  expect not can_become(game => game.last_assembly -= 1)
+}
+
+test "a saved part can only be scrapped today" {
+  expect can_become(game => game.scrapped_on[10] = 2)
+  expect not can_become(game => game.scrapped_on[10] = each(1, 3))
+  expect not can_become(game => game.scrapped_on[9] = 2)
+}
+
+test "a saved report isn't rewritten, and a day doesn't pass without one" {
+  expect not can_become(game => game.reports[0].points += 1)
+  expect not can_become(game => game.reports.clear())
+  expect not can_become(game => game.reports.push(game.reports[0]))
+  expect not can_become(game => game.day += 1)
+  expect not can_become(game => game.minutes_left += 1)
+}

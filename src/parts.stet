@@ -22,7 +22,8 @@ pub fn Part.measure(edit self, feature: Feature, gauge: Gauge) -> Int {
 }
 
 pub spec fn Part.has_sizes_of(self, earlier: Part) -> Bool {
-  @dimensions.size == earlier.dimensions.size
+  @kind == earlier.kind
+    and @dimensions.size == earlier.dimensions.size
     and every at in 0..@dimensions.size { @dimensions[at].has_size_of(earlier.dimensions[at]) }
 }
 
@@ -35,7 +36,8 @@ pub fn Part.cut(edit self, feature: Feature, depth: Depth) {
 
 // One size lost material, and it was the feature's. The others are as they were.
 pub spec fn Part.is_cut_from(self, earlier: Part, feature: Feature, depth: Depth) -> Bool {
-  @dimensions.size == earlier.dimensions.size
+  @kind == earlier.kind
+    and @dimensions.size == earlier.dimensions.size
     and earlier.find(feature) is some(cut)
     and earlier.dimensions[cut].feature == feature
     and @dimensions[cut].is_cut_from(earlier.dimensions[cut], depth)

@@ -2,7 +2,9 @@
 import server/private_rows { Private }
 import server/saved_state { Tx }
 import server/store
+import ./access { Viewer }
 import ./game { Game }
+import ./history
 
 const max_games = 100
 
@@ -18,6 +20,13 @@ pub fn State.remove_member(edit self, edit tx: Tx, _member_id: Str) {
   _ = @games.remove_range(:under(tx.user_id))
 }
 
+// A game may always be deleted.
+fn is_same_game(player: Viewer, was: Private<Game>?, now: Private<Game>?) -> Bool {
+  after = access.read_game(player, now else return true) else return false
+  stored = was else return history.is_unplayed(after)
+  history.can_follow(access.read_game(player, stored) else return false, after)
+}
+
 pub State is saved_state.Stored {
   keeps_members = true
 
@@ -25,11 +34,18 @@ pub State is saved_state.Stored {
     State { games } = after  // A new table won't compile until it's listed here.
 
     only_own_games = games.all_changes(before.games, ((owner, _), _, _) => owner == tx.user_id)
-    tx.guard_rule("a player can change only their own games", only_own_games)
+    kept_only_own_games = tx.keeps_rule("a player can change only their own games", only_own_games)
+    proved require kept_only_own_games
 
     // A game's owner decides who can read it.
     true_owner = games.all_new_values(before.games, row => row.owner, id => id == tx.user_id)
-    tx.guard_rule("a game belongs to the player who started it", true_owner)
+    kept_true_owner = tx.keeps_rule("a game belongs to the player who started it", true_owner)
+    proved require kept_true_owner
+
+    player = access.writer_for(tx)
+    same_game = games.all_changes(before.games, (_, was, now) => is_same_game(player, was, now))
+    kept_same_game = tx.keeps_rule("a game starts unplayed, and is never replaced", same_game)
+    proved require kept_same_game
 
     tx.guard_rule(
       "a player's games are within the quota",
