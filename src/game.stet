@@ -47,7 +47,11 @@ pub type Game {
 
 pub Game is store.Row
 
-pub fn Game.new() -> Game { Game { parts: parts.new_lot() } }
+pub fn Game.new() -> Game {
+  claim truth.has_true_reports(result)
+
+  Game { parts: parts.new_lot() }
+}
 
 pub data Cut { part: Int, feature: Feature, depth: Depth }
 
@@ -97,6 +101,19 @@ pub fn Game.play(edit self, move: Move) {
     @reports.size == old @reports.size + 1 and @reports[..old @reports.size] == old @reports
   } else {
     @reports == old @reports
+  }
+
+  // What's shipped or scrapped is dated today, and so goes into tonight's report and no other.
+  claim if succeeds and move is :ship(number) { @assemblies.get(number)?.shipped_on == some(@day) }
+  claim if succeeds and move is :scrap(part) { @scrapped_on.get(part) == some(@day) }
+  claim if succeeds and move is :end_day(day) {
+    @reports.last() is some(report)
+      and report.day == day == old @day
+      and truth.is_true_report(report, self)
+  }
+
+  claim if truth.has_true_reports(old self) { truth.has_true_reports(self) } by {
+    truth.reports_stay_true(old self, self)
   }
 
   if @is_over() { fail Refusal.game_over }
@@ -236,6 +253,17 @@ fn Game.scrap(edit self, part: Int) {
 
 // The player names the day, so that a request that's sent twice can't end two.
 fn Game.end_day(edit self, day: Int) {
+  proved require not @is_over()
+  claim if fails { identical(self, old self) }
+  claim history.can_follow(old self, self) and keeps_sizes(old @parts, @parts)
+  claim identical((@assemblies, @scrapped_on), old (@assemblies, @scrapped_on))
+  claim if succeeds { @reports.size == old @reports.size + 1 }
+  claim if succeeds {
+    @reports.last() is some(report)
+      and report.day == day == old @day
+      and truth.is_true_report(report, self)
+  }
+
   if day != @day { fail Refusal.not_today }
   @run_queue()
   @reports.push(@tonights_report())

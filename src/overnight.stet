@@ -4,6 +4,7 @@ import ./designs { Design, Gap }
 import ./drawing { Feature, Kind, Limits }
 import ./hinge { Hinge, Label, Link }
 import ./parts { Part }
+import ./truth
 
 // Each part that's still on the bench costs this for the night.
 pub const storage_cost = 2
@@ -92,6 +93,14 @@ pub fn report(
   scrapped: [TestedPart],
   parts_stored: Int,
 ) -> Report {
+  claim every number: Int {
+    truth.times_shipped(result, number) == shipped.count(it => it.assembly == number)
+  }
+
+  claim every number: Int {
+    truth.times_scrapped(result, number) == scrapped.count(it => it.part == number)
+  }
+
   good_fits = shipped.filter(it => it.is_good())
   escaped_faults = shipped.filter(it => not it.is_good())
   needlessly_scrapped = scrapped.filter(it => it.is_sound())

@@ -5,6 +5,7 @@ import server/store
 import ./access { Viewer }
 import ./game { Game }
 import ./history
+import ./truth
 
 const max_games = 100
 
@@ -27,6 +28,16 @@ fn is_same_game(player: Viewer, was: Private<Game>?, now: Private<Game>?) -> Boo
   history.can_follow(access.read_game(player, stored) else return false, after)
 }
 
+spec fn State.has_true_reports(self) -> Bool {
+  every key: (Text, Text) {
+    if @games.row(key) is some(stored) {
+      stored.read(private_rows.read_as(stored.owner)) is some(game) and truth.has_true_reports(game)
+    }
+  }
+}
+
+pub proof fn new_state_has_true_reports() { claim State {}.has_true_reports() }
+
 pub State is saved_state.Stored {
   keeps_members = true
 
@@ -46,6 +57,11 @@ pub State is saved_state.Stored {
     same_game = games.all_changes(before.games, (_, was, now) => is_same_game(player, was, now))
     kept_same_game = tx.keeps_rule("a game starts unplayed, and is never replaced", same_game)
     proved require kept_same_game
+
+    // This is only proved, and never runs, so that a write needn't go through the reports.
+    if not tx.skips_proof {
+      proved require if before.has_true_reports() { after.has_true_reports() }
+    }
 
     tx.guard_rule(
       "a player's games are within the quota",

@@ -3,46 +3,63 @@
 import ./assembly { Assembly }
 import ./designs { Design, Gap }
 import ./drawing { Feature }
-import ./game { Game }
+import ./game { Day, Game, last_day }
 import ./hinge { Sizes }
+import ./history
 import ./overnight { Contact, Report, TestedGap, TestedHinge, TestedPart }
 import ./parts { Part }
+
+// Each day that has ended has one report, which is still true, and nothing has left the bench on a
+// day that's yet to come. So all that left before today is in just one report, that of its day.
+pub spec fn has_true_reports(game: Game) -> Bool {
+  opaque
+  (game.reports.size == game.day - 1 or game.reports.size == game.day == last_day)
+    and every at, report in game.reports { report.day == at + 1 and is_true_report(report, game) }
+    and every _, it in game.assemblies {
+      if it.shipped_on is some(day) { 1 <= day <= game.day }
+    }
+    and every _, day in game.scrapped_on { day <= game.day }
+}
 
 // The report lists all that was shipped or scrapped on its day, once, and nothing else. Each is in
 // the right list, with its true sizes.
 pub spec fn is_true_report(report: Report, game: Game) -> Bool {
-  lists_each_shipment_once(report, game)
-    and lists_each_scrap_once(report, game)
+  opaque
+  every number: Int {
+    times_shipped(report, number)
+      == Int(game.assemblies.get(number)?.shipped_on == some(report.day))
+  }
+    and every number: Int {
+      times_scrapped(report, number)
+        == Int(game.scrapped_on.get(number) is some(day) and day == report.day)
+    }
     and every it in report.good_fits { is_true_hinge(it, game, fits: true) }
     and every it in report.escaped_faults { is_true_hinge(it, game, fits: false) }
     and every it in report.needlessly_scrapped { is_true_part(it, game.parts, is_sound: true) }
     and every it in report.rightly_scrapped { is_true_part(it, game.parts, is_sound: false) }
 }
 
-spec fn lists_each_shipment_once(report: Report, game: Game) -> Bool {
-  every number: Int {
-    report.good_fits.count(it => it.assembly == number)
-        + report.escaped_faults.count(it => it.assembly == number)
-      == Int(game.assemblies.get(number)?.shipped_on == some(report.day))
-  }
+pub spec fn times_shipped(report: Report, number: Int) -> Int {
+  report.good_fits.count(it => it.assembly == number)
+    + report.escaped_faults.count(it => it.assembly == number)
 }
 
-spec fn lists_each_scrap_once(report: Report, game: Game) -> Bool {
-  every number: Int {
-    report.needlessly_scrapped.count(it => it.part == number)
-        + report.rightly_scrapped.count(it => it.part == number)
-      == Int(game.scrapped_on.get(number) is some(day) and day == report.day)
-  }
+pub spec fn times_scrapped(report: Report, number: Int) -> Int {
+  report.needlessly_scrapped.count(it => it.part == number)
+    + report.rightly_scrapped.count(it => it.part == number)
 }
 
 pub spec fn is_true_hinge(tested: TestedHinge, game: Game, fits: Bool) -> Bool {
+  opaque
   game.assemblies.get(tested.assembly) is some(shipped)
     and shipped.is_shipped()
+    and every number in shipped.pairing.numbers() { 1 <= number <= game.parts.size }
     and shows_sizes(tested, shipped, shipped.pairing.true_sizes(game.parts))
     and shipped.pairing.true_sizes(game.parts).fit(shipped.design) == fits
+    and (fits or tested.label is not :certain_to_fit)
 }
 
-pub spec fn shows_sizes(tested: TestedHinge, shipped: Assembly, sizes: Sizes) -> Bool {
+spec fn shows_sizes(tested: TestedHinge, shipped: Assembly, sizes: Sizes) -> Bool {
   own = shipped.pairing
   tested.design == shipped.design
     and tested.gaps is [play, clearance]
@@ -89,4 +106,69 @@ pub spec fn is_true_part(tested: TestedPart, all: [Part], is_sound: Bool) -> Boo
     and is_sound == every it in part.dimensions {
       (it.size() - it.feature.nominal).abs() <= it.feature.tolerance
     }
+}
+
+// Once its day has ended, an assembly that shipped is in that day's report, once, and in no other.
+pub proof fn shipment_is_reported_once(game: Game, number: Int, day: Int) {
+  require has_true_reports(game) and game.assemblies.get(number)?.shipped_on == some(day)
+  require day < game.day or game.is_over()
+  claim 1 <= day <= game.reports.size
+  claim every at, report in game.reports { times_shipped(report, number) == Int(at + 1 == day) }
+}
+
+// The same goes for a part that was scrapped.
+pub proof fn scrap_is_reported_once(game: Game, number: Int, day: Day) {
+  require has_true_reports(game) and game.scrapped_on.get(number) == some(day)
+  require day < game.day or game.is_over()
+  claim day <= game.reports.size
+  claim every at, report in game.reports { times_scrapped(report, number) == Int(at + 1 == day) }
+}
+
+// Nothing that a saved game may turn into makes its old reports false.
+pub proof fn reports_stay_true(before: Game, after: Game) {
+  require history.can_follow(before, after) and has_true_reports(before)
+  require if after.reports.size > before.reports.size {
+    not before.is_over()
+      and after.reports[before.reports.size].day == before.day
+      and is_true_report(after.reports[before.reports.size], after)
+  }
+
+  claim has_true_reports(after)
+
+  prove every report in before.reports { is_true_report(report, after) } by {
+    report_stays_true(report, before, after)
+  }
+}
+
+proof fn report_stays_true(report: Report, before: Game, after: Game) {
+  require history.can_follow(before, after) and is_true_report(report, before)
+  require report.day < before.day or before.is_over()
+  claim is_true_report(report, after)
+
+  prove every it in report.good_fits { is_true_hinge(it, after, fits: true) } by {
+    hinge_stays_true(it, before, after, true)
+  }
+
+  prove every it in report.escaped_faults { is_true_hinge(it, after, fits: false) } by {
+    hinge_stays_true(it, before, after, false)
+  }
+}
+
+proof fn hinge_stays_true(tested: TestedHinge, before: Game, after: Game, fits: Bool) {
+  require history.can_follow(before, after) and is_true_hinge(tested, before, fits)
+  claim is_true_hinge(tested, after, fits)
+
+  shipped = before.assemblies[tested.assembly].pairing
+  size_stays(before, after, tested.assembly, shipped.housing, :span)
+  size_stays(before, after, tested.assembly, shipped.housing, :bore)
+  size_stays(before, after, tested.assembly, shipped.shaft, :length)
+  size_stays(before, after, tested.assembly, shipped.shaft, :diameter)
+  size_stays(before, after, tested.assembly, shipped.left_spacer, :thickness)
+  size_stays(before, after, tested.assembly, shipped.right_spacer, :thickness)
+}
+
+proof fn size_stays(before: Game, after: Game, assembly: Int, part: Int, feature: Feature) {
+  require history.can_follow(before, after) and 1 <= part <= before.parts.size
+  require before.assemblies.get(assembly) is some(it) and it.pairing.has(part)
+  claim parts.size_of(after.parts, part, feature) == parts.size_of(before.parts, part, feature)
 }
