@@ -82,8 +82,20 @@ fn limits_after_cut(feature: Feature, limits: Limits, depth: Depth) -> Limits {
   }
 }
 
+// Some size within the limits could be outside the allowance once it's cut.
+pub spec fn is_too_deep(feature: Feature, limits: Limits, depth: Depth) -> Bool {
+  (low, high) = (limits.low - feature.nominal, limits.high - feature.nominal)
+  match feature {
+    :span | :bore =>
+      low + depth < -rework_allowance or high + depth + max_overcut > rework_allowance
+    :length | :diameter | :thickness =>
+      low - depth - max_overcut < -rework_allowance or high - depth > rework_allowance
+  }
+}
+
 // Only the limits decide whether a cut is allowed, so a refusal gives nothing away.
 pub fn Dimension.cut(edit self, depth: Depth) {
+  claim if is_too_deep(@feature, old @limits, depth) { fails Refusal.too_deep } else { succeeds }
   claim if succeeds { @is_cut_from(old self, depth) } else { identical(self, old self) }
   claim if succeeds { @limits == limits_after_cut(@feature, old @limits, depth) }
 

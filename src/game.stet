@@ -9,6 +9,7 @@ import ./history
 import ./overnight { Report, TestedHinge, TestedPart }
 import ./parts { Part }
 import ./refusals { Refusal }
+import ./rulebook
 import ./truth
 
 pub const last_day = 5
@@ -68,6 +69,12 @@ pub type Move =
 
 // Makes the move, or fails with a Refusal and changes nothing.
 pub fn Game.play(edit self, move: Move) {
+  claim if fails why {
+    rulebook.refusal_of(old self, move) == some(why)
+  } else {
+    rulebook.refusal_of(old self, move) is none
+  }
+
   claim if fails { identical(self, old self) }
 
   // The store accepts the game that any move leaves.
@@ -153,6 +160,8 @@ pub fn Game.minutes_free(self) -> Int { @minutes_left - gauges.minutes_to_run(@q
 
 // A part is on the bench from its delivery until it ships or is scrapped.
 pub fn Game.is_on_bench(self, part: Int) -> Bool {
+  claim result == rulebook.is_on_bench(self, part)
+
   1 <= part <= @parts.size
     and not @scrapped_on.has(part)
     and not @assemblies.any((_, it) => it.is_shipped() and it.pairing.has(part))
@@ -178,11 +187,25 @@ pub fn Game.assembly_with(self, part: Int) -> Int? {
 }
 
 fn Game.check_loose(self, part: Int) {
+  claim if fails why {
+    rulebook.of_loose_part(self, part) == some(why)
+  } else {
+    rulebook.of_loose_part(self, part) is none
+  }
+
   _ = @part_on_bench(part)
   if @assembly_with(part) is not none { fail Refusal.part_in_use }
 }
 
 fn Game.enqueue(edit self, measurements: [Measurement]) {
+  claim if fails why {
+    rulebook.of_enqueue(old self, measurements) == some(why)
+  } else {
+    rulebook.of_enqueue(old self, measurements) is none
+  }
+
+  claim if succeeds { @queue == old @queue + measurements } else { identical(self, old self) }
+
   for wanted in measurements {
     if @part_on_bench(wanted.part).find(wanted.feature) is none { fail Refusal.no_such_feature }
   }
@@ -195,7 +218,8 @@ fn Game.enqueue(edit self, measurements: [Measurement]) {
 
 // An empty queue leaves the last readings in place, so a repeated request doesn't lose them.
 fn Game.run_queue(edit self) {
-  claim keeps_sizes(old @parts, @parts)
+  claim keeps_sizes(old @parts, @parts) and @parts.size == old @parts.size
+  claim @minutes_left == old @minutes_left - rulebook.minutes_for(old @queue) <= old @minutes_left
 
   if @queue.is_empty() { return }
   @minutes_left = @minutes_free()
@@ -207,6 +231,12 @@ fn Game.run_queue(edit self) {
 }
 
 fn Game.rework(edit self, cut: Cut) {
+  claim if fails why {
+    rulebook.of_rework(old self, cut) == some(why)
+  } else {
+    rulebook.of_rework(old self, cut) is none
+  }
+
   @check_loose(cut.part)
   if @minutes_free() < rework_minutes { fail Refusal.out_of_time }
   @parts[cut.part - 1].cut(cut.feature, cut.depth)
@@ -215,6 +245,12 @@ fn Game.rework(edit self, cut: Cut) {
 
 // Fails unless the parts are on the bench and would make a hinge.
 pub fn Game.check_pairing(self, pairing: Pairing) {
+  claim if fails why {
+    rulebook.of_trial(self, pairing) == some(why)
+  } else {
+    rulebook.of_trial(self, pairing) is none
+  }
+
   kinds = pairing.numbers().map(number => @part_on_bench(number).kind)
   if kinds != [:housing, :shaft, :spacer, :spacer] or not pairing.is_four_parts() {
     fail Refusal.wrong_parts
@@ -222,6 +258,12 @@ pub fn Game.check_pairing(self, pairing: Pairing) {
 }
 
 fn Game.pair(edit self, design: Design, pairing: Pairing) {
+  claim if fails why {
+    rulebook.of_pair(old self, pairing) == some(why)
+  } else {
+    rulebook.of_pair(old self, pairing) is none
+  }
+
   @check_pairing(pairing)
   for part in pairing.numbers() { @check_loose(part) }
   @last_assembly += 1
