@@ -168,7 +168,16 @@ pub fn Game.is_on_bench(self, part: Int) -> Bool {
 }
 
 pub fn Game.parts_on_bench(self) -> List<Int> {
-  List.filled_by(@parts.size, at => at + 1).filter(number => @is_on_bench(number))
+  claim result == rulebook.bench(self)
+
+  numbers = List.filled_by(@parts.size, at => at + 1)
+  prove numbers == range_list(1, @parts.size + 1)
+  proof filter_same(
+    numbers,
+    number => @is_on_bench(number),
+    number => rulebook.is_on_bench(self, number),
+  )
+  numbers.filter(number => @is_on_bench(number))
 }
 
 fn Game.part_on_bench(self, number: Int) -> read Part {
@@ -178,6 +187,7 @@ fn Game.part_on_bench(self, number: Int) -> read Part {
 
 pub fn Game.assembly_with(self, part: Int) -> Int? {
   claim (result is none) == every _, each in @assemblies { not each.pairing.has(part) }
+  claim if result is some(number) { @assemblies.get(number) is some(it) and it.pairing.has(part) }
 
   for number, each in @assemblies {
     if each.pairing.has(part) { return number }

@@ -14,6 +14,7 @@ import ./accounts
 import ./games
 import ./handbook
 import ./moves
+import ./secrecy
 import ./state { database }
 
 // A saved game can only be read for its own player. That takes this claim and those in access.stet.

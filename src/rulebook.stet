@@ -27,6 +27,10 @@ pub spec fn is_on_bench(game: Game, part: Int) -> Bool {
     and every _, it in game.assemblies { it.shipped_on is none or not it.pairing.has(part) }
 }
 
+pub spec fn bench(game: Game) -> [Int] {
+  range_list(1, game.parts.size + 1).filter(part => is_on_bench(game, part))
+}
+
 spec fn is_paired(game: Game, part: Int) -> Bool {
   any _, it in game.assemblies { it.pairing.has(part) }
 }

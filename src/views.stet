@@ -8,8 +8,15 @@ import ./game { Game, Move }
 import ./gauges { Measurement, Reading }
 import ./hinge { Label }
 import ./overnight { Report }
+import ./rulebook
 
-pub type PartView { number: Int, kind: Kind, limits: Map<Text, Limits>, assembly: Int? }
+pub type PartView {
+  pub readonly number: Int,
+  kind: Kind,
+  limits: Map<Text, Limits>,
+  assembly: Int?,
+}
+
 pub PartView is Json
 
 // Each of the part's features is shown with its own limits, and nothing else is.
@@ -27,7 +34,7 @@ pub fn of_part(game: Game, number: Int) -> PartView {
   claim result.number == number and result.is_true_of(game)
 
   part = game.parts[number - 1]
-  limits = Map.of(part.dimensions, it => (Text(it.feature.name), it.limits))
+  limits = Map.of_pairs(part.dimensions.map(it => (Text(it.feature.name), it.limits)))
   PartView { number, kind: part.kind, limits, assembly: game.assembly_with(number) }
 }
 
@@ -74,7 +81,12 @@ pub fn of_assembly(game: Game, number: Int) -> AssemblyView {
   }
 }
 
-pub type TrialView { end_play: Limits, clearance: Limits, labels: Map<Text, Label> }
+pub type TrialView {
+  pub readonly end_play: Limits,
+  pub readonly clearance: Limits,
+  pub readonly labels: Map<Text, Label>,
+}
+
 pub TrialView is Json
 
 pub spec fn TrialView.is_true_of(self, game: Game, pairing: Pairing) -> Bool {
@@ -114,12 +126,16 @@ pub data GameView is Json {
 
 pub spec fn GameView.is_true_of(self, game: Game) -> Bool {
   @assemblies.map(it => it.number) == game.assemblies.keys()
+    and @parts.map(it => it.number) == rulebook.bench(game)
     and every it in @assemblies { it.is_true_of(game) }
     and every it in @parts { it.is_true_of(game) }
 }
 
 pub fn of_game(id: Str, game: Game) -> GameView {
   claim result.is_true_of(game)
+  claim every it in result.parts {
+    of_part(game, it.number) returns _ and identical(it, of_part(game, it.number))
+  }
 
   GameView {
     id,

@@ -1,0 +1,138 @@
+// Proves that true sizes stay hidden, by comparing two games that differ only in them. Nothing
+// calls this code.
+import ./assembly { Pairing }
+import ./designs { Design }
+import ./drawing { Feature }
+import ./game { Game, Move }
+import ./parts { Part }
+import ./rulebook
+import ./views
+
+// The games are the same in all but their true sizes.
+spec fn look_alike(one: Game, other: Game) -> Bool {
+  // A new field won't compile until it's listed here.
+  Game {
+    day,
+    minutes_left,
+    parts: all,
+    queue,
+    readings,
+    assemblies,
+    last_assembly,
+    scrapped_on,
+    reports,
+  } = one
+
+  day == other.day
+    and minutes_left == other.minutes_left
+    and parts_look_alike(all, other.parts)
+    and queue == other.queue
+    and readings == other.readings
+    and identical(assemblies, other.assemblies)
+    and last_assembly == other.last_assembly
+    and identical(scrapped_on, other.scrapped_on)
+    and reports == other.reports
+}
+
+spec fn parts_look_alike(ones: [Part], others: [Part]) -> Bool {
+  ones.size == others.size and every at in 0..ones.size { part_looks_alike(ones[at], others[at]) }
+}
+
+spec fn part_looks_alike(one: Part, other: Part) -> Bool {
+  one.kind == other.kind
+    and one.dimensions.size == other.dimensions.size
+    and every at in 0..one.dimensions.size {
+      one.dimensions[at].feature == other.dimensions[at].feature
+        and one.dimensions[at].limits == other.dimensions[at].limits
+    }
+}
+
+proof fn same_limits(ones: [Part], others: [Part]) {
+  require parts_look_alike(ones, others)
+  claim every number: Int, feature: Feature {
+    parts.dimension_of(ones, number, feature)?.limits
+      == parts.dimension_of(others, number, feature)?.limits
+  }
+}
+
+pub proof fn part_hides_sizes(one: Game, other: Game, number: Int) {
+  require look_alike(one, other)
+  claim if views.of_part(one, number) returns first {
+    if views.of_part(other, number) returns second { identical(first, second) }
+  }
+}
+
+pub fn assembly_hides_sizes(one: Game, other: Game, number: Int) -> ProofOnly<Bool> {
+  proved require look_alike(one, other)
+  claim result
+
+  proof same_limits(one.parts, other.parts)
+  (first, second) = (views.of_assembly(one, number), views.of_assembly(other, number))
+  proof_only(identical(first, second))
+}
+
+pub fn trial_hides_sizes(one: Game, other: Game, pairing: Pairing) -> ProofOnly<Bool> {
+  proved require look_alike(one, other)
+  claim result
+
+  proof same_limits(one.parts, other.parts)
+  (first, second) = (views.of_trial(one, pairing), views.of_trial(other, pairing))
+  prove first.end_play == second.end_play and first.clearance == second.clearance
+  prove every design: Design {
+    first.labels.get(design.name) == second.labels.get(design.name)
+  }
+
+  prove first.labels.keys() == second.labels.keys()
+  prove first.labels.entry_list() == second.labels.entry_list()
+  proof maps_go_by_entries()
+  proof_only(identical(first, second))
+}
+
+pub fn bench_hides_sizes(one: Game, other: Game, id: Str) -> ProofOnly<Bool> {
+  proved require look_alike(one, other)
+  claim result
+
+  proof same_limits(one.parts, other.parts)
+  (first, second) = (views.of_game(id, one), views.of_game(id, other))
+  prove first.score == second.score and first.minutes_free == second.minutes_free
+  proof filter_same(
+    range_list(1, one.parts.size + 1),
+    part => rulebook.is_on_bench(one, part),
+    part => rulebook.is_on_bench(other, part),
+  )
+  prove rulebook.bench(one) == rulebook.bench(other)
+  prove first.parts.map(it => it.number) == second.parts.map(it => it.number)
+  prove every at, it in first.parts { identical(it, second.parts[at]) } by {
+    part_hides_sizes(one, other, it.number)
+  }
+
+  prove identical(first.parts, second.parts)
+  prove first.assemblies == second.assemblies
+  proof_only(identical(first, second))
+}
+
+pub fn summary_hides_sizes(one: Game, other: Game, id: Str) -> ProofOnly<Bool> {
+  proved require look_alike(one, other)
+  claim result
+
+  (first, second) = (views.summary(id, one), views.summary(id, other))
+  proof_only(identical(first, second))
+}
+
+pub fn move_reply_hides_sizes(one: Game, other: Game, move: Move) -> ProofOnly<Bool> {
+  proved require look_alike(one, other)
+  claim result
+
+  proof same_limits(one.parts, other.parts)
+  (first, second) = (views.of_move(one, move), views.of_move(other, move))
+  proof_only(identical(first, second))
+}
+
+// `Game.play` and `Game.check_pairing` claim to refuse just as these say.
+pub proof fn refusals_hide_sizes(one: Game, other: Game, move: Move, pairing: Pairing) {
+  require look_alike(one, other)
+  claim rulebook.refusal_of(one, move) == rulebook.refusal_of(other, move)
+  claim rulebook.of_trial(one, pairing) == rulebook.of_trial(other, pairing)
+
+  same_limits(one.parts, other.parts)
+}
