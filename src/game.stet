@@ -6,6 +6,7 @@ import ./dimension { Depth }
 import ./drawing { Feature }
 import ./gauges { Measurement, Reading }
 import ./history
+import ./outcome
 import ./overnight { Report, TestedHinge, TestedPart }
 import ./parts { Part }
 import ./refusals { Refusal }
@@ -75,7 +76,7 @@ pub fn Game.play(edit self, move: Move) {
     rulebook.refusal_of(old self, move) is none
   }
 
-  claim if fails { identical(self, old self) }
+  claim if succeeds { outcome.is_outcome(old self, move, self) } else { identical(self, old self) }
 
   // The store accepts the game that any move leaves.
   claim history.can_follow(old self, self)
@@ -229,6 +230,13 @@ fn Game.enqueue(edit self, measurements: [Measurement]) {
 // An empty queue leaves the last readings in place, so a repeated request doesn't lose them.
 fn Game.run_queue(edit self) {
   claim keeps_sizes(old @parts, @parts) and @parts.size == old @parts.size
+  claim @queue.is_empty()
+  claim if (old @queue).is_empty() {
+    @readings == old @readings
+  } else {
+    outcome.answers(@readings, old @queue)
+  }
+
   claim @minutes_left == old @minutes_left - rulebook.minutes_for(old @queue) <= old @minutes_left
 
   if @queue.is_empty() { return }
@@ -306,7 +314,12 @@ fn Game.scrap(edit self, part: Int) {
 // The player names the day, so that a request that's sent twice can't end two.
 fn Game.end_day(edit self, day: Int) {
   proved require not @is_over()
-  claim if fails { identical(self, old self) }
+  claim if succeeds {
+    outcome.is_outcome(old self, :end_day(day), self)
+  } else {
+    identical(self, old self)
+  }
+
   claim history.can_follow(old self, self) and keeps_sizes(old @parts, @parts)
   claim identical((@assemblies, @scrapped_on), old (@assemblies, @scrapped_on))
   claim if succeeds { @reports.size == old @reports.size + 1 }
