@@ -47,6 +47,11 @@ pub fn Dimension.measure(edit self, gauge: Gauge) -> Int {
   claim @has_size_of(old self)
   claim (result - @actual).abs() <= gauge.uncertainty
 
+  // The error is drawn afresh from the gauge's whole range, whatever the size is.
+  claim last chance.error_within(margin) returned error
+    and margin == gauge.uncertainty
+    and result == @actual + error
+
   // The limits tell the player all that the reading does, and no more.
   claim every size: Int {
     (@limits.low <= size <= @limits.high)

@@ -51,6 +51,8 @@ pub Game is store.Row
 
 pub fn Game.new() -> Game {
   claim truth.has_true_reports(result)
+  claim result.parts.size == parts.lot_size
+    and every at, part in result.parts { parts.is_as_delivered(part, at) }
 
   Game { parts: parts.new_lot() }
 }
@@ -229,22 +231,24 @@ fn Game.enqueue(edit self, measurements: [Measurement]) {
 
 // An empty queue leaves the last readings in place, so a repeated request doesn't lose them.
 fn Game.run_queue(edit self) {
-  claim keeps_sizes(old @parts, @parts) and @parts.size == old @parts.size
-  claim @queue.is_empty()
-  claim if (old @queue).is_empty() {
-    @readings == old @readings
-  } else {
-    outcome.answers(@readings, old @queue)
-  }
-
+  claim keeps_sizes(old @parts, @parts) and @queue.is_empty()
   claim @minutes_left == old @minutes_left - rulebook.minutes_for(old @queue) <= old @minutes_left
+  claim if (old @queue).is_empty() {
+    @readings == old @readings and @parts == old @parts
+  } else {
+    outcome.answers(@readings, old @queue) and outcome.are_narrowed(old @parts, @parts, @readings)
+  }
 
   if @queue.is_empty() { return }
   @minutes_left = @minutes_free()
   @readings.clear()
   for Measurement { part, feature, gauge } in replace(edit @queue, []) {
-    value = @parts[part - 1].measure(feature, gauge)
-    @readings.push(Reading { part, feature, gauge, value })
+    invariant outcome.are_narrowed(old @parts, @parts, @readings)
+
+    spec unmeasured = @parts
+    reading = Reading { part, feature, gauge, value: @parts[part - 1].measure(feature, gauge) }
+    proof outcome.one_more_reading(old @parts, unmeasured, @parts, @readings, reading)
+    @readings.push(reading)
   }
 }
 

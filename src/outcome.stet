@@ -1,8 +1,11 @@
 // What a move does to what a player can see, given the readings that it took. This is only for
 // claims. It's written from README.md's rules, and calls none of the game's helpers.
 import ./assembly { Assembly }
+import ./dimension { Depth }
+import ./drawing { Feature, Limits }
 import ./game { Day, Game, Move, last_day, rework_minutes, shift_minutes }
-import ./gauges { Measurement, Reading }
+import ./gauges { Gauge, Measurement, Reading }
+import ./parts { Part }
 import ./rulebook
 
 pub spec fn is_outcome(before: Game, move: Move, after: Game) -> Bool {
@@ -14,6 +17,7 @@ pub spec fn is_outcome(before: Game, move: Move, after: Game) -> Bool {
     and after.last_assembly == before.last_assembly + Int(move is :pair(_, _))
     and after.assemblies.entry_list() == assemblies_after(before, move)
     and after.scrapped_on.entry_list() == scrap_after(before, move)
+    and has_parts_after(before, move, after)
 }
 
 spec fn starts_a_day(game: Game, move: Move) -> Bool { move is :end_day(_) and game.day < last_day }
@@ -77,4 +81,105 @@ spec fn assemblies_after(game: Game, move: Move) -> [MapEntry<Int, Assembly>] {
 spec fn scrap_after(game: Game, move: Move) -> [MapEntry<Int, Day>] {
   all = game.scrapped_on.entry_list()
   if move is :scrap(part) { all + [MapEntry { key: part, value: game.day }] } else { all }
+}
+
+spec fn has_parts_after(before: Game, move: Move, after: Game) -> Bool {
+  (was, now) = (before.parts, after.parts)
+  now.size == was.size + if starts_a_day(before, move) { parts.lot_size } else { 0 }
+    and every at in was.size..now.size { parts.is_as_delivered(now[at], at - was.size) }
+    and every at, part in was {
+      if takes_readings(before, move) {
+        is_narrowed(part, now[at], at + 1, after.readings)
+      } else if move is :rework(cut) and cut.part == at + 1 {
+        is_cut(part, now[at], cut.feature, cut.depth)
+      } else {
+        now[at] == part
+      }
+    }
+}
+
+pub spec fn are_narrowed(was: [Part], now: [Part], readings: [Reading]) -> Bool {
+  now.size == was.size and every at, part in was { is_narrowed(part, now[at], at + 1, readings) }
+}
+
+// Only the part's own readings have changed its limits, and each has narrowed them by what it says.
+spec fn is_narrowed(was: Part, now: Part, number: Int, readings: [Reading]) -> Bool {
+  opaque
+  now.has_sizes_of(was) and every at, it in was.dimensions {
+    limits = now.dimensions[at].limits
+    (limits.low, limits.high)
+      == if was.find(it.feature) == some(at) {
+        narrowed(it.limits, number, it.feature, readings)
+      } else {
+        (it.limits.low, it.limits.high)
+      }
+  }
+}
+
+spec fn narrowed(limits: Limits, part: Int, feature: Feature, readings: [Reading]) -> (Int, Int) {
+  last = readings.last() else return (limits.low, limits.high)
+  (low, high) = narrowed(limits, part, feature, readings[..readings.size - 1])
+  if last.part != part or last.feature != feature { return (low, high) }
+  (max(low, last.value - last.gauge.uncertainty), min(high, last.value + last.gauge.uncertainty))
+}
+
+// One reading, which was as close to that feature's true size as its gauge promises.
+pub spec fn is_measured(was: Part, now: Part, feature: Feature, gauge: Gauge, value: Int) -> Bool {
+  now.has_sizes_of(was) and every at, it in was.dimensions {
+    limits = now.dimensions[at].limits
+    if was.find(feature) == some(at) {
+      (value - it.size()).abs() <= gauge.uncertainty
+        and limits.low == max(it.limits.low, value - gauge.uncertainty)
+        and limits.high == min(it.limits.high, value + gauge.uncertainty)
+    } else {
+      limits == it.limits
+    }
+  }
+}
+
+pub spec fn is_cut(was: Part, now: Part, feature: Feature, depth: Depth) -> Bool {
+  now.kind == was.kind
+    and now.dimensions.size == was.dimensions.size
+    and every at, it in was.dimensions {
+      if was.find(feature) == some(at) {
+        now.dimensions[at].feature == it.feature
+          and is_moved(it.limits, now.dimensions[at].limits, feature, depth)
+      } else {
+        now.dimensions[at] == it
+      }
+    }
+}
+
+// The limits allow for any overcut, so they don't show how much was really removed.
+spec fn is_moved(was: Limits, now: Limits, feature: Feature, depth: Depth) -> Bool {
+  deepest = depth + dimension.max_overcut
+  match feature {
+    :span | :bore => now.low == was.low + depth and now.high == was.high + deepest
+    :length | :diameter | :thickness =>
+      now.low == was.low - deepest and now.high == was.high - depth
+  }
+}
+
+pub proof fn one_more_reading(
+  was: [Part],
+  before: [Part],
+  after: [Part],
+  readings: [Reading],
+  next: Reading,
+) {
+  require are_narrowed(was, before, readings) and after.size == before.size
+  require every at, part in before {
+    if at + 1 == next.part {
+      is_measured(part, after[at], next.feature, next.gauge, next.value)
+    } else {
+      after[at] == part
+    }
+  }
+
+  claim are_narrowed(was, after, readings + [next])
+
+  prove (readings + [next])[..readings.size] == readings
+  prove every at, part in was { is_narrowed(part, after[at], at + 1, readings + [next]) } by {
+    prove before[at].find(next.feature) == part.find(next.feature)
+  }
 }

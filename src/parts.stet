@@ -3,6 +3,7 @@ import ./chance
 import ./dimension { Depth, Dimension }
 import ./drawing { Feature, Kind, Limits }
 import ./gauges { Gauge }
+import ./outcome
 import ./refusals { Refusal }
 
 pub const hinges_per_lot = 6
@@ -16,6 +17,7 @@ pub fn Part.find(self, feature: Feature) -> Int? {
 
 pub fn Part.measure(edit self, feature: Feature, gauge: Gauge) -> Int {
   claim @has_sizes_of(old self)
+  claim outcome.is_measured(old self, self, feature, gauge, result)
 
   at = @find(feature) else panic("a feature is checked before it's queued")
   @dimensions[at].measure(gauge)
@@ -29,6 +31,7 @@ pub spec fn Part.has_sizes_of(self, earlier: Part) -> Bool {
 
 pub fn Part.cut(edit self, feature: Feature, depth: Depth) {
   claim if succeeds { @is_cut_from(old self, feature, depth) } else { identical(self, old self) }
+  claim if succeeds { outcome.is_cut(old self, self, feature, depth) }
 
   at = @find(feature) else fail Refusal.no_such_feature
   @dimensions[at].cut(depth)
@@ -61,12 +64,38 @@ pub spec fn limits_of(all: [Part], number: Int, feature: Feature) -> Limits {
   dimension_of(all, number, feature)?.limits else Limits { low: 0, high: 0 }
 }
 
+pub const lot_size = 4 * hinges_per_lot
+
+// A lot has its housings first, then its shafts, and then its spacers. What a player sees of a part
+// depends only on its position there.
+pub spec fn is_as_delivered(part: Part, position: Int) -> Bool {
+  kind: Kind = if position < hinges_per_lot {
+    :housing
+  } else if position < 2 * hinges_per_lot {
+    :shaft
+  } else {
+    :spacer
+  }
+
+  part.kind == kind
+    and part.dimensions.map(it => it.feature) == drawing.features_of(kind)
+    and every it in part.dimensions { it.limits == it.feature.as_delivered() }
+}
+
 // One day's parts. They share a drift, so it can pay to keep a part for another day's lot.
 pub fn new_lot() -> List<Part> {
+  claim result.size == lot_size and every at, part in result { is_as_delivered(part, at) }
+
   drifts = Map.of(Feature.all, feature => (feature, chance.error_within(u8(feature.drift))))
   var lot = List<Part>()
-  for kind in Kind.all {
-    for _ in 0..hinges_per_lot * kind.per_hinge {
+  for position, kind in Kind.all {
+    invariant lot.size == hinges_per_lot * if position < 3 { position } else { 4 }
+    invariant every at, part in lot { is_as_delivered(part, at) }
+
+    for made in 0..hinges_per_lot * kind.per_hinge {
+      invariant lot.size == hinges_per_lot * position + made
+      invariant every at, part in lot { is_as_delivered(part, at) }
+
       dimensions = drawing.features_of(kind).map(feature => {
         drift = drifts.get(feature) else panic("every feature has a drift")
         Dimension(feature, drift + chance.error_within(u8(feature.scatter)))
