@@ -119,7 +119,7 @@ pub fn Game.play(edit self, move: Move) {
   claim if succeeds and move is :end_day(day) {
     @reports.last() is some(report)
       and report.day == day == old @day
-      and truth.is_true_report(report, self)
+      and truth.is_tonights_report(report, self, rulebook.bench(old self).size)
   }
 
   claim if truth.has_true_reports(old self) { truth.has_true_reports(self) } by {
@@ -330,11 +330,13 @@ fn Game.end_day(edit self, day: Int) {
   claim if succeeds {
     @reports.last() is some(report)
       and report.day == day == old @day
-      and truth.is_true_report(report, self)
+      and truth.is_tonights_report(report, self, rulebook.bench(old self).size)
   }
 
   if day != @day { fail Refusal.not_today }
   @run_queue()
+  proof rulebook.same_bench(old self, self)
+  spec night = self
   @reports.push(@tonights_report())
   if day == last_day {
     @minutes_left = 0
@@ -343,16 +345,27 @@ fn Game.end_day(edit self, day: Int) {
     @minutes_left = shift_minutes
     @parts.append(parts.new_lot())
   }
+
+  proof truth.outlasts_delivery(
+    @reports[@reports.size - 1],
+    night,
+    self,
+    rulebook.bench(night).size,
+  )
 }
 
 fn Game.tonights_report(self) -> Report {
-  claim result.day == @day and truth.is_true_report(result, self)
+  claim result.day == @day and truth.is_tonights_report(result, self, rulebook.bench(self).size)
 
-  overnight.report(@day, @test_shipments(), @test_scrap(), @parts_on_bench().size)
+  (shipped, scrapped) = (@test_shipments(), @test_scrap())
+  proof truth.split_in_order(self, shipped, scrapped)
+  overnight.report(@day, shipped, scrapped, @parts_on_bench().size)
 }
 
 fn Game.test_shipments(self) -> List<TestedHinge> {
   claim every it in result { truth.is_true_hinge(it, self, it.is_good()) }
+  claim every it in result { truth.has_own_label(it, self) }
+  claim result.map(it => it.assembly) == truth.shipments(self, @day)
   claim every number: Int {
     result.count(it => it.assembly == number)
       == Int(@assemblies.get(number)?.shipped_on == some(@day))
@@ -366,6 +379,7 @@ fn Game.test_shipments(self) -> List<TestedHinge> {
 
 fn Game.test_scrap(self) -> List<TestedPart> {
   claim every it in result { truth.is_true_part(it, @parts, it.is_sound()) }
+  claim result.map(it => it.part) == truth.scrap(self, @day)
   claim every number: Int {
     result.count(it => it.part == number) == Int(@scrapped_on.get(number) == some(@day))
   }

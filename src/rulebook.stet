@@ -31,6 +31,15 @@ pub spec fn bench(game: Game) -> [Int] {
   range_list(1, game.parts.size + 1).filter(part => is_on_bench(game, part))
 }
 
+pub proof fn same_bench(one: Game, other: Game) {
+  require one.parts.size == other.parts.size
+  require identical((one.assemblies, one.scrapped_on), (other.assemblies, other.scrapped_on))
+  claim bench(one) == bench(other)
+
+  numbers = range_list(1, one.parts.size + 1)
+  filter_same(numbers, part => is_on_bench(one, part), part => is_on_bench(other, part))
+}
+
 spec fn is_paired(game: Game, part: Int) -> Bool {
   any _, it in game.assemblies { it.pairing.has(part) }
 }

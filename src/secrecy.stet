@@ -95,12 +95,7 @@ pub fn bench_hides_sizes(one: Game, other: Game, id: Str) -> ProofOnly<Bool> {
   proof same_limits(one.parts, other.parts)
   (first, second) = (views.of_game(id, one), views.of_game(id, other))
   prove first.score == second.score and first.minutes_free == second.minutes_free
-  proof filter_same(
-    range_list(1, one.parts.size + 1),
-    part => rulebook.is_on_bench(one, part),
-    part => rulebook.is_on_bench(other, part),
-  )
-  prove rulebook.bench(one) == rulebook.bench(other)
+  proof rulebook.same_bench(one, other)
   prove first.parts.map(it => it.number) == second.parts.map(it => it.number)
   prove every at, it in first.parts { identical(it, second.parts[at]) } by {
     part_hides_sizes(one, other, it.number)

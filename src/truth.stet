@@ -1,5 +1,7 @@
 // What it means for the overnight reports to tell the truth. This is only for claims, and it's kept
 // apart from the code that writes a report, so that a slip in one can't change both.
+part proofs/truth
+
 import ./assembly { Assembly }
 import ./designs { Design, Gap }
 import ./drawing { Feature }
@@ -19,6 +21,56 @@ pub spec fn has_true_reports(game: Game) -> Bool {
       if it.shipped_on is some(day) { 1 <= day <= game.day }
     }
     and every _, day in game.scrapped_on { day <= game.day }
+}
+
+// On its night, this settles every field of a report, so there's no room in it for another secret.
+pub spec fn is_tonights_report(report: Report, game: Game, parts_stored: Int) -> Bool {
+  opaque
+  is_true_report(report, game)
+    and is_in_order(report, game)
+    and every it in report.good_fits { has_own_label(it, game) }
+    and every it in report.escaped_faults { has_own_label(it, game) }
+    and report.parts_stored == parts_stored
+    and report.points
+      == report.good_fits.sum(it => it.design.reward)
+        - report.escaped_faults.sum(it => it.design.penalty)
+        - report.needlessly_scrapped.size * overnight.needless_scrap_penalty
+        - parts_stored * overnight.storage_cost
+}
+
+// Hinges are listed as they were paired, and parts as they were scrapped.
+pub spec fn is_in_order(report: Report, game: Game) -> Bool {
+  (shipped, scrapped) = (shipments(game, report.day), scrap(game, report.day))
+  report.good_fits.map(it => it.assembly) == shipped.filter(it => truly_fits(game, it))
+    and report.escaped_faults.map(it => it.assembly)
+      == shipped.filter(it => not truly_fits(game, it))
+    and report.needlessly_scrapped.map(it => it.part)
+      == scrapped.filter(it => is_truly_sound(game, it))
+    and report.rightly_scrapped.map(it => it.part)
+      == scrapped.filter(it => not is_truly_sound(game, it))
+}
+
+pub spec fn shipments(game: Game, day: Int) -> [Int] {
+  game.assemblies.entry_list().filter(it => it.value.shipped_on == some(day)).map(it => it.key)
+}
+
+pub spec fn scrap(game: Game, day: Int) -> [Int] {
+  game.scrapped_on.entry_list().filter(it => it.value == day).map(it => it.key)
+}
+
+pub spec fn truly_fits(game: Game, number: Int) -> Bool {
+  game.assemblies.get(number) is some(it) and it.pairing.true_sizes(game.parts).fit(it.design)
+}
+
+pub spec fn is_truly_sound(game: Game, number: Int) -> Bool {
+  game.parts.get(number - 1) is some(part) and every it in part.dimensions {
+    (it.size() - it.feature.nominal).abs() <= it.feature.tolerance
+  }
+}
+
+pub spec fn has_own_label(tested: TestedHinge, game: Game) -> Bool {
+  game.assemblies.get(tested.assembly) is some(it)
+    and it.pairing.deserves(tested.label, game.parts, it.design)
 }
 
 // The report lists all that was shipped or scrapped on its day, once, and nothing else. Each is in
@@ -122,53 +174,4 @@ pub proof fn scrap_is_reported_once(game: Game, number: Int, day: Day) {
   require day < game.day or game.is_over()
   claim day <= game.reports.size
   claim every at, report in game.reports { times_scrapped(report, number) == Int(at + 1 == day) }
-}
-
-// Nothing that a saved game may turn into makes its old reports false.
-pub proof fn reports_stay_true(before: Game, after: Game) {
-  require history.can_follow(before, after) and has_true_reports(before)
-  require if after.reports.size > before.reports.size {
-    not before.is_over()
-      and after.reports[before.reports.size].day == before.day
-      and is_true_report(after.reports[before.reports.size], after)
-  }
-
-  claim has_true_reports(after)
-
-  prove every report in before.reports { is_true_report(report, after) } by {
-    report_stays_true(report, before, after)
-  }
-}
-
-proof fn report_stays_true(report: Report, before: Game, after: Game) {
-  require history.can_follow(before, after) and is_true_report(report, before)
-  require report.day < before.day or before.is_over()
-  claim is_true_report(report, after)
-
-  prove every it in report.good_fits { is_true_hinge(it, after, fits: true) } by {
-    hinge_stays_true(it, before, after, true)
-  }
-
-  prove every it in report.escaped_faults { is_true_hinge(it, after, fits: false) } by {
-    hinge_stays_true(it, before, after, false)
-  }
-}
-
-proof fn hinge_stays_true(tested: TestedHinge, before: Game, after: Game, fits: Bool) {
-  require history.can_follow(before, after) and is_true_hinge(tested, before, fits)
-  claim is_true_hinge(tested, after, fits)
-
-  shipped = before.assemblies[tested.assembly].pairing
-  size_stays(before, after, tested.assembly, shipped.housing, :span)
-  size_stays(before, after, tested.assembly, shipped.housing, :bore)
-  size_stays(before, after, tested.assembly, shipped.shaft, :length)
-  size_stays(before, after, tested.assembly, shipped.shaft, :diameter)
-  size_stays(before, after, tested.assembly, shipped.left_spacer, :thickness)
-  size_stays(before, after, tested.assembly, shipped.right_spacer, :thickness)
-}
-
-proof fn size_stays(before: Game, after: Game, assembly: Int, part: Int, feature: Feature) {
-  require history.can_follow(before, after) and 1 <= part <= before.parts.size
-  require before.assemblies.get(assembly) is some(it) and it.pairing.has(part)
-  claim parts.size_of(after.parts, part, feature) == parts.size_of(before.parts, part, feature)
 }
