@@ -1,11 +1,17 @@
 // Proves that true sizes stay hidden, by comparing two games that differ only in them. Nothing
-// calls this code.
+// calls this code. Add a proof here for each new view.
+part proofs/secrecy
+
 import ./assembly { Pairing }
 import ./designs { Design }
 import ./drawing { Feature }
 import ./game { Game, Move }
+import ./outcome
+import ./overnight { Report, TestedHinge, TestedPart }
 import ./parts { Part }
+import ./refusals { Refusal }
 import ./rulebook
+import ./truth
 import ./views
 
 // The games are the same in all but their true sizes.
@@ -45,14 +51,6 @@ spec fn part_looks_alike(one: Part, other: Part) -> Bool {
       one.dimensions[at].feature == other.dimensions[at].feature
         and one.dimensions[at].limits == other.dimensions[at].limits
     }
-}
-
-proof fn same_limits(ones: [Part], others: [Part]) {
-  require parts_look_alike(ones, others)
-  claim every number: Int, feature: Feature {
-    parts.dimension_of(ones, number, feature)?.limits
-      == parts.dimension_of(others, number, feature)?.limits
-  }
 }
 
 pub proof fn part_hides_sizes(one: Game, other: Game, number: Int) {
@@ -123,11 +121,43 @@ pub fn move_reply_hides_sizes(one: Game, other: Game, move: Move) -> ProofOnly<B
   proof_only(identical(first, second))
 }
 
-// `Game.play` and `Game.check_pairing` claim to refuse just as these say.
-pub proof fn refusals_hide_sizes(one: Game, other: Game, move: Move, pairing: Pairing) {
+// `Game.check_pairing` claims to refuse a trial just as this says.
+pub proof fn trial_refusal_hides_sizes(one: Game, other: Game, pairing: Pairing) {
   require look_alike(one, other)
-  claim rulebook.refusal_of(one, move) == rulebook.refusal_of(other, move)
   claim rulebook.of_trial(one, pairing) == rulebook.of_trial(other, pairing)
+}
 
-  same_limits(one.parts, other.parts)
+// A move is refused in both games or in neither. They then still look alike, unless a gauge gave
+// different readings, or the night tested something whose true sizes differ.
+pub fn move_hides_sizes(edit one: Game, edit other: Game, move: Move) -> ProofOnly<Bool>
+    fails nothing {
+  proved require look_alike(one, other)
+  claim result
+
+  proof same_refusal(one, other, move)
+  (first, second) = (try_move(edit one, move), try_move(edit other, move))
+  spec was_told_apart =
+    one.readings != other.readings or (move is :end_day(day) and not tested_alike(one, other, day))
+  proof if first is none and not was_told_apart {
+    same_outcome(old one, old other, move, one, other)
+  }
+
+  proof_only(first == second and (was_told_apart or look_alike(one, other)))
+}
+
+inline fn try_move(edit game: Game, move: Move) -> Refusal? {
+  game.play(move) catch refusal { return refusal }
+  none
+}
+
+// All that was shipped or scrapped on that day has the same true sizes in both games.
+spec fn tested_alike(one: Game, other: Game, day: Int) -> Bool {
+  every _, it in one.assemblies {
+    if it.shipped_on == some(day) {
+      it.pairing.true_sizes(one.parts) == it.pairing.true_sizes(other.parts)
+    }
+  }
+    and every part, scrapped in one.scrapped_on {
+      if scrapped == day { one.parts.get(part - 1) == other.parts.get(part - 1) }
+    }
 }
