@@ -41,7 +41,9 @@ fn list(caller: SignedIn<Text>, request: Request) -> GameList {
 
 fn show(caller: SignedIn<Text>, request: Request, id: Str) -> GameView {
   claim if succeeds {
-    any access.find_game(_, _, asked) returned game { asked == id and result.is_true_of(game) }
+    any access.find_game(_, _, asked) returned game {
+      asked == id and identical(result, views.of_game(id, game)) and result.is_true_of(game)
+    }
   }
 
   database.read(request, state => {
@@ -77,7 +79,9 @@ fn Trial.pairing(self) -> Pairing {
 fn trial(caller: SignedIn<Text>, request: Request, id: Str, wanted: Trial) -> TrialView {
   claim if succeeds {
     any access.find_game(_, _, asked) returned game {
-      asked == id and result.is_true_of(game, wanted.pairing())
+      asked == id
+        and identical(result, views.of_trial(game, wanted.pairing()))
+        and result.is_true_of(game, wanted.pairing())
     }
   }
 

@@ -10,6 +10,8 @@ import ./dimension { Depth }
 import ./drawing { Feature }
 import ./game { Cut, Move }
 import ./gauges { Measurement }
+import ./outcome
+import ./rulebook
 import ./state { database, State }
 import ./views { MoveView }
 
@@ -33,9 +35,20 @@ fn play(caller: SignedIn<Text>, request: Request, id: Str, move: Move) -> Respon
 }
 
 fn make_move(edit state: State, viewer: Viewer, id: Str, move: Move) -> MoveView {
-  // What's shown is true of the game as it's saved.
+  // A player's move is made unless the rulebook refuses it, and they're told the rulebook's reason.
+  spec found = access.saved_game(old state, viewer, id)
+  claim succeeds == (found is some(was) and rulebook.refusal_of(was, move) is none)
+  claim if found is some(was) and rulebook.refusal_of(was, move) is some(refusal) {
+    fails error and identical(error, refusal.as_error())
+  }
+
+  // The game is saved as the move left it, and that's the game that's shown.
   claim if succeeds {
-    access.saved_game(state, viewer, id) is some(saved) and result.is_true_of(saved, move)
+    found is some(was)
+      and access.saved_game(state, viewer, id) is some(saved)
+      and outcome.is_outcome(was, move, saved)
+      and identical(result, views.of_move(saved, move))
+      and result.is_true_of(saved, move)
   }
 
   var game = access.find_game(state, viewer, id)
