@@ -282,6 +282,91 @@ test "nobody else can tell that Ann has a game" with scenarios {
   })
 }
 
+// A scene can fix the game's luck, so that each draw is `offset` from the middle of its range.
+port Luck {
+  fix(offset: Int?)
+  offset() -> Int?
+}
+
+shared type FixedLuck { fixed: Int? = none }
+
+FixedLuck is Luck {
+  fn fix(edit self, offset: Int?) { @fixed = offset }
+  fn offset(self) -> Int? { @fixed }
+}
+
+data LoadedDice {}
+
+LoadedDice is Random {
+  fn below(self, n: Int) -> Int {
+    offset = Luck.offset() else return Random.below(n)
+    (n / 2 + offset).clamp(0, max(n - 1, 0))
+  }
+
+  forward bytes
+}
+
+fn main_with_loaded_dice() -> u8 {
+  with Random = LoadedDice {} { main() }
+}
+
+fn with_loaded_dice(scenario: fn()) { scenarios.run(main_with_loaded_dice, scenario) }
+
+// With `sign` 1 or -1, every size is 12 above or below nominal, and all readings are nominal. The
+// cuts remove different amounts too. Returns the game's path.
+fn play_off_nominal(player: TestClient, sign: Int) -> Text {
+  Luck.fix(6 * sign)
+  game = start_game(player)
+  Luck.fix(-12 * sign)
+  _ = player.post("{game}/queue", one_measurement.replace("micrometer", "caliper"))
+  expect player.post("{game}/queue/run", "").int_at("readings.0.value") == 40_000
+
+  // Only the limits rule out a fourth cut. Had the true size decided, one game would allow it.
+  statuses = [50, 50, 50, 35].map(depth => {
+    cut = json.object().put("feature", "thickness").put("depth", depth).finish()
+    player.post("{game}/parts/13/rework", cut).status()
+  })
+
+  expect statuses == [200, 200, 200, 409]
+  Luck.fix(none)
+  for n in 0..2 {
+    expect player.post("{game}/assemblies", nth_hinge(n)).status() == 201
+  }
+
+  game
+}
+
+// Ann ships and scraps nothing, so she can't tell the games apart. Bo scraps a part, and can.
+fn play_for_both(ann: TestClient, bo: TestClient, sign: Int) -> Reply {
+  expect ann.post("{play_off_nominal(ann, sign)}/days/1/end", "").status() == 200
+  game = play_off_nominal(bo, sign)
+  _ = bo.post("{game}/parts/24/scrap", "")
+  report = bo.post("{game}/days/1/end", "")
+  expect report.int_at("needlessly_scrapped.0.sizes.0.size") == 2_000 + 12 * sign
+  report
+}
+
+// This calls every route, including any that's added later.
+test "no route tells apart two games that differ only in their true sizes"
+    with scenarios, Luck = FixedLuck {} {
+  set_time_limit(5m)
+
+  // These take readings and run the overnight test, so they're meant to tell.
+  revealing: List<Str> = ["POST /games/:id/queue/run", "POST /games/:id/days/:day/end"]
+  two_worlds.run(with_loaded_dice, worlds => {
+    (ann, bo) = (sign_up("ann"), sign_up("bo"))
+    _ = worlds.secretly_either(
+      owner: bo,
+      outsiders: [ann],
+      () => play_for_both(ann, bo, 1),
+      () => play_for_both(ann, bo, -1),
+    )
+
+    game = "/games/{ann.get("/games").text_at("games.0.id")}"
+    worlds.also_get(["{game}/{first_trial}", "{game}/days/1/report"])
+  }, except: revealing)
+}
+
 test "an old session needs the password to delete the account" with scenarios {
   with_server(() => {
     ann = sign_up("ann")
