@@ -230,6 +230,37 @@ test "anyone can read the handbook" with scenarios {
   })
 }
 
+// The claims take these numbers from the same tables as the code, so no proof would notice a slip.
+test "the windows, prices, gauges and tolerances are those in README.md" with scenarios {
+  with_server(() => {
+    book = anonymous().get("/handbook")
+    windows = ["end_play.low", "end_play.high", "clearance.low", "clearance.high"]
+    expect List.filled_by(3, at => numbers_at(book, "designs.{at}", windows))
+      == [[20, 100, 12, 52], [38, 82, 20, 44], [50, 70, 26, 38]]
+    expect List.filled_by(3, at => numbers_at(book, "designs.{at}", ["reward", "penalty"]))
+      == [[20, 60], [40, 80], [80, 120]]
+    expect List.filled_by(3, at => numbers_at(book, "gauges.{at}", [
+      "uncertainty", "minutes", "setup_minutes",
+    ])) == [[12, 2, 5], [4, 6, 10], [1, 15, 20]]
+
+    features = ["0.features.0", "0.features.1", "1.features.0", "1.features.1", "2.features.0"]
+    expect features.map(it => numbers_at(book, "parts.{it}", [
+      "nominal", "sound.high", "delivered.high",
+    ]))
+      == [
+        [40_000, 40_024, 40_040],
+        [8_032, 8_044, 8_052],
+        [35_940, 35_964, 35_980],
+        [8_000, 8_012, 8_020],
+        [2_000, 2_015, 2_025],
+      ]
+  })
+}
+
+fn numbers_at(reply: Reply, path: Str, fields: [Str]) -> List<Int> {
+  fields.map(field => reply.int_at("{path}.{field}"))
+}
+
 fn set_up_customer(name: Str) -> Customer {
   (owner, spare) = (sign_up(name), log_in(name))
   game = start_game(owner)
