@@ -243,6 +243,7 @@ fn Game.run_queue(edit self) {
   @minutes_left = @minutes_free()
   @readings.clear()
   for Measurement { part, feature, gauge } in replace(edit @queue, []) {
+    // The readings so far account for every change to the limits.
     invariant outcome.are_narrowed(old @parts, @parts, @readings)
 
     spec unmeasured = @parts

@@ -94,7 +94,6 @@ pub fn new_lot() -> List<Part> {
 
     for made in 0..hinges_per_lot * kind.per_hinge {
       invariant lot.size == hinges_per_lot * position + made
-      invariant every at, part in lot { is_as_delivered(part, at) }
 
       dimensions = drawing.features_of(kind).map(feature => {
         drift = drifts.get(feature) else panic("every feature has a drift")

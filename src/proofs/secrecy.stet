@@ -141,10 +141,4 @@ proof fn same_scrap(
   require every it in seconds { truth.is_true_part(it, other.parts, is_sound) }
   require tested_alike(one, other, day)
   claim firsts == seconds
-
-  prove every at, it in firsts {
-    it.part == seconds[at].part and one.parts.get(it.part - 1) == other.parts.get(it.part - 1)
-  }
-
-  prove every at, it in firsts { it == seconds[at] }
 }

@@ -70,6 +70,8 @@ pub proof fn split_in_order(game: Game, shipped: [TestedHinge], scrapped: [Teste
     it => not it.is_good(),
     it => not truly_fits(game, it),
   )
+
+  // The same goes for the two lists of scrap.
   filter_by_number(scrapped, it => it.part, it => it.is_sound(), it => is_truly_sound(game, it))
   filter_by_number(
     scrapped,
