@@ -16,7 +16,8 @@
 4. No part goes into two assemblies, and a part that I scrapped goes into none.
 5. I can't learn a true dimension, except by measuring it or from the overnight report.
 6. The overnight report tells the truth about all that I shipped and scrapped that day, once.
-7. Nobody else can see or play my game, and a move that was acknowledged is never lost.
+7. Nobody else can see or play my game, and a move that was acknowledged is never lost. No other
+   game ever takes the place of mine.
 
 ## Other rules
 - Minutes are set aside when a measurement is queued, so rework can't use them. A batch that doesn't
@@ -27,4 +28,5 @@
 - A paired part can be measured, but has to be taken out before it's reworked or scrapped.
 - A cut is refused if the part's limits could then be more than 200 from nominal.
 - Parts are numbered in order of delivery. An assembly's number is never used again.
+- A report lists hinges in the order that they were paired, and parts in the order of scrapping.
 - The last night charges for storage too. After it, the game can only be read or deleted.

@@ -6,7 +6,9 @@ limits src/main.stet
   may read $BACKUP_SENT
   // `including` lets an operator link a subfolder to another disk, which they name in MORE_DATA.
   may edit ($DATA or data) including $MORE_DATA
-  // True sizes reach a player only through a gauge or the overnight report.
+  // True sizes reach a player only through a gauge or the overnight report. history.stet only
+  // compares them, for the rule in state.stet.
   only src/overnight, src/history may use src/dimension.Dimension.true_size
   only src/state may use src/history.stet
+  // No change is let off the proofs in `State.rules`.
   nobody may use saved_state.Tx.skip_proof

@@ -32,7 +32,7 @@ pub fn Dimension.new(feature: Feature, deviation: Int) -> Dimension {
   Dimension { feature, limits: feature.as_delivered(), actual: feature.nominal + deviation }
 }
 
-// package.stet lets only the overnight test call this.
+// package.stet lets only the overnight test and the store's rule in history.stet call this.
 pub fn Dimension.true_size(self) -> Int { @actual }
 
 // The true size, for claims.

@@ -72,6 +72,7 @@ pub type Move =
 
 // Makes the move, or fails with a Refusal and changes nothing.
 pub fn Game.play(edit self, move: Move) {
+  // A move is refused just when the rulebook says so, and for its reason.
   claim if fails why {
     rulebook.refusal_of(old self, move) == some(why)
   } else {
@@ -90,6 +91,7 @@ pub fn Game.play(edit self, move: Move) {
     keeps_sizes(old @parts, @parts)
   }
 
+  // The newest assembly is the one that was asked for.
   claim if succeeds and move is :pair(design, pairing) {
     @assemblies.get(@last_assembly) == some(Assembly { design, pairing })
   }

@@ -103,6 +103,7 @@ pub spec fn are_narrowed(was: [Part], now: [Part], readings: [Reading]) -> Bool 
 }
 
 // Only the part's own readings have changed its limits, and each has narrowed them by what it says.
+// Part's type allows a feature twice, though no lot has that, and then only the first is measured.
 spec fn is_narrowed(was: Part, now: Part, number: Int, readings: [Reading]) -> Bool {
   opaque
   now.has_sizes_of(was) and every at, it in was.dimensions {

@@ -1,4 +1,4 @@
-// The overnight test. This is the only module that may look at a true size.
+// The overnight test. This is the only module that may show a true size.
 import json { Json }
 import ./designs { Design, Gap }
 import ./drawing { Feature, Kind, Limits }

@@ -49,7 +49,8 @@ pub spec fn Part.is_cut_from(self, earlier: Part, feature: Feature, depth: Depth
     }
 }
 
-// These three look up one feature of one of a game's parts, for claims.
+// These three look up one feature of one of a game's parts, for claims. If there's no such feature,
+// its size and its limits are 0.
 pub spec fn dimension_of(all: [Part], number: Int, feature: Feature) -> Dimension? {
   if number < 1 or number > all.size { return none }
   dimensions = all[number - 1].dimensions

@@ -1,5 +1,5 @@
 // What a player is shown. Replies have types of their own, so that nothing stored is sent by
-// accident. Those with limits or a label have private fields, so that a route can't alter them.
+// accident. Only this module can make or alter one that has limits or a label.
 import json { Json }
 import ./assembly { Pairing }
 import ./designs { Design }

@@ -63,6 +63,7 @@ pub proof fn split_in_order(game: Game, shipped: [TestedHinge], scrapped: [Teste
   claim scrapped.filter(it => not it.is_sound()).map(it => it.part)
     == scrapped.map(it => it.part).filter(it => not is_truly_sound(game, it))
 
+  // Filtering the hinges by their verdicts is like filtering their numbers by the truth.
   filter_by_number(shipped, it => it.assembly, it => it.is_good(), it => truly_fits(game, it))
   filter_by_number(
     shipped,
