@@ -101,45 +101,46 @@ Proved about sizes and labels:
   narrows the limits to just the sizes that could have given it.
 - An assembly or a trial is shown with the gaps' limits of its own parts, and the label for its
   design. That's `certain_to_fit` exactly when every value within those limits would fit, and
-  `cannot_fit` exactly when none would. True sizes never contradict the label, a paired part can't be
-  reworked, and no report has a `certain_to_fit` hinge among its escaped faults.
+  `cannot_fit` exactly when none would. True sizes never contradict the label, a paired part can't
+  be reworked, and no report has a `certain_to_fit` hinge among its escaped faults.
 - True sizes stay hidden. Two games that differ only in them show the same bench, list entry, trials
   and replies to moves, and refuse the same moves for the same reasons. That goes on until a gauge
   gives different readings, or the night tests shipped or scrapped parts whose sizes differ.
 
 Proved about moves and reports:
-- A move is refused exactly when `src/rulebook.stet` says so, and then changes nothing. Any other does
-  just what `src/outcome.stet` says to the day, the minutes, the queue, the limits and the assemblies.
-  The queue gives one reading for each measurement.
+- A move is refused exactly when `src/rulebook.stet` says so, and then changes nothing. Any other
+  does just what `src/outcome.stet` says to the day, the minutes, the queue, the limits and the
+  assemblies. The queue gives one reading for each measurement.
 - No part is in two assemblies, or twice in one, and a scrapped part is in none. Shipping and
   scrapping are never undone.
-- All that's shipped or scrapped is listed once in that day's report, and in no other, and nothing else
-  is listed. Each has its true sizes, and is a good fit or needless scrap exactly when those fit or
-  are within tolerance. The points follow from those lists and the parts left on the bench.
+- All that's shipped or scrapped is listed once in that day's report, and in no other, and nothing
+  else is listed. Each has its true sizes, and is a good fit or needless scrap exactly when those
+  fit or are within tolerance. The points follow from those lists and the parts left on the bench.
 - A report is never rewritten, and no route can make a saved game's reports untrue.
 
 Proved for every route, and also checked on every write:
 - Players change only their own games.
 - A game is first saved unplayed. From then on its parts keep their true sizes, apart from material
-  that a loose part loses when a rework's minutes are spent. Nothing takes back a day, spent minutes, a
-  shipment, a scrap or a report. So neither a game with other parts nor an earlier copy that would
-  undo one of those can take its place. The rule wouldn't notice a route that saved a second copy of
-  an unplayed game under a new id.
+  that a loose part loses when a rework's minutes are spent. Nothing takes back a day, spent
+  minutes, a shipment, a scrap or a report. So neither a game with other parts nor an earlier copy
+  that would undo one of those can take its place. The rule wouldn't notice a route that saved a
+  second copy of an unplayed game under a new id.
 
-Checked by the compiler: only the overnight test and that last rule may call the function that returns
-a true size, and a saved game can only be read through `src/access.stet`. Checked only at run time:
-a player keeps at most 100 games.
+Checked by the compiler: only the overnight test and that last rule may call the function that
+returns a true size, and a saved game can only be read through `src/access.stet`. Checked only at
+run time: a player keeps at most 100 games.
 
 Where the proofs stop:
 - They start from the move or the trial that a request was read as, and end at the record that's
-  sent. Reading requests, writing JSON, status codes and which games `GET /games` lists are only tested.
-- The proof that sizes stay hidden covers today's views. A new route is only covered by a test, which
-  calls every route on two such games, apart from the two that are meant to tell. Neither looks at
-  timing. Nor do they rule out a good guess, such as one from a lot's shared drift.
+  sent. Reading requests, writing JSON, status codes and which games `GET /games` lists are only
+  tested.
+- The proof that sizes stay hidden covers today's views. A new route is only covered by a test,
+  which calls every route on two such games, apart from the two that are meant to tell. Neither
+  looks at timing. Nor do they rule out a good guess, such as one from a lot's shared drift.
 - They take the numbers in the tables above from the code, and say nothing of the odds of a draw.
   Both are tested. That a game's score adds up its reports' points is only tested too.
 - They're about calls that return, and assume that the store works as its authors say. A search of
   generated requests looks for panics.
 
-Also only tested: whole courses against a plain model, that players can't see each other's games, and
-that acknowledged moves survive crashes, disk faults and races.
+Also only tested: whole courses against a plain model, that players can't see each other's games,
+and that acknowledged moves survive crashes, disk faults and races.
