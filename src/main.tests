@@ -3,10 +3,11 @@ import json
 import tasks
 import server/access_test { Customer }
 import server/request_search
-import server/scenarios { Reply, TestClient, anonymous, as_user, day, kill, start, wait }
+import server/scenarios { Reply, TestClient, anonymous, as_user, day, hour, kill, start, wait }
 import server/two_worlds
 import ./assembly { Pairing }
 import ./drawing { Limits }
+import ./gauges { Measurement }
 
 fn with_server(scenario: fn()) { scenarios.run(main, scenario) }
 
@@ -404,5 +405,39 @@ test "an old session needs the password to delete the account" with scenarios {
     wait(day)
     expect ann.delete("/me").status() == 403
     expect ann.call("DELETE", "/me", `{"password":"ann password"}`).status() == 204
+  })
+}
+
+// A whole shift's worth of the quickest measurement.
+fn longest_queue(part: Int) -> Text {
+  wanted = Measurement { part, feature: :thickness, gauge: :caliper }
+  json.object().put("measurements", List.filled(147, wanted)).finish()
+}
+
+test "one player's retry keys can't fill the server" with scenarios {
+  set_time_limit(5m)
+  with_server(() => {
+    (ann, bo) = (sign_up("ann"), sign_up("bo"))
+    game = start_game(ann)
+    _ = ann.post("{game}/queue", longest_queue(24))
+    _ = ann.post("{game}/days/1/end", "")
+    _ = ann.post("{game}/queue", longest_queue(24))
+
+    // This move costs no minutes, and its reply has the whole queue and all the readings.
+    var kept_bytes = 0
+    loop {
+      reply = ann.with_header("idempotency-key", "key-{kept_bytes}")
+        .post("{game}/queue", `{"measurements":[]}`)
+      if reply.status() == 429 { break }
+      expect reply.status() == 200
+      kept_bytes += reply.body.size
+      expect kept_bytes <= 100_000_000
+    }
+
+    // That holds up nobody else, and Ann can play on without keys, or with them the next day.
+    expect bo.with_header("idempotency-key", "key").post("/games", "").status() == 201
+    expect ann.post("{game}/queue/run", "").status() == 200
+    wait(day + hour)
+    expect ann.with_header("idempotency-key", "key").post("{game}/days/2/end", "").status() == 200
   })
 }
