@@ -20,6 +20,17 @@ import ./state { database }
 // A saved game can only be read for its own player. That takes this claim and those in access.stet.
 claim never uses private_rows.read_as except [access.viewer_for, access.writer_for]
 
+const store_options = saved_state.Options {}
+
+const http_config = http.Config {
+  max_body: 65_536,
+  logged_params: ["id"],  // The log shows each write's :id, so it mustn't be a secret.
+}
+
+// The reply to each write that has an idempotency key is kept for a day, outside the quota on
+// games. Whatever the routes reply, one player's kept replies come to at most 100 MB.
+claim store_options.max_idempotency_keys_per_caller * http_config.max_kept_response <= 100_000_000
+
 fn add_routes(edit router: http.Router<Text>) {
   accounts.add_routes(edit router)
   handbook.add_routes(edit router)
@@ -38,14 +49,9 @@ fn main() {
   host = settings.host("HOST") else "127.0.0.1"
   port = settings.port("PORT") else 8080
 
-  http_config = http.Config {
-    max_body: 65_536,
-    logged_params: ["id"],  // The log shows each write's :id, so it mustn't be a secret.
-  }
-
   // Check the settings first, since opening the data may upgrade it, and that can't be undone.
   http_config.validate(host)
-  with saved_state.Store = database.open() {
+  with saved_state.Store = database.open(store_options) {
     cores.each(config.core_count(port), _ => {
       http.serve(
         host,
