@@ -18,6 +18,7 @@
 6. The overnight report tells the truth about all that I shipped and scrapped that day, once.
 7. Nobody else can see or play my game, and a move that was acknowledged is never lost. No other
    game ever takes the place of mine.
+8. One player can make the server keep only so much: 100 games, and 100 MB of replies for retries.
 
 ## Other rules
 - Minutes are set aside when a measurement is queued, so rework can't use them. A batch that doesn't

@@ -89,8 +89,9 @@ to be off in the same direction.
 | `POST /games/:id/days/:day/end` | End that day, and return its report |
 | `GET /games/:id/days/:day/report` | Show a report again |
 
-A refusal is a 4xx such as `{"error":"out_of_time","message":"…"}`. To retry a move safely, send the
-same `idempotency-key` header each time.
+A refusal is a 4xx such as `{"error":"out_of_time","message":"…"}`. To retry a move safely, give it an
+`idempotency-key` header that's new for that move, and send the same one with each retry. A key lasts
+a day. A player may have 4,000 at once, and after that a move with a new key gets 429.
 
 ## What's proved, and what's tested
 
@@ -128,7 +129,8 @@ Proved for every route, and also checked on every write:
 
 Checked by the compiler: only the overnight test and that last rule may call the function that
 returns a true size, and a saved game can only be read through `src/access.stet`. Checked only at
-run time: a player keeps at most 100 games.
+run time: a player keeps at most 100 games. The limits on retries are proved to allow a player at
+most 100 MB of kept replies. That the server applies them is only tested.
 
 Where the proofs stop:
 - They start from the move or the trial that a request was read as, and end at the record that's

@@ -20,11 +20,13 @@ import ./state { database }
 // A saved game can only be read for its own player. That takes this claim and those in access.stet.
 claim never uses private_rows.read_as except [access.viewer_for, access.writer_for]
 
-const store_options = saved_state.Options {}
+// A course takes about 900 moves if each measurement is queued by itself.
+const store_options = saved_state.Options { max_idempotency_keys_per_caller: 4_000 }
 
 const http_config = http.Config {
   max_body: 65_536,
-  logged_params: ["id"],  // The log shows each write's :id, so it mustn't be a secret.
+  max_kept_response: 25_000,  // Enough for the longest queue or report.
+  logged_params: ["id"],      // The log shows each write's :id, so it mustn't be a secret.
 }
 
 // The reply to each write that has an idempotency key is kept for a day, outside the quota on

@@ -94,13 +94,14 @@ test "a cut has to remove something" with scenarios {
   })
 }
 
-// Pairs the first day's nth housing, shaft and two spacers, counting from 0.
-fn nth_hinge(n: Int) -> Text {
+// Pairs a day's nth housing, shaft and two spacers, counting from 0.
+fn nth_hinge(n: Int, lot: Int = 1) -> Text {
+  earlier = 24 * (lot - 1)
   parts = Pairing {
-    housing: 1 + n,
-    shaft: 7 + n,
-    left_spacer: 13 + 2 * n,
-    right_spacer: 14 + 2 * n,
+    housing: earlier + 1 + n,
+    shaft: earlier + 7 + n,
+    left_spacer: earlier + 13 + 2 * n,
+    right_spacer: earlier + 14 + 2 * n,
   }
 
   json.object().put("design", "gatewing").put("parts", parts).finish()
@@ -408,10 +409,10 @@ test "an old session needs the password to delete the account" with scenarios {
   })
 }
 
-// A whole shift's worth of the quickest measurement.
-fn longest_queue(part: Int) -> Text {
-  wanted = Measurement { part, feature: :thickness, gauge: :caliper }
-  json.object().put("measurements", List.filled(147, wanted)).finish()
+// A shift has time for 147 of these.
+fn calipers(spacer: Int, count: Size) -> Text {
+  wanted = Measurement { part: spacer, feature: :thickness, gauge: :caliper }
+  json.object().put("measurements", List.filled(count, wanted)).finish()
 }
 
 test "one player's retry keys can't fill the server" with scenarios {
@@ -419,9 +420,9 @@ test "one player's retry keys can't fill the server" with scenarios {
   with_server(() => {
     (ann, bo) = (sign_up("ann"), sign_up("bo"))
     game = start_game(ann)
-    _ = ann.post("{game}/queue", longest_queue(24))
+    _ = ann.post("{game}/queue", calipers(24, 147))
     _ = ann.post("{game}/days/1/end", "")
-    _ = ann.post("{game}/queue", longest_queue(24))
+    _ = ann.post("{game}/queue", calipers(24, 147))
 
     // This move costs no minutes, and its reply has the whole queue and all the readings.
     var kept_bytes = 0
@@ -439,5 +440,54 @@ test "one player's retry keys can't fill the server" with scenarios {
     expect ann.post("{game}/queue/run", "").status() == 200
     wait(day + hour)
     expect ann.with_header("idempotency-key", "key").post("{game}/days/2/end", "").status() == 200
+  })
+}
+
+// Sends a move twice under one key, and expects the same reply both times.
+fn post_twice(player: TestClient, key: Str, path: Str, body: Str = "") {
+  sender = player.with_header("idempotency-key", key)
+  (first, second) = (sender.post(path, body), sender.post(path, body))
+  expect 200 <= first.status() <= 204
+  expect (second.status(), second.body) == (first.status(), first.body)
+}
+
+test "every move of the longest course can be retried, and so can the largest replies"
+    with scenarios {
+  set_time_limit(5m)
+  with_server(() => {
+    ann = sign_up("ann")
+    game = start_game(ann)
+    for today in 1..=5 {
+      for n in 0..147 {
+        post_twice(ann, "queue-{today}-{n}", "{game}/queue", calipers(24 * today, 1))
+      }
+
+      post_twice(ann, "run-{today}", "{game}/queue/run")
+      for n in 0..6 {
+        post_twice(
+          ann,
+          "pair-{today}-{n}",
+          "{game}/assemblies",
+          nth_hinge(n, lot: today).replace("gatewing", "stargazer"),
+        )
+      }
+
+      if today < 5 { post_twice(ann, "end-{today}", "{game}/days/{today}/end") }
+    }
+
+    // The longest reports list all of a course's parts, as hinges or as scrap.
+    for number in 1..=30 {
+      post_twice(ann, "ship-{number}", "{game}/assemblies/{number}/ship")
+    }
+
+    post_twice(ann, "shipped", "{game}/days/5/end")
+
+    wasted = start_game(ann)
+    for today in 1..5 { post_twice(ann, "wait-{today}", "{wasted}/days/{today}/end") }
+    for part in 1..=120 {
+      post_twice(ann, "scrap-{part}", "{wasted}/parts/{part}/scrap")
+    }
+
+    post_twice(ann, "scrapped", "{wasted}/days/5/end")
   })
 }
