@@ -123,6 +123,87 @@ test "an assembly shows its gaps' limits, and its parts leave when it ships" wit
   })
 }
 
+test "an assembly that's taken apart leaves its parts loose on the bench" with scenarios {
+  with_server(() => {
+    ann = sign_up("ann")
+    game = start_game(ann)
+    before = ann.get(game).body
+    _ = ann.post("{game}/assemblies", nth_hinge(0))
+    expect ann.delete("{game}/assemblies/1").status() == 204
+    expect ann.get(game).body == before
+  })
+}
+
+test "the bench shows the queue, the latest readings and the minutes that are free" with scenarios {
+  with_server(() => {
+    ann = sign_up("ann")
+    game = start_game(ann)
+    _ = ann.post("{game}/queue", one_measurement)
+    ran = ann.post("{game}/queue/run", "")
+    _ = ann.post("{game}/queue", calipers(13, 1))
+
+    bench = ann.get(game)
+    expect bench.json_at("readings") == ran.json_at("readings")
+    expect bench.json_at("queue") == `[{"part":13,"feature":"thickness","gauge":"caliper"}]`
+    expect bench.int_at("minutes_free") == 300 - 16 - 7
+  })
+}
+
+test "the bench and the list of games show the day, the score and whether it's over"
+    with scenarios {
+  with_server(() => {
+    ann = sign_up("ann")
+    (game, _) = (start_game(ann), start_game(ann))
+    var score = 0
+    for today in 1..=5 {
+      score += ann.post("{game}/days/{today}/end", "").int_at("points")
+      (bench, list) = (ann.get(game), ann.get("/games"))
+      for (field, wanted) in [
+        ("day", "{min(today + 1, 5)}"),
+        ("score", "{score}"),
+        ("is_over", "{today == 5}"),
+      ] {
+        expect bench.json_at(field) == wanted and list.json_at("games.0.{field}") == wanted
+      }
+    }
+
+    expect score == -720
+    expect numbers_at(ann.get("/games"), "games.1", ["day", "score"]) == [1, 0]
+  })
+}
+
+fn refusal_in(reply: Reply) -> Text { "{reply.status()} {reply.text_at("error")}" }
+
+test "each refusal has its own status and code" with scenarios {
+  with_server(() => {
+    ann = sign_up("ann")
+    game = start_game(ann)
+    deep_cut = `{"feature":"thickness","depth":50}`
+    for _ in 0..3 { _ = ann.post("{game}/parts/24/rework", deep_cut) }
+    for n in 0..2 { _ = ann.post("{game}/assemblies", nth_hinge(n)) }
+    _ = ann.post("{game}/assemblies/2/ship", "")
+
+    refused: List<(Text, Text, Text)> = [
+      ("parts/25/scrap", "", "404 no_such_part"),
+      ("assemblies/3/ship", "", "404 no_such_assembly"),
+      ("parts/3/rework", deep_cut, "400 no_such_feature"),
+      ("assemblies", nth_hinge(2).replace("18", "17"), "400 wrong_parts"),
+      ("queue", calipers(24, 147), "409 out_of_time"),
+      ("parts/24/rework", deep_cut, "409 too_deep"),
+      ("parts/1/scrap", "", "409 part_in_use"),
+      ("assemblies/2/ship", "", "409 already_shipped"),
+      ("days/2/end", "", "409 not_today"),
+    ]
+
+    for (path, body, wanted) in refused {
+      expect refusal_in(ann.post("{game}/{path}", body)) == wanted
+    }
+
+    for today in 1..=5 { _ = ann.post("{game}/days/{today}/end", "") }
+    expect refusal_in(ann.post("{game}/queue/run", "")) == "409 game_over"
+  })
+}
+
 // Works out a gap's limits from those that the bench shows for its parts, opening first.
 fn gap_on(bench: Reply, chain: [(Int, Str)]) -> Limits {
   ends = chain.map(((part, feature)) => {
