@@ -10,5 +10,9 @@ limits src/main.stet
   // compares them, for the rule in state.stet.
   only src/overnight, src/history may use src/dimension.Dimension.true_size
   only src/state may use src/history.stet
+  // A gauge or the overnight test runs only as part of a move. secrecy.stet is only proofs.
+  only src/parts may use src/dimension.Dimension.measure
+  only src/game may use src/parts.Part.measure, src/overnight.test_hinge, src/overnight.test_part
+  only src/moves, src/secrecy may use src/game.Game.play
   // No change is let off the proofs in `State.rules`.
   nobody may use saved_state.Tx.skip_proof
