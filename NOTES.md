@@ -5,7 +5,12 @@
 - **May a part be paired again?** "No part goes into two assemblies" is read as never two at once,
   and never again once shipped. An assembly that hasn't shipped can be taken apart, and is then gone.
 - **Which parts are "sound"?** Here, those whose true dimensions are all within the drawing's
-  tolerance when they're scrapped, whether or not they had a partner on the bench.
+  tolerance when they're scrapped, whether or not they had a partner on the bench. So a player can
+  spend 10 minutes cutting a sound part out of tolerance, and then scrap it with no penalty. The
+  alternative is to judge a part as it was delivered.
+- **May anyone sign up?** Here anyone may, up to 600 times an hour from one address. Each player's
+  storage is limited, but the number of players isn't, so many accounts can still fill the server.
+  The alternative is invitations, or a limit on the number of players.
 
 ## What must always hold
 1. A part's true dimensions are whole numbers that change only when I rework it, and rework only
@@ -30,4 +35,5 @@
 - A cut is refused if the part's limits could then be more than 200 from nominal.
 - Parts are numbered in order of delivery. An assembly's number is never used again.
 - A report lists hinges in the order that they were paired, and parts in the order of scrapping.
+- A retry gets its first reply even if the game has since moved on or been deleted.
 - The last night charges for storage too. After it, the game can only be read or deleted.

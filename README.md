@@ -89,9 +89,11 @@ to be off in the same direction.
 | `POST /games/:id/days/:day/end` | End that day, and return its report |
 | `GET /games/:id/days/:day/report` | Show a report again |
 
-A refusal is a 4xx such as `{"error":"out_of_time","message":"…"}`. To retry a move safely, give it an
-`idempotency-key` header that's new for that move, and send the same one with each retry. A key lasts
-a day. A player may have 4,000 at once, and after that a move with a new key gets 429.
+A refusal is a 4xx such as `{"error":"out_of_time","message":"…"}`. To retry a move safely, give it
+an `idempotency-key` header that's new for that move, and send the same one with each retry. A key
+lasts a day. A player may have 4,000 at once, and after that a move with a new key gets 429. If the
+server is short of memory, a retry may get 409 `already_done`. The move was then made, and the game
+shows it.
 
 ## What's proved, and what's tested
 
@@ -121,26 +123,32 @@ Proved about moves and reports:
 
 Proved for every route, and also checked on every write:
 - Players change only their own games.
-- A game is first saved unplayed. From then on its parts keep their true sizes, apart from material
-  that a loose part loses when a rework's minutes are spent. Nothing takes back a day, spent
-  minutes, a shipment, a scrap or a report. So neither a game with other parts nor an earlier copy
-  that would undo one of those can take its place. The rule wouldn't notice a route that saved a
-  second copy of an unplayed game under a new id.
+- A game is first saved on day 1, with no minutes spent and no assemblies, scrap or reports. From
+  then on its parts keep their true sizes, apart from material that a loose part loses when a
+  rework's minutes are spent. Nothing takes back a day, spent minutes, a shipment, a scrap or a
+  report. So neither a game with other parts nor an earlier copy that would undo one of those can
+  take its place. The rule wouldn't notice a route that saved a second copy of an unplayed game
+  under a new id.
 
 Checked by the compiler: only the overnight test and that last rule may call the function that
-returns a true size, and a saved game can only be read through `src/access.stet`. Checked only at
-run time: a player keeps at most 100 games. The limits on retries are proved to allow a player at
-most 100 MB of kept replies. That the server applies them is only tested.
+returns a true size, only a move may run a gauge or that test, and a saved game can only be read
+through `src/access.stet`.
+
+Checked only at run time: a player keeps at most 100 games. The limits on retries are proved to
+allow a player at most 100 MB of kept replies, but that the server applies them is only tested.
 
 Where the proofs stop:
 - They start from the move or the trial that a request was read as, and end at the record that's
   sent. Reading requests, writing JSON, status codes and which games `GET /games` lists are only
   tested.
+- On the bench, they cover the parts' limits and the assemblies. That it shows the right day, score,
+  free minutes, queue and readings, and each part's kind and assembly, is only tested.
 - The proof that sizes stay hidden covers today's views. A new route is only covered by a test,
-  which calls every route on two such games, apart from the two that are meant to tell. Neither
-  looks at timing. Nor do they rule out a good guess, such as one from a lot's shared drift.
+  which calls every route on two such games, apart from the two that are meant to tell. If it can't
+  make up a request for a route, it says so and still passes. Neither looks at timing. Nor do they
+  rule out a good guess, such as one from a lot's shared drift.
 - They take the numbers in the tables above from the code, and say nothing of the odds of a draw.
-  Both are tested. That a game's score adds up its reports' points is only tested too.
+  Both are tested.
 - They're about calls that return, and assume that the store works as its authors say. A search of
   generated requests looks for panics.
 
