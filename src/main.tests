@@ -294,6 +294,8 @@ test "whatever fails, an acknowledged night is kept, and a retry doesn't end ano
       if reply.end is :status(200) { expect ann.get("{game}/days/1/report").body == reply.body }
     }
 
+    // A request whose connection was cut may still be saving, so give it time to finish.
+    wait(1m)
     day_before_retry = ann.get(game).int_at("day")
     expect ann.post("{game}/days/1/end", "").status()
       == if day_before_retry == 1 { 200 } else { 409 }
