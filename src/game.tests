@@ -202,6 +202,28 @@ test "scrapping a part is needless only if every size is within tolerance" {
   expect game.reports.map(it => it.points) == [-20, -48]
 }
 
+// A first day's lot, with another part in the place of one of its own.
+fn game_with(number: Int, part: Part) -> Game {
+  var game = Game.new()
+  game.parts[number - 1] = part
+  game
+}
+
+// Makes the cuts, scraps the part and ends the first day.
+fn Game.cut_and_scrap(edit self, part: Int, cuts: [(Feature, Depth)]) -> Report {
+  for (feature, depth) in cuts { @play(cutting(part, feature, depth)) }
+  @play(:scrap(part))
+  @play(:end_day(1))
+  @reports[0]
+}
+
+test "a sound part that's spoiled and then scrapped is needlessly scrapped" {
+  var game = game_with(13, part_with(:spacer, [0]))
+  report = game.cut_and_scrap(13, [(:thickness, 50), (:thickness, 5)])
+  expect report.needlessly_scrapped.map(it => it.part) == [13]
+  expect report.rightly_scrapped.is_empty() and report.points == -56
+}
+
 test "a scrapped part is gone, along with its queued measurements" {
   var game = perfect_game()
   game.play(measuring(1, :span, :caliper))
