@@ -224,6 +224,33 @@ test "a sound part that's spoiled and then scrapped is needlessly scrapped" {
   expect report.rightly_scrapped.is_empty() and report.points == -56
 }
 
+test "a part that was delivered sound is never rightly scrapped, whatever is cut from it" (
+  kind: Kind,
+  offsets: [u8; 2],
+  cuts_by_day: [List<(u8, Depth)>; 3],
+) {
+  features = drawing.features_of(kind)
+  deviations = List.filled_by(features.size, at => {
+    Int(offsets[at]) % (2 * features[at].tolerance + 1) - features[at].tolerance
+  })
+
+  var game = game_with(1, part_with(kind, deviations))
+  for at, cuts in cuts_by_day {
+    for (which, depth) in cuts {
+      game.play(cutting(1, features[Int(which) % features.size], depth)) catch refusal {
+        expect refusal is :too_deep | :out_of_time
+      }
+    }
+
+    game.play(:end_day(at + 1))
+  }
+
+  game.play(:scrap(1))
+  game.play(:end_day(4))
+  expect game.reports[3].rightly_scrapped.is_empty()
+  expect game.reports[3].needlessly_scrapped.map(it => it.part) == [1]
+}
+
 test "a scrapped part is gone, along with its queued measurements" {
   var game = perfect_game()
   game.play(measuring(1, :span, :caliper))

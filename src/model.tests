@@ -10,7 +10,7 @@ import ./overnight
 
 type Place = loose | paired(Int) | gone
 
-data ModelPart { sizes: Map<Feature, Int>, place: Place = :loose }
+data ModelPart { delivered: Map<Feature, Int>, sizes: Map<Feature, Int>, place: Place = :loose }
 data ModelHinge { design: Design, parts: List<Int> }
 
 data Model {
@@ -127,7 +127,8 @@ fn Model.play(edit self, move: Move) -> Bool {
     :ship(number) => @ship(number, @hinges.swap_remove(number) else return false)
     :scrap(number) => {
       if @place(number) != :loose { return false }
-      if @parts.get(number) is some(part) and part.sizes.all(is_sound) {
+      if @parts.get(number) is some(part)
+          and (part.delivered.all(is_sound) or part.sizes.all(is_sound)) {
         @today.needless.push(number)
         @today.points -= 10
       }
@@ -188,7 +189,8 @@ test "a whole course agrees with the model" (seed: u64) {
   var rng = random.new(seed), game = Game.new(), model = Model {}
   while model.day <= 5 {
     for number in model.parts.size + 1..=24 * model.day {
-      model.parts[number] = ModelPart { sizes: true_sizes(game, number) }
+      sizes = true_sizes(game, number)
+      model.parts[number] = ModelPart { delivered: sizes, sizes }
     }
 
     move = random_move(edit rng, model)
