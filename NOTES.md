@@ -4,10 +4,6 @@
 - **Is a day a real day?** Here it's a turn: the player ends it, and the overnight test runs at once.
 - **May a part be paired again?** "No part goes into two assemblies" is read as never two at once,
   and never again once shipped. An assembly that hasn't shipped can be taken apart, and is then gone.
-- **Which parts are "sound"?** Here, those whose true dimensions are all within the drawing's
-  tolerance when they're scrapped, whether or not they had a partner on the bench. So a player can
-  spend 10 minutes cutting a sound part out of tolerance, and then scrap it with no penalty. The
-  alternative is to judge a part as it was delivered.
 - **May anyone sign up?** Here anyone may, up to 600 times an hour from one address. Each player's
   storage is limited, but the number of players isn't, so many accounts can still fill the server.
   The alternative is invitations, or a limit on the number of players.
@@ -19,11 +15,13 @@
 3. An assembly is labeled certain to fit only when every value within its limits would fit, so one
    with that label never fails the overnight test.
 4. No part goes into two assemblies, and a part that I scrapped goes into none.
-5. I can't learn a true dimension, except by measuring it or from the overnight report.
+5. I can't learn a true dimension, present or as delivered, except by measuring it or from the
+   overnight report.
 6. The overnight report tells the truth about all that I shipped and scrapped that day, once.
 7. Nobody else can see or play my game, and a move that was acknowledged is never lost. No other
    game ever takes the place of mine.
 8. One player can make the server keep only so much: 100 games, and 100 MB of replies for retries.
+9. A part that was delivered sound is never reported as rightly scrapped, whatever I cut from it.
 
 ## Other rules
 - Minutes are set aside when a measurement is queued, so rework can't use them. A batch that doesn't

@@ -66,8 +66,15 @@ to be off in the same direction.
 - **Pair.** An assembly is labeled `certain_to_fit`, `may_fit` or `cannot_fit`, from its parts' limits
   alone. You may ship it whatever its label says. Pairing and taking apart take no time.
 - **End the day.** The report adds up the true sizes of all that you shipped, and lists good fits,
-  escaped faults and scrap. A sound part that you scrapped costs 10, and a faulty one nothing. Each
-  part that's still on the bench costs 2 for the night, even in an assembly.
+  escaped faults and scrap. Each part that's still on the bench costs 2 for the night, even in an
+  assembly.
+- **Scrap.** A part is *needlessly* scrapped, and costs 10, if all its sizes were sound as delivered,
+  or all are when it's scrapped. Any other is *rightly* scrapped, and costs nothing. In both lists,
+  a size that has been cut also shows `delivered`, its true size on delivery.
+
+Earlier versions didn't keep delivered sizes. So a size in a game that one of them saved counts as
+delivered at the value that it has on upgrading, and shows no `delivered` unless it's cut again.
+Saved reports and scores stay as written.
 
 ## Routes
 

@@ -9,6 +9,7 @@ limits src/main.stet
   // True sizes reach a player only through a gauge or the overnight report. history.stet only
   // compares them, for the rule in state.stet.
   only src/overnight, src/history may use src/dimension.Dimension.true_size
+  only src/overnight, src/history may use src/dimension.Dimension.size_before_cuts
   only src/state may use src/history.stet
   // A gauge or the overnight test runs only as part of a move. secrecy.stet is only proofs.
   only src/parts may use src/dimension.Dimension.measure

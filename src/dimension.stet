@@ -15,7 +15,14 @@ pub const max_depth = 50
 
 pub type Depth = Int where 1 <= it <= max_depth
 
-pub type Dimension { pub readonly feature: Feature, pub readonly limits: Limits, actual: Int }
+pub type Dimension {
+  pub readonly feature: Feature,
+  pub readonly limits: Limits,
+  actual: Int,
+  // The first cut saves the size as delivered here. A size that was saved before this field was
+  // added counts as uncut, and so as delivered at the value that it had then.
+  before_cuts: Int? = none,
+}
   claim @limits.low <= @actual <= @limits.high
   claim @actual > 0
 
@@ -25,6 +32,7 @@ pub Dimension is Equal
 pub fn Dimension.new(feature: Feature, deviation: Int) -> Dimension {
   require -(feature.drift + feature.scatter) <= deviation <= feature.drift + feature.scatter
   claim result.feature == feature and result.size() == feature.nominal + deviation
+  claim not result.is_cut()
 
   // The limits give nothing away.
   claim result.limits == feature.as_delivered()
@@ -32,14 +40,18 @@ pub fn Dimension.new(feature: Feature, deviation: Int) -> Dimension {
   Dimension { feature, limits: feature.as_delivered(), actual: feature.nominal + deviation }
 }
 
-// package.stet lets only the overnight test and the store's rule in history.stet call this.
+// package.stet lets only the overnight test and the store's rule in history.stet call these two.
 pub fn Dimension.true_size(self) -> Int { @actual }
+pub fn Dimension.size_before_cuts(self) -> Int? { @before_cuts }
 
-// The true size, for claims.
+// The true sizes, now and as delivered, for claims.
 pub spec fn Dimension.size(self) -> Int { @actual }
+pub spec fn Dimension.delivered(self) -> Int { @before_cuts else @actual }
+
+pub spec fn Dimension.is_cut(self) -> Bool { @before_cuts is not none }
 
 pub spec fn Dimension.has_size_of(self, earlier: Dimension) -> Bool {
-  @feature == earlier.feature and @actual == earlier.actual
+  @feature == earlier.feature and @actual == earlier.actual and @before_cuts == earlier.before_cuts
 }
 
 // Returns a reading, and narrows the limits to the sizes that could have given it.
@@ -77,7 +89,10 @@ pub spec fn Dimension.removed_since(self, earlier: Dimension) -> Int {
 }
 
 pub spec fn Dimension.is_cut_from(self, earlier: Dimension, depth: Depth) -> Bool {
-  @feature == earlier.feature and depth <= @removed_since(earlier) <= depth + max_overcut
+  @feature == earlier.feature
+    and depth <= @removed_since(earlier) <= depth + max_overcut
+    and @is_cut()
+    and @delivered() == earlier.delivered()
 }
 
 fn limits_after_cut(feature: Feature, limits: Limits, depth: Depth) -> Limits {
@@ -109,6 +124,7 @@ pub fn Dimension.cut(edit self, depth: Depth) {
 
   removed = depth + chance.up_to(max_overcut)
   @limits = limits
+  if @before_cuts is none { @before_cuts = @actual }
   match @feature.side {
     :inside => @actual += removed
     :outside => @actual -= removed

@@ -84,7 +84,7 @@ pub fn Game.play(edit self, move: Move) {
   // The store accepts the game that any move leaves.
   claim history.can_follow(old self, self)
 
-  // True sizes change only through rework, which only removes material.
+  // True sizes change only through rework, which only removes material. Delivered sizes never do.
   claim if succeeds and move is :rework(cut) {
     makes_only(cut, old @parts, @parts)
   } else {
@@ -381,7 +381,7 @@ fn Game.test_shipments(self) -> List<TestedHinge> {
 }
 
 fn Game.test_scrap(self) -> List<TestedPart> {
-  claim every it in result { truth.is_true_part(it, @parts, it.is_sound()) }
+  claim every it in result { truth.is_true_part(it, @parts, it.is_needless()) }
   claim result.map(it => it.part) == truth.scrap(self, @day)
   claim every number: Int {
     result.count(it => it.part == number) == Int(@scrapped_on.get(number) == some(@day))

@@ -184,7 +184,7 @@ test "each day ends once, and the course ends after the fifth" {
   expect game.play(each(Move.end_day(5), pairing_of(1, 7, 13, 14))) fails :game_over
 }
 
-test "scrapping a part is needless only if every size is within tolerance" {
+test "scrapping an uncut part is needless only if every size is within tolerance" {
   var game = Game {
     parts: [
       part_with(:housing, [24, -12]),
@@ -222,6 +222,35 @@ test "a sound part that's spoiled and then scrapped is needlessly scrapped" {
   report = game.cut_and_scrap(13, [(:thickness, 50), (:thickness, 5)])
   expect report.needlessly_scrapped.map(it => it.part) == [13]
   expect report.rightly_scrapped.is_empty() and report.points == -56
+  spacer = report.needlessly_scrapped[0].sizes[0]
+  expect spacer.delivered == 2_000 and 1_941 <= spacer.size <= 1_945
+}
+
+test "a faulty part that's cut into tolerance is needlessly scrapped" {
+  var game = game_with(13, part_with(:spacer, [20]))
+  report = game.cut_and_scrap(13, [(:thickness, 10)])
+  spacer = report.needlessly_scrapped[0].sizes[0]
+  expect spacer.delivered == 2_020 and 2_008 <= spacer.size <= 2_010 and report.points == -56
+}
+
+test "a faulty part that's cut too far, or not at all, is rightly scrapped" {
+  var game = game_with(13, part_with(:spacer, [20])), uncut = copy game
+  report = game.cut_and_scrap(13, [(:thickness, 50)])
+  expect report.rightly_scrapped[0].sizes[0].delivered == 2_020 and report.points == -46
+  expect uncut.cut_and_scrap(13, []).rightly_scrapped[0].sizes[0].delivered is none
+}
+
+test "a part whose sizes were never all sound at once is rightly scrapped" {
+  var game = game_with(1, part_with(:housing, [-30, 0]))
+  report = game.cut_and_scrap(1, [(:span, 10), (:bore, 30)])
+  expect report.rightly_scrapped[0].sizes.map(it => it.delivered) == [some(39_970), some(8_032)]
+  expect report.points == -46
+}
+
+test "a part that came just within tolerance is sound, and only a cut size shows how it came" {
+  var game = game_with(1, part_with(:housing, [-24, 12]))
+  report = game.cut_and_scrap(1, [(:bore, 1)])
+  expect report.needlessly_scrapped[0].sizes.map(it => it.delivered) == [none, some(8_044)]
 }
 
 test "a part that was delivered sound is never rightly scrapped, whatever is cut from it" (
@@ -278,7 +307,7 @@ fn game_on_second_day() -> Game {
     game.play(move)
   }
 
-  game.play(cutting(12, :thickness, 1))
+  game.play(cutting(12, :thickness, 10))
   game
 }
 
@@ -294,13 +323,38 @@ fn Game.forge_rework(edit self, number: Int, deviations: [Int]) {
   @minutes_left -= rework_minutes
 }
 
+fn Game.forge_cut(edit self, number: Int) {
+  @parts[number - 1].dimensions[0].cut(1)
+  @minutes_left -= rework_minutes
+}
+
 test "a saved part changes only if it's loose, loses material and costs a rework" {
-  expect can_become(game => game.forge_rework(10, [-1, 0]))
-  expect not can_become(game => game.parts[9] = part_with(:shaft, [-1, 0]))
+  expect can_become(game => game.forge_cut(10))
+  expect not can_become(game => game.parts[9].cut(:length, 1))
   expect not can_become(game => game.forge_rework(10, [-1, 1]))
-  expect not can_become(game => game.forge_rework(each(1, 5, 9), [1, 0]))
+  expect not can_become(game => {
+    // Spacer 12 has lost at least 10, so this puts material back.
+    game.parts[11] = part_with(:spacer, [0])
+    game.forge_cut(12)
+  })
+
+  expect not can_become(game => game.forge_cut(each(1, 5, 9)))
   expect not can_become(game => game.parts[9].kind = :housing)
   expect not can_become(game => game.parts.push(part_with(:spacer, [0])))
+}
+
+test "a saved part keeps its sizes as delivered" {
+  expect not can_become(game => game.forge_rework(10, [-1, 0]))
+  expect not can_become(game => {
+    game.parts[9] = part_with(:shaft, [-1, 0])
+    game.forge_cut(10)
+  })
+
+  // Spacer 12 has been cut once. It can be cut again, but can't pass for uncut.
+  expect can_become(game => game.forge_cut(12))
+  expect not can_become(game => {
+    game.parts[11] = part_with(:spacer, [game.parts[11].dimensions[0].true_size() - 2_000])
+  })
 }
 
 test "a saved assembly keeps its design and its parts, and can only ship today" {

@@ -1,5 +1,6 @@
 // What a saved game may turn into. `State.rules` holds every route to this, so that none can put
 // another game in a saved one's place, or an earlier copy of it.
+import ./dimension { Dimension }
 import ./game { Game, last_day, rework_minutes, shift_minutes }
 import ./parts { Part }
 
@@ -77,15 +78,25 @@ fn is_loose(game: Game, part: Int) -> Bool {
 
 fn has_same_sizes(was: Part, now: Part) -> Bool {
   has_same_features(was, now)
-    and every at, it in was.dimensions { now.dimensions[at].true_size() == it.true_size() }
+    and every at, it in was.dimensions { is_same_size(it, now.dimensions[at]) }
 }
 
 fn only_lost_material(was: Part, now: Part) -> Bool {
   has_same_features(was, now) and every at, it in was.dimensions {
-    match it.feature.side {
-      :inside => now.dimensions[at].true_size() >= it.true_size()
-      :outside => now.dimensions[at].true_size() <= it.true_size()
-    }
+    is_same_size(it, now.dimensions[at]) or is_cut_size(it, now.dimensions[at])
+  }
+}
+
+fn is_same_size(was: Dimension, now: Dimension) -> Bool {
+  now.true_size() == was.true_size() and now.size_before_cuts() == was.size_before_cuts()
+}
+
+// It has lost material, and remembers its size as delivered.
+fn is_cut_size(was: Dimension, now: Dimension) -> Bool {
+  delivered = was.size_before_cuts() else was.true_size()
+  now.size_before_cuts() == some(delivered) and match was.feature.side {
+    :inside => now.true_size() > was.true_size()
+    :outside => now.true_size() < was.true_size()
   }
 }
 

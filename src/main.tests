@@ -94,6 +94,10 @@ test "a cut has to remove something" with scenarios {
   })
 }
 
+fn cutting(feature: Str, depth: Int) -> Text {
+  json.object().put("feature", feature).put("depth", depth).finish()
+}
+
 // Pairs a day's nth housing, shaft and two spacers, counting from 0.
 fn nth_hinge(n: Int, lot: Int = 1) -> Text {
   earlier = 24 * (lot - 1)
@@ -226,8 +230,8 @@ test "each route shows an assembly with the limits and the label of its own part
       (15, "thickness", 7),
       (16, "thickness", 19),
     ] {
-      cut = json.object().put("feature", feature).put("depth", depth).finish()
-      expect ann.post("{game}/parts/{part}/rework", cut).int_at("number") == part
+      expect ann.post("{game}/parts/{part}/rework", cutting(feature, depth)).int_at("number")
+        == part
     }
 
     _ = ann.post("{game}/assemblies", nth_hinge(0))
@@ -360,8 +364,7 @@ fn set_up_customer(name: Str) -> Customer {
       .replace("PART", "{part}")
       .replace("FEATURE", feature)
     expect owner.post("{game}/queue", "\{\"measurements\":[{wanted}]\}").status() == 200
-    cut = json.object().put("feature", feature).put("depth", 1).finish()
-    expect owner.post("{game}/parts/{part}/rework", cut).status() == 200
+    expect owner.post("{game}/parts/{part}/rework", cutting(feature, 1)).status() == 200
   }
 
   for n in 0..2 {
@@ -428,6 +431,35 @@ fn main_with_loaded_dice() -> u8 {
 
 fn with_loaded_dice(scenario: fn()) { scenarios.run(main_with_loaded_dice, scenario) }
 
+test "both lists of scrap show a cut size as delivered, and hinges don't"
+    with scenarios, Luck = FixedLuck {} {
+  with_loaded_dice(() => {
+    ann = sign_up("ann")
+
+    // Spans and spacers are 14 over nominal, and bores 13, which is too much. Cuts go 2 too deep.
+    Luck.fix(7)
+    game = start_game(ann)
+    for part in [13, 24] {
+      _ = ann.post("{game}/parts/{part}/rework", cutting("thickness", 50))
+    }
+
+    _ = ann.post("{game}/parts/6/rework", cutting("span", 1))
+    for part in [6, 24] { _ = ann.post("{game}/parts/{part}/scrap", "") }
+    _ = ann.post("{game}/assemblies", nth_hinge(0))
+    _ = ann.post("{game}/assemblies/1/ship", "")
+
+    report = ann.post("{game}/days/1/end", "")
+    expect report.json_at("needlessly_scrapped.0.sizes.0")
+      == `{"feature":"thickness","size":1962,"delivered":2014,"sound":{"low":1985,"high":2015}}`
+    expect report.json_at("rightly_scrapped.0.sizes.0")
+      == `{"feature":"span","size":40017,"delivered":40014,"sound":{"low":39976,"high":40024}}`
+    expect report.json_at("rightly_scrapped.0.sizes.1")
+      == `{"feature":"bore","size":8045,"sound":{"low":8020,"high":8044}}`
+    expect report.json_at("good_fits.0.gaps.0.stack.0")
+      == `{"part":13,"feature":"thickness","size":1962}`
+  })
+}
+
 // With `sign` 1 or -1, every size is 12 above or below nominal, and all readings are nominal. The
 // cuts remove different amounts too. Returns the game's path.
 fn play_off_nominal(player: TestClient, sign: Int) -> Text {
@@ -439,8 +471,7 @@ fn play_off_nominal(player: TestClient, sign: Int) -> Text {
 
   // Only the limits rule out a fourth cut. Had the true size decided, one game would allow it.
   statuses = [50, 50, 50, 35].map(depth => {
-    cut = json.object().put("feature", "thickness").put("depth", depth).finish()
-    player.post("{game}/parts/13/rework", cut).status()
+    player.post("{game}/parts/13/rework", cutting("thickness", depth)).status()
   })
 
   expect statuses == [200, 200, 200, 409]
@@ -565,12 +596,31 @@ test "every move of the longest course can be retried, and so can the largest re
 
     post_twice(ann, "shipped", "{game}/days/5/end")
 
+    // Each cut size adds its `delivered`. A shift has time for 30 cuts, which go to the longest
+    // sizes.
     wasted = start_game(ann)
-    for today in 1..5 { post_twice(ann, "wait-{today}", "{wasted}/days/{today}/end") }
+    for today in 1..=5 {
+      for (first, feature) in [
+        (1, "span"),
+        (7, "length"),
+        (1, "bore"),
+        (7, "diameter"),
+        (13, "thickness"),
+      ] {
+        for n in 0..6 {
+          path = "{wasted}/parts/{24 * (today - 1) + first + n}/rework"
+          expect ann.post(path, cutting(feature, 1)).status() == 200
+        }
+      }
+
+      if today < 5 { post_twice(ann, "wait-{today}", "{wasted}/days/{today}/end") }
+    }
+
     for part in 1..=120 {
       post_twice(ann, "scrap-{part}", "{wasted}/parts/{part}/scrap")
     }
 
     post_twice(ann, "scrapped", "{wasted}/days/5/end")
+    expect ann.get("{wasted}/days/5/report").body.count("delivered") == 150
   })
 }

@@ -57,22 +57,30 @@ pub fn test_hinge(number: Int, stacked: Hinge, design: Design) -> TestedHinge {
 
 pub fn TestedHinge.is_good(self) -> Bool { @gaps.all(it => it.verdict is :fits) }
 
-pub data TestedSize { feature: Feature, size: Int, sound: Limits }
+// Only a size that has been cut has `delivered`.
+pub data TestedSize { feature: Feature, size: Int, delivered: Int? = none, sound: Limits }
 pub data TestedPart { part: Int, kind: Kind, sizes: List<TestedSize> }
 
 pub fn test_part(number: Int, part: Part) -> TestedPart {
-  claim result.is_sound() == every it in part.dimensions {
-    (it.size() - it.feature.nominal).abs() <= it.feature.tolerance
-  }
+  claim result.is_needless() == (truth.was_delivered_sound(part) or truth.is_sound_now(part))
 
   sizes = part.dimensions.map(it => {
-    TestedSize { feature: it.feature, size: it.true_size(), sound: it.feature.sound() }
+    TestedSize {
+      feature: it.feature,
+      size: it.true_size(),
+      delivered: it.size_before_cuts(),
+      sound: it.feature.sound(),
+    }
   })
 
   TestedPart { part: number, kind: part.kind, sizes }
 }
 
-pub fn TestedPart.is_sound(self) -> Bool { @sizes.all(it => it.sound.has(it.size)) }
+// Scrap is needless if the whole part was sound as delivered, or the whole part is sound now.
+pub fn TestedPart.is_needless(self) -> Bool {
+  @sizes.all(it => it.sound.has(it.delivered else it.size))
+    or @sizes.all(it => it.sound.has(it.size))
+}
 
 // A report is saved as it was written, so a later change to the prices doesn't alter old scores.
 pub data Report {
@@ -103,8 +111,8 @@ pub fn report(
 
   good_fits = shipped.filter(it => it.is_good())
   escaped_faults = shipped.filter(it => not it.is_good())
-  needlessly_scrapped = scrapped.filter(it => it.is_sound())
-  rightly_scrapped = scrapped.filter(it => not it.is_sound())
+  needlessly_scrapped = scrapped.filter(it => it.is_needless())
+  rightly_scrapped = scrapped.filter(it => not it.is_needless())
   points = good_fits.sum(it => it.design.reward)
     - escaped_faults.sum(it => it.design.penalty)
     - needlessly_scrapped.size * needless_scrap_penalty

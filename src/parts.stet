@@ -80,7 +80,7 @@ pub spec fn is_as_delivered(part: Part, position: Int) -> Bool {
 
   part.kind == kind
     and part.dimensions.map(it => it.feature) == drawing.features_of(kind)
-    and every it in part.dimensions { it.limits == it.feature.as_delivered() }
+    and every it in part.dimensions { it.limits == it.feature.as_delivered() and not it.is_cut() }
 }
 
 // One day's parts. They share a drift, so it can pay to keep a part for another day's lot.

@@ -14,7 +14,7 @@ import ./rulebook
 import ./truth
 import ./views
 
-// The games are the same in all but their true sizes.
+// The games are the same in all but their true sizes, now and as delivered.
 spec fn look_alike(one: Game, other: Game) -> Bool {
   // A new field won't compile until it's listed here.
   Game {
@@ -150,7 +150,8 @@ inline fn try_move(edit game: Game, move: Move) -> Refusal? {
   none
 }
 
-// All that was shipped or scrapped on that day has the same true sizes in both games.
+// All that was shipped or scrapped on that day has the same true sizes in both games, now and as
+// delivered.
 spec fn tested_alike(one: Game, other: Game, day: Int) -> Bool {
   every _, it in one.assemblies {
     if it.shipped_on == some(day) {

@@ -45,9 +45,9 @@ pub spec fn is_in_order(report: Report, game: Game) -> Bool {
     and report.escaped_faults.map(it => it.assembly)
       == shipped.filter(it => not truly_fits(game, it))
     and report.needlessly_scrapped.map(it => it.part)
-      == scrapped.filter(it => is_truly_sound(game, it))
+      == scrapped.filter(it => is_truly_needless(game, it))
     and report.rightly_scrapped.map(it => it.part)
-      == scrapped.filter(it => not is_truly_sound(game, it))
+      == scrapped.filter(it => not is_truly_needless(game, it))
 }
 
 pub spec fn shipments(game: Game, day: Int) -> [Int] {
@@ -62,8 +62,18 @@ pub spec fn truly_fits(game: Game, number: Int) -> Bool {
   game.assemblies.get(number) is some(it) and it.pairing.true_sizes(game.parts).fit(it.design)
 }
 
-pub spec fn is_truly_sound(game: Game, number: Int) -> Bool {
-  game.parts.get(number - 1) is some(part) and every it in part.dimensions {
+pub spec fn is_truly_needless(game: Game, number: Int) -> Bool {
+  game.parts.get(number - 1) is some(part) and (was_delivered_sound(part) or is_sound_now(part))
+}
+
+pub spec fn was_delivered_sound(part: Part) -> Bool {
+  every it in part.dimensions {
+    (it.delivered() - it.feature.nominal).abs() <= it.feature.tolerance
+  }
+}
+
+pub spec fn is_sound_now(part: Part) -> Bool {
+  every it in part.dimensions {
     (it.size() - it.feature.nominal).abs() <= it.feature.tolerance
   }
 }
@@ -87,8 +97,8 @@ pub spec fn is_true_report(report: Report, game: Game) -> Bool {
     }
     and every it in report.good_fits { is_true_hinge(it, game, fits: true) }
     and every it in report.escaped_faults { is_true_hinge(it, game, fits: false) }
-    and every it in report.needlessly_scrapped { is_true_part(it, game.parts, is_sound: true) }
-    and every it in report.rightly_scrapped { is_true_part(it, game.parts, is_sound: false) }
+    and every it in report.needlessly_scrapped { is_true_part(it, game.parts, is_needless: true) }
+    and every it in report.rightly_scrapped { is_true_part(it, game.parts, is_needless: false) }
 }
 
 pub spec fn times_shipped(report: Report, number: Int) -> Int {
@@ -145,19 +155,18 @@ spec fn is_true_gap(tested: TestedGap, design: Design, gap: Gap, size: Int) -> B
     and (tested.verdict is :rattles) == (size > window.high)
 }
 
-pub spec fn is_true_part(tested: TestedPart, all: [Part], is_sound: Bool) -> Bool {
+pub spec fn is_true_part(tested: TestedPart, all: [Part], is_needless: Bool) -> Bool {
   all.get(tested.part - 1) is some(part)
     and tested.kind == part.kind
     and tested.sizes.size == part.dimensions.size
     and every at, it in part.dimensions {
       tested.sizes[at].feature == it.feature
         and tested.sizes[at].size == it.size()
+        and tested.sizes[at].delivered == (if it.is_cut() { some(it.delivered()) } else { none })
         and tested.sizes[at].sound.low == it.feature.nominal - it.feature.tolerance
         and tested.sizes[at].sound.high == it.feature.nominal + it.feature.tolerance
     }
-    and is_sound == every it in part.dimensions {
-      (it.size() - it.feature.nominal).abs() <= it.feature.tolerance
-    }
+    and is_needless == (was_delivered_sound(part) or is_sound_now(part))
 }
 
 // Once its day has ended, an assembly that shipped is in that day's report, once, and in no other.
@@ -174,4 +183,13 @@ pub proof fn scrap_is_reported_once(game: Game, number: Int, day: Day) {
   require day < game.day or game.is_over()
   claim day <= game.reports.size
   claim every at, report in game.reports { times_scrapped(report, number) == Int(at + 1 == day) }
+}
+
+// No cut lets a player off for wasting a part that came sound.
+pub proof fn spoiling_hides_nothing(game: Game, number: Int) {
+  require has_true_reports(game)
+  require game.parts.get(number - 1) is some(part) and was_delivered_sound(part)
+  claim every report in game.reports {
+    every it in report.rightly_scrapped { it.part != number }
+  }
 }

@@ -76,16 +76,20 @@ proof fn same_report(first: Report, second: Report, one: Game, other: Game, part
   (shipped, scrapped) = (truth.shipments(one, first.day), truth.scrap(one, first.day))
   prove every it in shipped { truth.truly_fits(one, it) == truth.truly_fits(other, it) }
   prove every it in scrapped {
-    truth.is_truly_sound(one, it) == truth.is_truly_sound(other, it)
+    truth.is_truly_needless(one, it) == truth.is_truly_needless(other, it)
   }
 
   filter_same(shipped, it => truth.truly_fits(one, it), it => truth.truly_fits(other, it))
   filter_same(shipped, it => not truth.truly_fits(one, it), it => not truth.truly_fits(other, it))
-  filter_same(scrapped, it => truth.is_truly_sound(one, it), it => truth.is_truly_sound(other, it))
   filter_same(
     scrapped,
-    it => not truth.is_truly_sound(one, it),
-    it => not truth.is_truly_sound(other, it),
+    it => truth.is_truly_needless(one, it),
+    it => truth.is_truly_needless(other, it),
+  )
+  filter_same(
+    scrapped,
+    it => not truth.is_truly_needless(one, it),
+    it => not truth.is_truly_needless(other, it),
   )
   same_hinges(first.good_fits, second.good_fits, one, other, first.day, true)
   same_hinges(first.escaped_faults, second.escaped_faults, one, other, first.day, false)
@@ -131,14 +135,14 @@ proof fn same_scrap(
   one: Game,
   other: Game,
   day: Int,
-  is_sound: Bool,
+  is_needless: Bool,
 ) {
   require firsts.map(it => it.part) == seconds.map(it => it.part)
   require every it in firsts {
-    truth.is_true_part(it, one.parts, is_sound) and truth.scrap(one, day).has(it.part)
+    truth.is_true_part(it, one.parts, is_needless) and truth.scrap(one, day).has(it.part)
   }
 
-  require every it in seconds { truth.is_true_part(it, other.parts, is_sound) }
+  require every it in seconds { truth.is_true_part(it, other.parts, is_needless) }
   require tested_alike(one, other, day)
   claim firsts == seconds
 }

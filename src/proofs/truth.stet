@@ -53,15 +53,15 @@ proof fn size_stays(before: Game, after: Game, assembly: Int, part: Int, feature
 // Splitting what was tested by its verdict puts it in the order that a report needs.
 pub proof fn split_in_order(game: Game, shipped: [TestedHinge], scrapped: [TestedPart]) {
   require every it in shipped { is_true_hinge(it, game, it.is_good()) }
-  require every it in scrapped { is_true_part(it, game.parts, it.is_sound()) }
+  require every it in scrapped { is_true_part(it, game.parts, it.is_needless()) }
   claim shipped.filter(it => it.is_good()).map(it => it.assembly)
     == shipped.map(it => it.assembly).filter(it => truly_fits(game, it))
   claim shipped.filter(it => not it.is_good()).map(it => it.assembly)
     == shipped.map(it => it.assembly).filter(it => not truly_fits(game, it))
-  claim scrapped.filter(it => it.is_sound()).map(it => it.part)
-    == scrapped.map(it => it.part).filter(it => is_truly_sound(game, it))
-  claim scrapped.filter(it => not it.is_sound()).map(it => it.part)
-    == scrapped.map(it => it.part).filter(it => not is_truly_sound(game, it))
+  claim scrapped.filter(it => it.is_needless()).map(it => it.part)
+    == scrapped.map(it => it.part).filter(it => is_truly_needless(game, it))
+  claim scrapped.filter(it => not it.is_needless()).map(it => it.part)
+    == scrapped.map(it => it.part).filter(it => not is_truly_needless(game, it))
 
   // Filtering the hinges by their verdicts is like filtering their numbers by the truth.
   filter_by_number(shipped, it => it.assembly, it => it.is_good(), it => truly_fits(game, it))
@@ -73,12 +73,17 @@ pub proof fn split_in_order(game: Game, shipped: [TestedHinge], scrapped: [Teste
   )
 
   // The same goes for the two lists of scrap.
-  filter_by_number(scrapped, it => it.part, it => it.is_sound(), it => is_truly_sound(game, it))
   filter_by_number(
     scrapped,
     it => it.part,
-    it => not it.is_sound(),
-    it => not is_truly_sound(game, it),
+    it => it.is_needless(),
+    it => is_truly_needless(game, it),
+  )
+  filter_by_number(
+    scrapped,
+    it => it.part,
+    it => not it.is_needless(),
+    it => not is_truly_needless(game, it),
   )
 }
 
@@ -126,11 +131,18 @@ pub proof fn outlasts_delivery(report: Report, night: Game, morning: Game, parts
 
   prove is_true_report(report, morning)
   prove every it in shipped { truly_fits(night, it) == truly_fits(morning, it) }
-  prove every it in scrapped { is_truly_sound(night, it) == is_truly_sound(morning, it) }
+  prove every it in scrapped {
+    is_truly_needless(night, it) == is_truly_needless(morning, it)
+  }
+
   filter_same(shipped, it => truly_fits(night, it), it => truly_fits(morning, it))
   filter_same(shipped, it => not truly_fits(night, it), it => not truly_fits(morning, it))
-  filter_same(scrapped, it => is_truly_sound(night, it), it => is_truly_sound(morning, it))
-  filter_same(scrapped, it => not is_truly_sound(night, it), it => not is_truly_sound(morning, it))
+  filter_same(scrapped, it => is_truly_needless(night, it), it => is_truly_needless(morning, it))
+  filter_same(
+    scrapped,
+    it => not is_truly_needless(night, it),
+    it => not is_truly_needless(morning, it),
+  )
   prove is_in_order(report, morning)
 }
 
