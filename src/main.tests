@@ -624,3 +624,38 @@ test "every move of the longest course can be retried, and so can the largest re
     expect ann.get("{wasted}/days/5/report").body.count("delivered") == 150
   })
 }
+
+// The data folder of the version before `delivered`, from a scene in which Ann's spacers 13 and 14
+// came at 2,000 and were each cut by 50. She then scrapped spacer 13, and ended day 1.
+const old_data = embed "old_data/"
+
+test "an old game keeps its reports, and its sizes count as delivered as they are on upgrading"
+    with scenarios {
+  scenarios.run(main, autostart: false, () => {
+    for (name, bytes) in old_data { scenarios.write_file("data/{name}", bytes) }
+    start([])
+    ann = log_in("ann")
+    game = "/games/{ann.get("/games").text_at("games.0.id")}"
+    spoiled = `{"part":13,"kind":"spacer","sizes":[{"feature":"thickness","size":1949,"sound":{"low":1985,"high":2015}}]}`
+    first_report =
+      `{"day":1,"points":-46,"good_fits":[],"escaped_faults":[],"needlessly_scrapped":[],`
+        + "\"rightly_scrapped\":[{spoiled}],\"parts_stored\":23\}"
+    expect ann.get("{game}/days/1/report").body == first_report
+    expect ann.get(game).int_at("score") == -46
+
+    is_cut_again = each(false, true)
+    if is_cut_again {
+      _ = ann.post("{game}/parts/14/rework", cutting("thickness", 1))
+    }
+
+    _ = ann.post("{game}/parts/14/scrap", "")
+    report = ann.post("{game}/days/2/end", "")
+    if is_cut_again {
+      expect report.int_at("rightly_scrapped.0.sizes.0.delivered") == 1_949
+    } else {
+      expect report.json_at("rightly_scrapped.0") == spoiled.replace("13", "14")
+    }
+
+    expect ann.get("{game}/days/1/report").body == first_report
+  })
+}

@@ -1,0 +1,2 @@
+
+1761003199 11540 11 2 4454
