@@ -1,20 +1,13 @@
 # Notes
 
-## Open questions about the spec
-- **Is a day a real day?** Here it's a turn: the player ends it, and the overnight test runs at once.
-- **May a part be paired again?** "No part goes into two assemblies" is read as never two at once,
-  and never again once shipped. An assembly that hasn't shipped can be taken apart, and is then gone.
-- **May anyone sign up?** Here anyone may, up to 600 times an hour from one address. Each player's
-  storage is limited, but the number of players isn't, so many accounts can still fill the server.
-  The alternative is invitations, or a limit on the number of players.
-
 ## What must always hold
 1. A part's true dimensions are whole numbers that change only when I rework it, and rework only
    removes material.
 2. The limits that I'm shown always contain the true dimension.
 3. An assembly is labeled certain to fit only when every value within its limits would fit, so one
    with that label never fails the overnight test.
-4. No part goes into two assemblies, and a part that I scrapped goes into none.
+4. No part is in two assemblies at once, or in another once it has shipped, and a part that I
+   scrapped goes into none.
 5. I can't learn a true dimension, present or as delivered, except by measuring it or from the
    overnight report.
 6. The overnight report tells the truth about all that I shipped and scrapped that day, once.
@@ -22,8 +15,12 @@
    game ever takes the place of mine.
 8. One player can make the server keep only so much: 100 games, and 100 MB of replies for retries.
 9. A part that was delivered sound is never reported as rightly scrapped, whatever I cut from it.
+10. While a join code is set, nobody gets an account without it. The code is never in a reply, the
+    log or the stored data.
 
 ## Other rules
+- A day is a turn: the player ends it, and the overnight test runs at once.
+- An assembly that hasn't shipped can be taken apart, and its parts paired again.
 - Minutes are set aside when a measurement is queued, so rework can't use them. A batch that doesn't
   fit in the shift is refused whole. Unused minutes don't carry over to the next day.
 - Whatever is still queued when the day ends is measured before the overnight test.
@@ -35,3 +32,5 @@
 - A report lists hinges in the order that they were paired, and parts in the order of scrapping.
 - A retry gets its first reply even if the game has since moved on or been deleted.
 - The last night charges for storage too. After it, the game can only be read or deleted.
+- While a join code is set, a sign-up that has no readable name or password still gets 400. Any
+  other has its code checked first, and a `code` that isn't text is a wrong one.
