@@ -10,7 +10,15 @@ ship what you trust before the overnight test.
     tmp/main
 
 It listens on `HOST`:`PORT` (127.0.0.1:8080), and keeps its data in the folder `DATA` (./data). Set
-`HOSTS` to the names that it's served under, if any. A first day, in another shell:
+`HOSTS` to the names that it's served under, if any.
+
+Anyone may join, unless you set `JOIN_CODE`. `POST /join` then needs exactly that as its `code`, and
+otherwise gets 403 `bad_code`, whether or not the name is taken. Logging in needs no code, so you can
+change it without locking anyone out. Wrong codes aren't rate-limited, so choose one that's hard to
+guess. If it's shorter than 16 bytes, even empty, the server says so and exits before it opens its
+data.
+
+A first day, with no join code, in another shell:
 
     S=http://127.0.0.1:8080
     TOKEN=$(curl -s $S/join --json '{"name":"ann","password":"a long password"}' | sed 's/.*"token":"\([^"]*\)".*/\1/')
@@ -80,7 +88,7 @@ Saved reports and scores stay as written.
 
 | Route | What it does |
 |-|-|
-| `POST /join`, `POST /login` | Take a `name` and `password`, and return a bearer `token` |
+| `POST /join`, `POST /login` | Take a `name` and `password`, and return a bearer `token`. Joining may need a `code` too |
 | `POST /logout`, `DELETE /me` | End the session, or delete the account and its games |
 | `GET /handbook`, `GET /healthz` | The numbers above, and a health check. These need no token |
 | `POST /games`, `GET /games` | Start a game, or list yours with their scores |

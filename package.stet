@@ -15,5 +15,9 @@ limits src/main.stet
   only src/parts may use src/dimension.Dimension.measure
   only src/game may use src/parts.Part.measure, src/overnight.test_hinge, src/overnight.test_part
   only src/moves, src/secrecy may use src/game.Game.play
+  // The join code's text stays in one module.
+  only src/join_code may use settings.Secret.expose
+  // Of these, only sign_up_by_name makes an account. Another that did would skip the join code.
+  nobody may use server/members except members.sign_up_by_name, members.login_in, members.log_in_by_name, members.log_out, members.identify_caller, members.delete_account, members.on_removed
   // No change is let off the proofs in `State.rules`.
   nobody may use saved_state.Tx.skip_proof

@@ -1,8 +1,11 @@
 // Signing up, logging in and leaving.
+import error
+import settings
 import server/account
 import server/http { Anyone, NoLimit, Request, Response, SignedIn }
 import server/members
 import server/verbs { Verbs }
+import ./join_code { JoinCode }
 import ./state { database, State }
 
 pub fn add_routes(edit router: http.Router<Text>) {
@@ -18,9 +21,22 @@ pub fn add_routes(edit router: http.Router<Text>) {
   members.on_removed(edit router, database, State.remove_member)
 }
 
-// server/members limits the rate of these two itself.
+// server/members limits the rate of sign-ups and logins itself.
 fn join(_: Anyone<NoLimit>, request: Request) -> Response {
+  claim before members.sign_up_by_name(_, _) { last JoinCode.admits returned true }
+
+  // The code is checked before the name is looked up, so a stranger can't tell if it's taken.
+  if not settings.Given<JoinCode>.get().admits(code_in(request)) {
+    _ = members.login_in(request, "name")  // A malformed request gets 400, with or without a code.
+    fail error.forbidden("Joining takes this course's code.", code: "bad_code")
+  }
+
   members.sign_up_by_name(request, database)
+}
+
+// A `code` that can't be read as text is as good as none.
+fn code_in(request: Request) -> Text? {
+  account.text_if_sent(request, "code") catch _ { none }
 }
 
 fn log_in(_: Anyone<NoLimit>, request: Request) -> Response {

@@ -13,12 +13,17 @@ import ./access
 import ./accounts
 import ./games
 import ./handbook
+import ./join_code
 import ./moves
 import ./secrecy
 import ./state { database }
 
 // A saved game can only be read for its own player. That takes this claim and those in access.stet.
 claim never uses private_rows.read_as except [access.viewer_for, access.writer_for]
+
+// Only the route that checks the join code can make an account. package.stet rules out the other
+// ways that server/members has.
+claim never uses members.sign_up_by_name except [accounts.join]
 
 // A course takes about 900 moves if each measurement is queued by itself.
 const store_options = saved_state.Options { max_idempotency_keys_per_caller: 4_000 }
@@ -45,7 +50,8 @@ fn sign_in(request: http.SignInRequest) -> auth.SignIn<Text> {
   members.identify_caller(request, database.members())
 }
 
-// HOSTS lists the names that the server answers to, and DATA is the folder for its data.
+// HOSTS lists the names that the server answers to, DATA is the folder for its data, and JOIN_CODE
+// closes sign-up.
 fn main() {
   system.private_file_modes()  // so that this machine's other users can't read what it saves
   host = settings.host("HOST") else "127.0.0.1"
@@ -53,7 +59,8 @@ fn main() {
 
   // Check the settings first, since opening the data may upgrade it, and that can't be undone.
   http_config.validate(host)
-  with saved_state.Store = database.open(store_options) {
+  code = join_code.from_settings()
+  with settings.Given = settings.give(code), saved_state.Store = database.open(store_options) {
     cores.each(config.core_count(port), _ => {
       http.serve(
         host,

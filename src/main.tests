@@ -3,7 +3,10 @@ import json
 import tasks
 import server/access_test { Customer }
 import server/request_search
-import server/scenarios { Reply, TestClient, anonymous, as_user, day, hour, kill, start, wait }
+import server/scenarios {
+  Reply, TestClient, anonymous, as_user, checkpoint, count_writes_containing, day, hour, kill,
+  send_sigterm, start, wait,
+}
 import server/two_worlds
 import ./assembly { Pairing }
 import ./drawing { Limits }
@@ -30,6 +33,105 @@ test "a game is started once for each idempotency key, and survives a crash" wit
     kill()
     start([])
     expect ann.get("/games").int_at("games.size") == 1
+  })
+}
+
+const spring_code = "spring-course-2027"
+
+fn with_join_code(scenario: fn()) {
+  scenarios.run(main, settings: ["JOIN_CODE={spring_code}"], scenario)
+}
+
+fn details(name: Str) -> Text {
+  json.object().put("name", name).put("password", "{name} password").finish()
+}
+
+// `code` is any JSON.
+fn join_with(name: Str, code: Str) -> Reply {
+  anonymous().post("/join", "{details(name).trim_suffix("}")},\"code\":{code}\}")
+}
+
+test "while a join code is set, only that code makes an account" with scenarios {
+  with_join_code(() => {
+    expect as_user("ann")
+        .with_login(join_with("ann", json.quote(spring_code)))
+        .get("/games")
+        .status()
+      == 200
+
+    // Ann's name is taken, and Bo's isn't.
+    for name in ["ann", "bo"] {
+      expect refusal_in(anonymous().post("/join", details(name))) == "403 bad_code"
+      for wrong in [
+        `"Spring-course-2027"`,
+        `"spring-course-202"`,
+        `"spring-course-20270"`,
+        `"spring-course-2027 "`,
+        `" spring-course-2027"`,
+        `"spring-course-2027\u0000"`,
+        `["spring-course-2027"]`,
+        `""`,
+        "null",
+        "true",
+        "0",
+      ] {
+        expect refusal_in(join_with(name, wrong)) == "403 bad_code"
+      }
+    }
+
+    expect anonymous().post("/login", details("bo")).status() == 401
+    expect refusal_in(join_with("ann", json.quote(spring_code))) == "409 taken"
+    expect anonymous().post("/join", each("\{", `{"name":"bo"}`)).status() == 400
+
+    form = "name=bo&password=bo+password&code="
+    expect refusal_in(anonymous().post("/join", form, :form)) == "403 bad_code"
+    expect anonymous().post("/join", form + spring_code, :form).contains("token")
+  })
+}
+
+test "changing the join code locks out no player, and without one anyone may join" with scenarios {
+  with_join_code(() => {
+    _ = join_with("ann", json.quote(spring_code))
+    start(["JOIN_CODE=autumn-course-2027"])
+    expect log_in("ann").get("/games").status() == 200
+    expect refusal_in(join_with("bo", json.quote(spring_code))) == "403 bad_code"
+
+    start(["JOIN_CODE="])  // In a scene, this unsets it. test/join_code.stet tries an empty one.
+    expect sign_up("bo").get("/games").status() == 200
+    expect join_with("cy", each(`"wrong"`, "7", `"\u0000"`)).contains("token")
+  })
+}
+
+test "when several join at once under one name, it goes to one who has the code" with scenarios {
+  with_join_code(() => {
+    codes = ["wrong", spring_code, spring_code]
+    statuses = simulate(only: [], () => {
+      tasks.map_index(3, at => join_with("ann", json.quote(codes[at])).status())
+    })
+
+    expect statuses[0] == 403 and statuses[1..].sorted() == [200, 409]
+  })
+}
+
+test "the join code is in no reply, log line or file" with scenarios {
+  scenarios.run(main, autostart: false, () => {
+    since = checkpoint()
+    start(["JOIN_CODE={spring_code}"])
+    form = "password=a+long+password&code={spring_code}"
+    for at, body in [
+      "name=ann&{form}",
+      "name=ann&{form}",
+      "name=bo&{form}!",
+      "name=&{form}",
+      form,
+    ] {
+      reply = anonymous().with_header("idempotency-key", "key-{at}").post("/join", body, :form)
+      expect not reply.contains(spring_code)
+    }
+
+    send_sigterm()
+    expect since.places_reached(spring_code).is_empty() and since.was_logged("POST /join")
+    expect count_writes_containing(spring_code) == 0 and count_writes_containing("ann") > 0
   })
 }
 
