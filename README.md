@@ -142,12 +142,13 @@ Proved for every route, and also checked on every write:
   then on its parts keep their true sizes, apart from material that a loose part loses when a
   rework's minutes are spent. Nothing takes back a day, spent minutes, a shipment, a scrap or a
   report. So neither a game with other parts nor an earlier copy that would undo one of those can
-  take its place. The rule wouldn't notice a route that saved a second copy of an unplayed game
-  under a new id.
+  take its place.
 
-Checked by the compiler: only the overnight test and that last rule may call the function that
-returns a true size, only a move may run a gauge or that test, and a saved game can only be read
-through `src/access.stet`.
+Checked by the compiler:
+- Only the overnight test and that last rule may call the functions that return a true size, present
+  or as delivered. Only a move may run a gauge or that test.
+- A saved game can only be read through `src/access.stet`, and only be saved by `src/state.stet`,
+  whose methods start a new game or make a move in one. So a route can't save a copy of a game.
 
 Checked only at run time: a player keeps at most 100 games. The limits on retries are proved to
 allow a player at most 100 MB of kept replies, but that the server applies them is only tested.

@@ -14,7 +14,7 @@ limits src/main.stet
   // A gauge or the overnight test runs only as part of a move. secrecy.stet is only proofs.
   only src/parts may use src/dimension.Dimension.measure
   only src/game may use src/parts.Part.measure, src/overnight.test_hinge, src/overnight.test_part
-  only src/moves, src/secrecy may use src/game.Game.play
+  only src/state, src/secrecy may use src/game.Game.play
   // The join code's text stays in one module.
   only src/join_code may use settings.Secret.expose
   // Of these, only sign_up_by_name makes an account. Another that did would skip the join code.

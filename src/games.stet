@@ -1,11 +1,9 @@
 // The routes that start, list, show and delete a player's games.
 import error
 import server/http { Created, Reply, Request, Response, SignedIn }
-import server/private_rows { Private }
 import server/verbs { Verbs }
 import ./access
 import ./assembly { Pairing }
-import ./game { Game }
 import ./overnight { Report }
 import ./state { database }
 import ./views { GameList, GameView, TrialView }
@@ -21,10 +19,7 @@ pub fn add_routes(edit router: http.Router<Text>) {
 
 fn start(caller: SignedIn<Text>, request: Request) -> Response {
   database.write(request, caller, (state, tx) => {
-    id = tx.new_id()
-    game = Game.new()
-    state.games.insert(access.writer_for(tx).key(id), Private(tx.user_id, game))
-    Created(views.of_game(id, game)).respond()
+    Created(state.start_game(access.writer_for(tx), tx.new_id())).respond()
   })
 }
 
@@ -95,9 +90,7 @@ fn trial(caller: SignedIn<Text>, request: Request, id: Str, wanted: Trial) -> Tr
 
 fn delete(caller: SignedIn<Text>, request: Request, id: Str) -> Response {
   database.write(request, caller, (state, tx) => {
-    viewer = access.writer_for(tx)
-    _ = access.find_game(state, viewer, id)  // This fails unless the viewer has such a game.
-    state.games.remove(viewer.key(id))
+    state.delete_game(access.writer_for(tx), id)
     http.empty(204)
   })
 }

@@ -1,18 +1,15 @@
 // The routes that make a move in a game.
 import json { Json }
 import server/http { Request, Response, SignedIn }
-import server/private_rows { Private }
 import server/verbs { Verbs }
-import ./access { Viewer }
+import ./access
 import ./assembly { Pairing }
 import ./designs { Design }
 import ./dimension { Depth }
 import ./drawing { Feature }
 import ./game { Cut, Move }
 import ./gauges { Measurement }
-import ./outcome
-import ./rulebook
-import ./state { database, State }
+import ./state { database }
 import ./views { MoveView }
 
 pub fn add_routes(edit router: http.Router<Text>) {
@@ -30,32 +27,8 @@ pub fn add_routes(edit router: http.Router<Text>) {
 // The move is checked and saved in one change, so moves that arrive together take turns.
 fn play(caller: SignedIn<Text>, request: Request, id: Str, move: Move) -> Response {
   database.write(request, caller, (state, tx) => {
-    respond(make_move(edit state, access.writer_for(tx), id, move))
+    respond(state.make_move(access.writer_for(tx), id, move))
   })
-}
-
-fn make_move(edit state: State, viewer: Viewer, id: Str, move: Move) -> MoveView {
-  // A player's move is made unless the rulebook refuses it, and they're told the rulebook's reason.
-  spec found = access.saved_game(old state, viewer, id)
-  claim succeeds == (found is some(was) and rulebook.refusal_of(was, move) is none)
-  claim if found is some(was) and rulebook.refusal_of(was, move) is some(refusal) {
-    fails error and identical(error, refusal.as_error())
-  }
-
-  // The game is saved as the move left it, and that's the game that's shown.
-  claim if succeeds {
-    found is some(was)
-      and access.saved_game(state, viewer, id) is some(saved)
-      and outcome.is_outcome(was, move, saved)
-      and identical(result, views.of_move(saved, move))
-      and result.is_true_of(saved, move)
-  }
-
-  var game = access.find_game(state, viewer, id)
-  game.play(move) catch refusal { fail refusal.as_error() }
-  view = views.of_move(game, move)
-  state.games.put(viewer.key(id), Private(viewer.player(), game))
-  view
 }
 
 fn respond(view: MoveView) -> Response {

@@ -1,19 +1,59 @@
-// The stored data, and the rules that every change to it follows.
+// The stored data, the ways to change it, and the rules that every change follows.
 import server/private_rows { Private }
 import server/saved_state { Tx }
 import server/store
 import ./access { Viewer }
-import ./game { Game }
+import ./game { Game, Move }
 import ./history
+import ./outcome
+import ./rulebook
 import ./truth
+import ./views { GameView, MoveView }
 
 const max_games = 100
 
 // A game's key is its player and its id. A course is short, so a whole game is one row.
-pub type State { pub games: store.Table<(Text, Text), Private<Game>> = store.Table() }
+// Only the methods below can edit the table, and none takes a Game. So no route can save a second
+// copy of one, whose report would give away the first one's sizes.
+pub type State { pub readonly games: store.Table<(Text, Text), Private<Game>> = store.Table() }
 pub State is store.Tables
 
 pub const database = saved_state.Database<State>.new()
+
+pub fn State.start_game(edit self, viewer: Viewer, id: Str) -> GameView {
+  game = Game.new()
+  @games.insert(viewer.key(id), Private(viewer.player(), game))
+  views.of_game(id, game)
+}
+
+pub fn State.make_move(edit self, viewer: Viewer, id: Str, move: Move) -> MoveView {
+  // A player's move is made unless the rulebook refuses it, and they're told the rulebook's reason.
+  spec found = access.saved_game(old self, viewer, id)
+  claim succeeds == (found is some(was) and rulebook.refusal_of(was, move) is none)
+  claim if found is some(was) and rulebook.refusal_of(was, move) is some(refusal) {
+    fails error and identical(error, refusal.as_error())
+  }
+
+  // The game is saved as the move left it, and that's the game that's shown.
+  claim if succeeds {
+    found is some(was)
+      and access.saved_game(self, viewer, id) is some(saved)
+      and outcome.is_outcome(was, move, saved)
+      and identical(result, views.of_move(saved, move))
+      and result.is_true_of(saved, move)
+  }
+
+  var game = access.find_game(self, viewer, id)
+  game.play(move) catch refusal { fail refusal.as_error() }
+  view = views.of_move(game, move)
+  @games.put(viewer.key(id), Private(viewer.player(), game))
+  view
+}
+
+pub fn State.delete_game(edit self, viewer: Viewer, id: Str) {
+  _ = access.find_game(self, viewer, id)  // This fails unless the viewer has such a game.
+  @games.remove(viewer.key(id))
+}
 
 // Deletes a removed member's games. The library calls it as that member.
 pub fn State.remove_member(edit self, edit tx: Tx, _member_id: Str) {
