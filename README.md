@@ -149,6 +149,8 @@ Checked by the compiler:
   or as delivered. Only a move may run a gauge or that test.
 - A saved game can only be read through `src/access.stet`, and only be saved by `src/state.stet`,
   whose methods start a new game or make a move in one. So a route can't save a copy of a game.
+- Only `State.make_move` plays a move, and only `moves.play` calls that. It's proved to do so inside
+  a write to the store, and once each time, so no route can also play a move on an unsaved copy.
 
 Checked only at run time: a player keeps at most 100 games. The limits on retries are proved to
 allow a player at most 100 MB of kept replies, but that the server applies them is only tested.

@@ -11,15 +11,23 @@ import server/private_rows
 import server/saved_state
 import ./access
 import ./accounts
+import ./game { Game }
 import ./games
 import ./handbook
 import ./join_code
 import ./moves
 import ./secrecy
-import ./state { database }
+import ./state { database, State }
 
 // A saved game can only be read for its own player. That takes this claim and those in access.stet.
 claim never uses private_rows.read_as except [access.viewer_for, access.writer_for]
+
+// A move on a copy that isn't saved would give a player readings for nothing. So a game is played
+// only by `make_move`, and that's called only in the change that `moves.play` saves. Each of those
+// two claims to make just one move.
+claim never uses Game.play except [State.make_move]
+claim never uses State.make_move except [moves.play]
+claim before State.make_move(_, _, _, _) inside saved_state.Database.write { true }
 
 // Only the route that checks the join code can make an account. package.stet rules out the other
 // ways that server/members has.

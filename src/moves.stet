@@ -9,7 +9,7 @@ import ./dimension { Depth }
 import ./drawing { Feature }
 import ./game { Cut, Move }
 import ./gauges { Measurement }
-import ./state { database }
+import ./state { database, State }
 import ./views { MoveView }
 
 pub fn add_routes(edit router: http.Router<Text>) {
@@ -27,6 +27,8 @@ pub fn add_routes(edit router: http.Router<Text>) {
 // The move is checked and saved in one change, so moves that arrive together take turns.
 fn play(caller: SignedIn<Text>, request: Request, id: Str, move: Move) -> Response {
   database.write(request, caller, (state, tx) => {
+    claim State.make_move.calls.size <= 1
+
     respond(state.make_move(access.writer_for(tx), id, move))
   })
 }

@@ -43,6 +43,8 @@ pub fn State.make_move(edit self, viewer: Viewer, id: Str, move: Move) -> MoveVi
       and result.is_true_of(saved, move)
   }
 
+  claim Game.play.calls.size <= 1
+
   var game = access.find_game(self, viewer, id)
   game.play(move) catch refusal { fail refusal.as_error() }
   view = views.of_move(game, move)
