@@ -162,9 +162,10 @@ Where the proofs stop:
 - On the bench, they cover the parts' limits and the assemblies. That it shows the right day, score,
   free minutes, queue and readings, and each part's kind and assembly, is only tested.
 - The proof that sizes stay hidden covers today's views. A new route is only covered by a test,
-  which calls every route on two such games, apart from the two that are meant to tell. If it can't
-  make up a request for a route, it says so and still passes. Neither looks at timing. Nor do they
-  rule out a good guess, such as one from a lot's shared drift.
+  which compares every route's replies on two such games. It fails unless it has a working request
+  for each route, or lists it as an exception with its reason, as it does the two that are meant to
+  tell. Neither looks at timing. Nor do they rule out a good guess, such as one from a lot's shared
+  drift.
 - They take the numbers in the tables above from the code, and say nothing of the odds of a draw.
   Both are tested.
 - They're about calls that return, and assume that the store works as its authors say. A search of

@@ -5,7 +5,7 @@ import server/access_test { Customer }
 import server/request_search
 import server/scenarios {
   Reply, TestClient, anonymous, as_user, checkpoint, count_writes_containing, day, hour, kill,
-  send_sigterm, start, wait,
+  send_sigterm, served_routes, start, wait,
 }
 import server/two_worlds
 import ./assembly { Pairing }
@@ -585,9 +585,13 @@ fn play_off_nominal(player: TestClient, sign: Int) -> Text {
   game
 }
 
-// Ann ships and scraps nothing, so she can't tell the games apart. Bo scraps a part, and can.
-fn play_for_both(ann: TestClient, bo: TestClient, sign: Int) -> Reply {
-  expect ann.post("{play_off_nominal(ann, sign)}/days/1/end", "").status() == 200
+// Ann's accounts ship and scrap nothing, so she can't tell the games apart. Bo scraps a part, and
+// can.
+fn play_for_all(accounts: [TestClient], bo: TestClient, sign: Int) -> Reply {
+  for player in accounts {
+    expect player.post("{play_off_nominal(player, sign)}/days/1/end", "").status() == 200
+  }
+
   game = play_off_nominal(bo, sign)
   _ = bo.post("{game}/parts/24/scrap", "")
   report = bo.post("{game}/days/1/end", "")
@@ -595,22 +599,91 @@ fn play_for_both(ann: TestClient, bo: TestClient, sign: Int) -> Reply {
   report
 }
 
-// This calls every route, including any that's added later.
+// A request for `route`. Its :id is the player's game, and its other input, if any, is `number`.
+data Probe { route: Text, number: Int = 0, query: Text = "", body: Text = "" }
+
+// These are sent in order, and each has to work. The reads come once there's something queued, cut,
+// paired, shipped and scrapped.
+fn probes() -> List<Probe> {
+  [
+    Probe { route: "DELETE /games/:id/queue" },
+    Probe { route: "POST /games/:id/queue", body: calipers(14, 1) },
+    Probe { route: "DELETE /games/:id/assemblies/:number", number: 1 },
+    Probe { route: "POST /games/:id/parts/:part/rework", number: 1, body: cutting("bore", 1) },
+    Probe { route: "POST /games/:id/parts/:part/scrap", number: 13 },
+    Probe { route: "POST /games/:id/assemblies", body: nth_hinge(2) },
+    Probe { route: "POST /games/:id/assemblies/:number/ship", number: 2 },
+    Probe { route: "GET /games" },
+    Probe { route: "GET /games/:id" },
+    Probe {
+      route: "GET /games/:id/trial",
+      query: "?housing=1&shaft=7&left_spacer=14&right_spacer=24",
+    },
+    Probe { route: "GET /games/:id/days/:day/report", number: 1 },
+    Probe { route: "GET /handbook" },
+    Probe { route: "GET /healthz" },
+    Probe { route: "POST /games" },
+    Probe { route: "DELETE /games/:id" },
+    Probe { route: "POST /join", body: details("cy") },
+    Probe { route: "POST /login", body: details("spare") },
+    Probe { route: "POST /logout" },
+    Probe { route: "DELETE /me" },
+  ]
+}
+
+// The routes that aren't compared, each with its reason.
+const not_compared: List<(Text, Text)> = [
+  ("POST /games/:id/queue/run", "It takes readings, which are meant to tell."),
+  ("POST /games/:id/days/:day/end", "It runs the overnight test, which is meant to tell."),
+]
+
+// Ann sends these from a spare account, since the last of them deletes it.
+fn log_in_to_spare() -> TestClient {
+  as_user("ann").with_login(anonymous().post("/login", details("spare")))
+}
+
+// two_worlds makes up requests for every route too, but only leaves a note if none of them works.
+fn probe_every_route() {
+  listed = probes().map(it => it.route)
+    + not_compared.filter(((_, reason)) => not reason.is_blank()).map(((route, _)) => route)
+  served = served_routes().map(((method, pattern)) => "{method} {pattern}")
+  unlisted = served.filter(route => not listed.has(route))
+  expect unlisted == []
+
+  id = log_in_to_spare().get("/games").text_at("games.0.id")
+  for probe in probes() {
+    (method, pattern) = probe.route.cut(' ')
+    path = (pattern else panic("a route has a path")).split('/').map(piece => {
+      if piece == ":id" {
+        copy id
+      } else if piece.starts_with(":") {
+        "{probe.number}"
+      } else {
+        Text(piece)
+      }
+    })
+
+    // Each has a session of its own, since one of them logs out.
+    reply = log_in_to_spare().call(method, path.join("/") + probe.query, probe.body)
+    expect 200 <= reply.status() <= 204
+  }
+}
+
+// A new route fails this test until it's listed in `probes` or `not_compared`.
 test "no route tells apart two games that differ only in their true sizes"
     with scenarios, Luck = FixedLuck {} {
   set_time_limit(5m)
-
-  // These take readings and run the overnight test, so they're meant to tell.
-  revealing: List<Str> = ["POST /games/:id/queue/run", "POST /games/:id/days/:day/end"]
+  revealing = not_compared.map(((route, _)) => route[..])
   two_worlds.run(with_loaded_dice, worlds => {
-    (ann, bo) = (sign_up("ann"), sign_up("bo"))
+    (ann, bo, spare) = (sign_up("ann"), sign_up("bo"), sign_up("spare"))
     _ = worlds.secretly_either(
       owner: bo,
       outsiders: [ann],
-      () => play_for_both(ann, bo, 1),
-      () => play_for_both(ann, bo, -1),
+      () => play_for_all([ann, spare], bo, 1),
+      () => play_for_all([ann, spare], bo, -1),
     )
 
+    probe_every_route()
     game = "/games/{ann.get("/games").text_at("games.0.id")}"
     worlds.also_get(["{game}/{first_trial}", "{game}/days/1/report"])
   }, except: revealing)
