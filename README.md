@@ -13,10 +13,10 @@ It listens on `HOST`:`PORT` (127.0.0.1:8080), and keeps its data in the folder `
 `HOSTS` to the names that it's served under, if any.
 
 Anyone may join, unless you set `JOIN_CODE`. `POST /join` then needs exactly that as its `code`, and
-otherwise gets 403 `bad_code`, whether or not the name is taken. Logging in needs no code, so you can
-change it without locking anyone out. Wrong codes aren't rate-limited, so choose one that's hard to
-guess. If it's shorter than 16 bytes, even empty, the server says so and exits before it opens its
-data.
+otherwise gets 403 `bad_code`, whether or not the name is taken. Logging in needs no code, so you
+can change it without locking anyone out. Wrong codes aren't rate-limited, so choose one that's hard
+to guess. If it's shorter than 16 bytes, even empty, the server says so and exits before it opens
+its data.
 
 A first day, with no join code, in another shell:
 
@@ -76,19 +76,20 @@ to be off in the same direction.
 - **End the day.** The report adds up the true sizes of all that you shipped, and lists good fits,
   escaped faults and scrap. Each part that's still on the bench costs 2 for the night, even in an
   assembly.
-- **Scrap.** A part is *needlessly* scrapped, and costs 10, if all its sizes were sound as delivered,
-  or all are when it's scrapped. Any other is *rightly* scrapped, and costs nothing. In both lists,
-  a size that has been cut also shows `delivered`, its true size on delivery.
+- **Scrap.** A part is *needlessly* scrapped, and costs 10, if all its sizes were sound as
+  delivered, or all are when it's scrapped. Any other is *rightly* scrapped, and costs nothing. In
+  both lists, a size that has been cut also shows `delivered`, its true size on delivery.
 
 Earlier versions didn't keep delivered sizes. So a size in a game that one of them saved counts as
 delivered at the value that it has on upgrading, and shows no `delivered` unless it's cut again.
-Saved reports and scores stay as written.
+Saved reports and scores stay as written. Once a part has been cut under this version, an earlier
+one refuses the data, so take a backup if you may go back.
 
 ## Routes
 
 | Route | What it does |
 |-|-|
-| `POST /join`, `POST /login` | Take a `name` and `password`, and return a bearer `token`. Joining may need a `code` too |
+| `POST /join`, `POST /login` | Take a `name` and `password`, and return a bearer `token`. Joining may need a `code` |
 | `POST /logout`, `DELETE /me` | End the session, or delete the account and its games |
 | `GET /handbook`, `GET /healthz` | The numbers above, and a health check. These need no token |
 | `POST /games`, `GET /games` | Start a game, or list yours with their scores |
@@ -114,16 +115,18 @@ shows it.
 
 Proved about sizes and labels:
 - No move changes a true size except rework, which removes material from just the feature that was
-  named, by the depth that was asked for and at most 2 more.
+  named, by the depth that was asked for and at most 2 more. A size remembers its value as
+  delivered, and no move changes that.
 - A size's limits always contain its true value. A reading is as close as its gauge promises, and
   narrows the limits to just the sizes that could have given it.
 - An assembly or a trial is shown with the gaps' limits of its own parts, and the label for its
   design. That's `certain_to_fit` exactly when every value within those limits would fit, and
   `cannot_fit` exactly when none would. True sizes never contradict the label, a paired part can't
   be reworked, and no report has a `certain_to_fit` hinge among its escaped faults.
-- True sizes stay hidden. Two games that differ only in them show the same bench, list entry, trials
-  and replies to moves, and refuse the same moves for the same reasons. That goes on until a gauge
-  gives different readings, or the night tests shipped or scrapped parts whose sizes differ.
+- True sizes stay hidden, present or as delivered. Two games that differ only in them show the same
+  bench, list entry, trials and replies to moves, and refuse the same moves for the same reasons.
+  That goes on until a gauge gives different readings, or the night tests shipped or scrapped parts
+  whose sizes differ.
 
 Proved about moves and reports:
 - A move is refused exactly when `src/rulebook.stet` says so, and then changes nothing. Any other
@@ -132,17 +135,24 @@ Proved about moves and reports:
 - No part is in two assemblies, or twice in one, and a scrapped part is in none. Shipping and
   scrapping are never undone.
 - All that's shipped or scrapped is listed once in that day's report, and in no other, and nothing
-  else is listed. Each has its true sizes, and is a good fit or needless scrap exactly when those
-  fit or are within tolerance. The points follow from those lists and the parts left on the bench.
+  else is listed. Each has its true sizes, and scrap has the delivered value of just the sizes that
+  were cut. A hinge is a good fit exactly when its sizes fit. Scrap is needless exactly when it was
+  all within tolerance as delivered, or all is now. The points follow from those lists and the parts
+  left on the bench.
+- No report lists a part that was delivered sound as rightly scrapped, whatever was cut from it.
 - A report is never rewritten, and no route can make a saved game's reports untrue.
 
 Proved for every route, and also checked on every write:
 - Players change only their own games.
 - A game is first saved on day 1, with no minutes spent and no assemblies, scrap or reports. From
   then on its parts keep their true sizes, apart from material that a loose part loses when a
-  rework's minutes are spent. Nothing takes back a day, spent minutes, a shipment, a scrap or a
-  report. So neither a game with other parts nor an earlier copy that would undo one of those can
-  take its place.
+  rework's minutes are spent, and their delivered sizes never change. Nothing takes back a day,
+  spent minutes, a shipment, a scrap or a report. So neither a game with other parts nor an earlier
+  copy that would undo one of those can take its place.
+
+Proved about sign-up: `POST /join` makes an account only once the check of the join code has passed,
+and while a code is set, that passes for exactly its bytes. That the check is given the setting and
+the request's `code` is only tested.
 
 Checked by the compiler:
 - Only the overnight test and that last rule may call the functions that return a true size, present
@@ -151,6 +161,8 @@ Checked by the compiler:
   whose methods start a new game or make a move in one. So a route can't save a copy of a game.
 - Only `State.make_move` plays a move, and only `moves.play` calls that. It's proved to do so inside
   a write to the store, and once each time, so no route can also play a move on an unsaved copy.
+- No other route can use the accounts library to make an account, and only `src/join_code.stet` can
+  read the join code's text.
 
 Checked only at run time: a player keeps at most 100 games. The limits on retries are proved to
 allow a player at most 100 MB of kept replies, but that the server applies them is only tested.
@@ -172,4 +184,5 @@ Where the proofs stop:
   generated requests looks for panics.
 
 Also only tested: whole courses against a plain model, that players can't see each other's games,
-and that acknowledged moves survive crashes, disk faults and races.
+that acknowledged moves survive crashes, disk faults and races, that the last version's data still
+opens, that a short join code stops the server, and that the code is in no reply, log or file.
