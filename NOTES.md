@@ -9,7 +9,7 @@
 4. No part is in two assemblies at once, or in another once it has shipped, and a part that I
    scrapped goes into none.
 5. I can't learn a true dimension, present or as delivered, except by measuring it or from the
-   overnight report.
+   overnight report. Odds, hints and advice tell me nothing about one that its limits don't.
 6. The overnight report tells the truth about all that I shipped and scrapped that day, once.
 7. Nobody else can see or play my game, and a move that was acknowledged is never lost. No other
    game ever takes the place of mine.
@@ -17,6 +17,9 @@
 9. A part that was delivered sound is never reported as rightly scrapped, whatever I cut from it.
 10. While a join code is set, nobody gets an account without it. The code is never in a reply, the
     log or the stored data.
+11. Odds are 100 exactly when the label is `certain_to_fit`, and 0 exactly when it's `cannot_fit`.
+12. Advice never misleads me. I can pair its whole list as given, and get the odds that it showed.
+    Making any one hinted cut gives the odds that the hint promised.
 
 ## Other rules
 - A day is a turn: the player ends it, and the overnight test runs at once.
@@ -34,3 +37,8 @@
 - The last night charges for storage too. After it, the game can only be read or deleted.
 - While a join code is set, a sign-up that has no readable name or password still gets 400. Any
   other has its code checked first, and a `code` that isn't text is a wrong one.
+- A hinted cut's worth doesn't count the 10 minutes that it takes. Each hint is for the bench as it
+  is now, so there may be no time to make all the cuts in one list of advice.
+- Odds, hints and advice take no account of measurements that are still queued, apart from their
+  minutes. `measure` is shown even when there's no time left to measure, or the game is over.
+- An empty `min_odds` gets 400. A bad one gets 400 whether or not the game is mine.
