@@ -6,6 +6,7 @@ pub data Limits { low: Int, high: Int } where low <= high
 pub Limits is Json
 
 pub fn Limits.has(self, size: Int) -> Bool { @low <= size <= @high }
+pub fn Limits.count(self) -> Int { @high - @low + 1 }
 
 pub fn Limits.contains(self, other: Limits) -> Bool { @low <= other.low and other.high <= @high }
 pub fn Limits.overlaps(self, other: Limits) -> Bool { @low <= other.high and other.low <= @high }

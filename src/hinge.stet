@@ -3,6 +3,7 @@ import json { Json }
 import ./designs { Design, Gap }
 import ./dimension { Dimension }
 import ./drawing { Limits }
+import ./odds { HingeLimits }
 
 // One dimension in a chain of contacts, and the number of the part that has it.
 pub data Link { part: Int, dimension: Dimension }
@@ -23,6 +24,17 @@ pub fn Hinge.chain(self, gap: Gap) -> Chain {
   match gap {
     :end_play => Chain { opening: @span, stack: [@left, @length, @right] }
     :clearance => Chain { opening: @bore, stack: [@diameter] }
+  }
+}
+
+pub fn Hinge.limits(self) -> HingeLimits {
+  HingeLimits {
+    span: @span.dimension.limits,
+    bore: @bore.dimension.limits,
+    length: @length.dimension.limits,
+    diameter: @diameter.dimension.limits,
+    left: @left.dimension.limits,
+    right: @right.dimension.limits,
   }
 }
 

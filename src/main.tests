@@ -9,7 +9,7 @@ import server/scenarios {
 }
 import server/two_worlds
 import ./assembly { Pairing }
-import ./drawing { Limits }
+import ./drawing { Feature, Limits }
 import ./gauges { Measurement }
 
 fn with_server(scenario: fn()) { scenarios.run(main, scenario) }
@@ -503,17 +503,20 @@ test "nobody else can tell that Ann has a game" with scenarios {
   })
 }
 
-// A scene can fix the game's luck, so that each draw is `offset` from the middle of its range.
+// A scene can fix the game's luck, so that each draw is `offset` from the middle of its range. It
+// can also plan the next few draws one by one.
 port Luck {
   fix(offset: Int?)
+  plan(offsets: [Int])
   offset() -> Int?
 }
 
-shared type FixedLuck { fixed: Int? = none }
+shared type FixedLuck { fixed: Int? = none, planned: List<Int> = [] }
 
 FixedLuck is Luck {
   fn fix(edit self, offset: Int?) { @fixed = offset }
-  fn offset(self) -> Int? { @fixed }
+  fn plan(edit self, offsets: [Int]) { @planned = offsets.reversed() }
+  fn offset(edit self) -> Int? { @planned.pop() else @fixed }
 }
 
 data LoadedDice {}
@@ -559,6 +562,76 @@ test "both lists of scrap show a cut size as delivered, and hinges don't"
       == `{"feature":"bore","size":8045,"sound":{"low":8020,"high":8044}}`
     expect report.json_at("good_fits.0.gaps.0.stack.0")
       == `{"part":13,"feature":"thickness","size":1962}`
+  })
+}
+
+// The 36 sizes of a day's lot, in the order that they're drawn.
+fn sizes_in_lot(lot: Int) -> List<(Int, Feature)> {
+  List.filled_by(24, at => at).flat_map(at => {
+    features =
+      drawing.features_of(if at < 6 { :housing } else if at < 12 { :shaft } else { :spacer })
+    features.map(feature => (24 * (lot - 1) + at + 1, feature))
+  })
+}
+
+fn by_micrometer(sizes: [(Int, Feature)]) -> Text {
+  wanted = sizes.map(((part, feature)) => Measurement { part, feature, gauge: :micrometer })
+  json.object().put("measurements", wanted).finish()
+}
+
+// Starts a game whose sizes are all nominal, apart from those in `given`, and reads each size of
+// the `measured` parts by micrometer, without error. Returns the game's path.
+fn start_measured_game(
+  player: TestClient,
+  measured: [Int] = [1, 7, 13, 14],
+  given: [(Int, Feature, Int)] = [],
+) -> Text {
+  Luck.fix(0)
+  Luck.plan(
+    Feature.all.map(_ => 0) + sizes_in_lot(1).map(((part, feature)) => {
+      (given.first_where(it => (it.0, it.1) == (part, feature))?.2 else feature.nominal)
+        - feature.nominal
+    })
+  )
+
+  game = start_game(player)
+  _ = player.post("{game}/queue", by_micrometer(sizes_in_lot(1).filter(it => measured.has(it.0))))
+  expect player.post("{game}/queue/run", "").status() == 200
+  game
+}
+
+fn by_design(reply: Reply, field: Str) -> List<Int> {
+  numbers_at(reply, field, ["gatewing", "larkspur", "stargazer"])
+}
+
+test "a trial shows the odds and the worth of each design" with scenarios, Luck = FixedLuck {} {
+  with_loaded_dice(() => {
+    ann = sign_up("ann")
+    cases: List<(Text, List<Int>, List<Int>)> = [
+      (start_game(ann), [51, 21, 5], [-20, -55, -110]),
+      (start_measured_game(ann), [100, 100, 89], [20, 40, 58]),
+      (start_measured_game(ann, given: [(1, :span, 40_025)]), [99, 32, 1], [19, -42, -118]),
+      (start_measured_game(ann, given: [(7, :diameter, 8_012)]), [100, 55, 7], [20, -14, -106]),
+    ]
+
+    for (game, odds, worth) in cases {
+      tried = ann.get("{game}/{first_trial}")
+      expect (by_design(tried, "odds"), by_design(tried, "worth")) == (odds, worth)
+    }
+  })
+}
+
+fn odds_and_worth(reply: Reply) -> (Int, Int) { (reply.int_at("odds"), reply.int_at("worth")) }
+
+test "each route shows an assembly's odds and worth" with scenarios, Luck = FixedLuck {} {
+  with_loaded_dice(() => {
+    ann = sign_up("ann")
+    game = start_measured_game(ann)
+    paired = ann.post("{game}/assemblies", nth_hinge(0).replace("gatewing", "stargazer"))
+    expect odds_and_worth(paired) == (89, 58)
+    expect odds_and_worth(ann.post("{game}/assemblies", nth_hinge(1))) == (51, -20)
+    expect ann.get(game).json_at("assemblies.0") == paired.body
+    expect odds_and_worth(ann.post("{game}/assemblies/1/ship", "")) == (89, 58)
   })
 }
 

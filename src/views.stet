@@ -7,6 +7,7 @@ import ./drawing { Kind, Limits }
 import ./game { Game, Move }
 import ./gauges { Measurement, Reading }
 import ./hinge { Label }
+import ./odds { Odds }
 import ./overnight { Report }
 import ./rulebook
 
@@ -45,6 +46,8 @@ pub type AssemblyView {
   end_play: Limits,
   clearance: Limits,
   label: Label,
+  odds: Odds,
+  worth: Int,
   shipped_on: Int?,
 }
 
@@ -70,6 +73,7 @@ pub fn of_assembly(game: Game, number: Int) -> AssemblyView {
 
   found = game.assemblies.get(number) else panic("only an assembly that exists is shown")
   stacked = found.pairing.hinge(game.parts)
+  choice = stacked.limits().choice(found.design)
   AssemblyView {
     number,
     design: found.design,
@@ -77,6 +81,8 @@ pub fn of_assembly(game: Game, number: Int) -> AssemblyView {
     end_play: stacked.chain(:end_play).limits(),
     clearance: stacked.chain(:clearance).limits(),
     label: stacked.label(found.design),
+    odds: choice.odds,
+    worth: choice.worth(),
     shipped_on: found.shipped_on,
   }
 }
@@ -85,6 +91,8 @@ pub type TrialView {
   pub readonly end_play: Limits,
   pub readonly clearance: Limits,
   pub readonly labels: Map<Text, Label>,
+  pub readonly odds: Map<Text, Odds>,
+  pub readonly worth: Map<Text, Int>,
 }
 
 pub TrialView is Json
@@ -99,10 +107,13 @@ pub fn of_trial(game: Game, pairing: Pairing) -> TrialView {
   claim result.is_true_of(game, pairing)
 
   stacked = pairing.hinge(game.parts)
+  limits = stacked.limits()
   TrialView {
     end_play: stacked.chain(:end_play).limits(),
     clearance: stacked.chain(:clearance).limits(),
     labels: Map.of(Design.all, design => (Text(design.name), stacked.label(design))),
+    odds: Map.of(Design.all, design => (Text(design.name), limits.odds(design))),
+    worth: Map.of(Design.all, design => (Text(design.name), limits.choice(design).worth())),
   }
 }
 

@@ -1,0 +1,44 @@
+// Counts the combinations of sizes that leave a gap in its window, without going through them.
+//
+// A sum over a range is the difference of two running totals, so a sum over two ranges takes just
+// four values of a function that has been totaled twice. The running totals of a window are
+// polynomials.
+import ./drawing { Limits }
+
+pub fn clearance_fits(bore: Limits, diameter: Limits, window: Limits) -> Int {
+  sum_over(bore.high - diameter.low, bore, diameter, gap => {
+    pairs_up_to(gap - window.low) - pairs_up_to(gap - window.high - 1)
+  })
+}
+
+pub fn end_play_fits(
+  span: Limits,
+  length: Limits,
+  left: Limits,
+  right: Limits,
+  window: Limits,
+) -> Int {
+  sum_over(-(left.low + right.low), left, right, shift => {
+    sum_over(span.high - length.low + shift, span, length, gap => {
+      fours_up_to(gap - window.low) - fours_up_to(gap - window.high - 1)
+    })
+  })
+}
+
+// Adds up a function of a gap, as two sizes each go through their limits and close the gap from
+// `loosest`. `totals` is the running total of that function's running total.
+fn sum_over(loosest: Int, one: Limits, other: Limits, totals: fn(Int) -> Int) -> Int {
+  totals(loosest)
+    - totals(loosest - one.count())
+    - totals(loosest - other.count())
+    + totals(loosest - one.count() - other.count())
+}
+
+// How many ways there are for two whole numbers, or four, to add up to at most `most`.
+fn pairs_up_to(most: Int) -> Int {
+  if most < 0 { 0 } else { (most + 1) * (most + 2) / 2 }
+}
+
+fn fours_up_to(most: Int) -> Int {
+  if most < 0 { 0 } else { (most + 1) * (most + 2) * (most + 3) * (most + 4) / 24 }
+}

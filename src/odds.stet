@@ -1,0 +1,52 @@
+// How likely a hinge is to fit, and what that's worth. This module is given limits, and no sizes.
+import ./counting
+import ./designs { Design, Gap }
+import ./drawing { Limits }
+
+pub type Odds = Int where 0 <= it <= 100
+
+// All that a player knows of a hinge's six sizes.
+pub data HingeLimits {
+  span: Limits,
+  bore: Limits,
+  length: Limits,
+  diameter: Limits,
+  left: Limits,
+  right: Limits,
+}
+
+// How many combinations of sizes fit, and how many there are.
+pub data Share { fits: Int, all: Int }
+
+pub fn HingeLimits.share(self, design: Design, gap: Gap) -> Share {
+  window = designs.window(design, gap)
+  match gap {
+    :end_play => Share {
+      fits: counting.end_play_fits(@span, @length, @left, @right, window),
+      all: @span.count() * @length.count() * @left.count() * @right.count(),
+    }
+    :clearance => Share {
+      fits: counting.clearance_fits(@bore, @diameter, window),
+      all: @bore.count() * @diameter.count(),
+    }
+  }
+}
+
+// The two gaps have no size in common, so their counts multiply.
+pub fn HingeLimits.odds(self, design: Design) -> Odds {
+  (end_play, clearance) = (@share(design, :end_play), @share(design, :clearance))
+  Share { fits: end_play.fits * clearance.fits, all: end_play.all * clearance.all }.odds()
+}
+
+pub fn Share.odds(self) -> Odds {
+  if @fits == 0 { 0 } else { max(100 * @fits / @all, 1) }
+}
+
+// A design for some pairing, and its odds of a fit.
+pub data Choice { design: Design, odds: Odds }
+
+pub fn HingeLimits.choice(self, design: Design) -> Choice { Choice { design, odds: @odds(design) } }
+
+pub fn Choice.worth(self) -> Int {
+  (@odds * @design.reward - (100 - @odds) * @design.penalty).floor_div(100)
+}
