@@ -157,6 +157,19 @@ test "the night tests what was shipped, pays for good fits and charges for the r
   expect (report.parts_stored, report.points) == (1, 20 - 120 - 2)
 }
 
+test "expected points count each hinge's worth, and charge for scrap and storage as points do" {
+  var game = perfect_game()
+  game.parts.append([part_with(:housing, [11, -7]), part_with(:shaft, [0, 0])])
+  for _ in 0..4 { game.parts.push(part_with(:spacer, [0])) }
+  game.play(pairing_of(1, 2, 3, 4))
+  game.play(:pair(:stargazer, Pairing { housing: 5, shaft: 6, left_spacer: 7, right_spacer: 8 }))
+  for move in [Move.ship(1), :ship(2), :scrap(9), :end_day(1)] { game.play(move) }
+
+  report = game.reports[0]
+  expect report.good_fits[0].odds == 51 and report.escaped_faults[0].odds == 5
+  expect report.expected_points == -20 - 110 - 10 - 2
+}
+
 test "an assembly that's held back is tested only on the night that it ships" {
   var game = perfect_game()
   game.play(pairing_of(1, 2, 3, 4))

@@ -476,6 +476,9 @@ fn set_up_customer(name: Str) -> Customer {
   expect owner.get("{game}/{first_trial}").status() == 200
   expect owner.post("{game}/parts/24/scrap", "").status() == 204
   expect owner.post("{game}/days/1/end", "").status() == 200
+
+  // The parts that were cut above are now paired. This one stays loose, so its cut works again.
+  expect owner.post("{game}/parts/23/rework", cutting("thickness", 1)).status() == 200
   Customer { people: [owner], leavers: [(spare, spare.new_request("POST", "/logout", ""))] }
 }
 
@@ -632,6 +635,32 @@ test "each route shows an assembly's odds and worth" with scenarios, Luck = Fixe
     expect odds_and_worth(ann.post("{game}/assemblies", nth_hinge(1))) == (51, -20)
     expect ann.get(game).json_at("assemblies.0") == paired.body
     expect odds_and_worth(ann.post("{game}/assemblies/1/ship", "")) == (89, 58)
+  })
+}
+
+test "a report shows the odds that a hinge shipped with, and the points to expect"
+    with scenarios, Luck = FixedLuck {} {
+  with_loaded_dice(() => {
+    ann = sign_up("ann")
+
+    // Every reading is nominal either way, but sizes that are 4 off make the hinge rattle.
+    (off, list, points) = each((0, "good_fits", 40), (4, "escaped_faults", -160))
+    Luck.fix(0)
+    Luck.plan([0, off, 0, -off, 0])
+    game = start_game(ann)
+    six_sizes = by_micrometer(sizes_in_lot(1).filter(it => [1, 7, 13, 14].has(it.0)))
+    _ = ann.post("{game}/queue", six_sizes)
+    Luck.plan([0, -off, 0, off])
+    _ = ann.post("{game}/queue/run", "")
+
+    // Shipping cancels these, so they can't change the odds overnight.
+    _ = ann.post("{game}/queue", six_sizes.replace("micrometer", "comparator"))
+    _ = ann.post("{game}/assemblies", nth_hinge(0).replace("gatewing", "stargazer"))
+    _ = ann.post("{game}/assemblies/1/ship", "")
+    report = ann.post("{game}/days/1/end", "")
+    expect report.int_at("{list}.0.odds") == 89
+    expect (report.int_at("points"), report.int_at("expected_points")) == (points, 18)
+    expect ann.get(game).int_at("score") == points
   })
 }
 
@@ -843,6 +872,7 @@ test "every move of the longest course can be retried, and so can the largest re
     }
 
     post_twice(ann, "shipped", "{game}/days/5/end")
+    expect ann.get("{game}/days/5/report").body.count(`"odds"`) == 30
 
     // Each cut size adds its `delivered`. A shift has time for 30 cuts, which go to the longest
     // sizes.
@@ -905,5 +935,40 @@ test "an old game keeps its reports, and its sizes count as delivered as they ar
     }
 
     expect ann.get("{game}/days/1/report").body == first_report
+  })
+}
+
+// The data folder of the version before odds, from a scene in which Ann shipped a hinge on day 1,
+// ended that day, and then shipped the unmeasured gatewing 2, 8, 15, 16.
+const data_before_odds = embed "data_before_odds/"
+
+test "an old report stays without odds, and a hinge that shipped before the upgrade gains them"
+    with scenarios {
+  scenarios.run(main, autostart: false, () => {
+    for (name, bytes) in data_before_odds { scenarios.write_file("data/{name}", bytes) }
+    start([])
+    ann = log_in("ann")
+    game = "/games/{ann.get("/games").text_at("games.0.id")}"
+    first_report = `{"day":1,"points":-20,"good_fits":[`
+      + `{"assembly":1,"design":"gatewing","label":"may_fit","gaps":[`
+      + `{"gap":"end_play","opening":{"part":1,"feature":"span","size":39985},"stack":[`
+      + `{"part":13,"feature":"thickness","size":1995},{"part":7,"feature":"length","size":35956},`
+      + `{"part":14,"feature":"thickness","size":1992}],`
+      + `"size":42,"window":{"low":20,"high":100},"verdict":"fits"},`
+      + `{"gap":"clearance","opening":{"part":1,"feature":"bore","size":8028},"stack":[`
+      + `{"part":7,"feature":"diameter","size":8008}],`
+      + `"size":20,"window":{"low":12,"high":52},"verdict":"fits"}]}],`
+      + `"escaped_faults":[],"needlessly_scrapped":[],"rightly_scrapped":[],"parts_stored":20}`
+    expect ann.get("{game}/days/1/report").body == first_report
+    expect numbers_at(ann.get(game), "assemblies.1", ["odds", "worth"]) == [51, -20]
+
+    report = ann.post("{game}/days/2/end", "")
+    expect report.contains(`"assembly":2,"design":"gatewing","label":"may_fit","odds":51,`)
+    expect (report.int_at("expected_points"), report.int_at("parts_stored")) == (-100, 40)
+
+    kill()
+    start([])
+    expect ann.get("{game}/days/1/report").body == first_report
+    expect ann.get("{game}/days/2/report").body == report.body
   })
 }

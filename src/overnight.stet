@@ -3,6 +3,7 @@ import json { Json }
 import ./designs { Design, Gap }
 import ./drawing { Feature, Kind, Limits }
 import ./hinge { Hinge, Label, Link }
+import ./odds { Choice, Odds }
 import ./parts { Part }
 import ./truth
 
@@ -25,7 +26,13 @@ pub data TestedGap {
   verdict: Verdict,
 }
 
-pub data TestedHinge { assembly: Int, design: Design, label: Label, gaps: List<TestedGap> }
+pub data TestedHinge {
+  assembly: Int,
+  design: Design,
+  label: Label,
+  odds: Odds? = none,  // Only a report that an earlier version saved has none.
+  gaps: List<TestedGap>,
+}
 
 fn contact(link: Link) -> Contact {
   Contact { part: link.part, feature: link.dimension.feature, size: link.dimension.true_size() }
@@ -52,7 +59,18 @@ pub fn test_hinge(number: Int, stacked: Hinge, design: Design) -> TestedHinge {
   claim if result.label is :certain_to_fit { result.is_good() }
 
   gaps = [test_gap(stacked, design, :end_play), test_gap(stacked, design, :clearance)]
-  TestedHinge { assembly: number, design, label: stacked.label(design), gaps: copy gaps[..] }
+  TestedHinge {
+    assembly: number,
+    design,
+    label: stacked.label(design),
+    // A part that has shipped can't be measured or cut, so these are the odds that it shipped with.
+    odds: stacked.limits().odds(design),
+    gaps: copy gaps[..],
+  }
+}
+
+fn TestedHinge.worth(self) -> Int {
+  Choice { design: @design, odds: @odds else panic("tonight's hinges have odds") }.worth()
 }
 
 pub fn TestedHinge.is_good(self) -> Bool { @gaps.all(it => it.verdict is :fits) }
@@ -86,6 +104,7 @@ pub fn TestedPart.is_needless(self) -> Bool {
 pub data Report {
   day: Int,
   points: Int,
+  expected_points: Int? = none,  // Only a report that an earlier version saved has none.
   good_fits: List<TestedHinge>,
   escaped_faults: List<TestedHinge>,
   needlessly_scrapped: List<TestedPart>,
@@ -113,14 +132,15 @@ pub fn report(
   escaped_faults = shipped.filter(it => not it.is_good())
   needlessly_scrapped = scrapped.filter(it => it.is_needless())
   rightly_scrapped = scrapped.filter(it => not it.is_needless())
-  points = good_fits.sum(it => it.design.reward)
-    - escaped_faults.sum(it => it.design.penalty)
-    - needlessly_scrapped.size * needless_scrap_penalty
-    - parts_stored * storage_cost
+  charges = needlessly_scrapped.size * needless_scrap_penalty + parts_stored * storage_cost
+  points =
+    good_fits.sum(it => it.design.reward) - escaped_faults.sum(it => it.design.penalty) - charges
+  expected_points = good_fits.sum(it => it.worth()) + escaped_faults.sum(it => it.worth()) - charges
 
   Report {
     day,
     points,
+    expected_points,
     good_fits,
     escaped_faults,
     needlessly_scrapped,

@@ -1,0 +1,2 @@
+
+3874601586 15779 12 2 4549
