@@ -3,6 +3,7 @@ import json { Json }
 import ./designs { Design }
 import ./drawing { Feature, Limits }
 import ./hinge { Hinge, Label, Link, Sizes }
+import ./odds { Place }
 import ./parts { Part }
 
 // The numbers of a hinge's parts.
@@ -14,6 +15,15 @@ pub data Assembly { design: Design, pairing: Pairing, shipped_on: Int? = none }
 pub fn Assembly.is_shipped(self) -> Bool { @shipped_on is not none }
 
 pub fn Pairing.numbers(self) -> [Int; 4] { [@housing, @shaft, @left_spacer, @right_spacer] }
+
+pub fn Pairing.part_at(self, place: Place) -> Int {
+  match place {
+    :span | :bore => @housing
+    :length | :diameter => @shaft
+    :left => @left_spacer
+    :right => @right_spacer
+  }
+}
 
 pub fn Pairing.has(self, part: Int) -> Bool {
   part == @housing or part == @shaft or part == @left_spacer or part == @right_spacer

@@ -624,6 +624,30 @@ test "a trial shows the odds and the worth of each design" with scenarios, Luck 
   })
 }
 
+// Returns "" if the reply leaves that hint out.
+fn hint(body: Str, name: Str) -> Text {
+  if body.contains(json.quote(name) + ":") { json.parse(body).at(name).json() } else { "" }
+}
+
+const span_of_1 = `{"part":1,"feature":"span"}`
+const bore_of_1 = `{"part":1,"feature":"bore"}`
+
+test "a trial hints at what to measure for its best choice" with scenarios, Luck = FixedLuck {} {
+  with_loaded_dice(() => {
+    ann = sign_up("ann")
+    cases: List<(Text, Text)> = [
+      (start_game(ann), span_of_1),
+      (start_measured_game(ann), bore_of_1),
+      (start_measured_game(ann, given: [(1, :span, 40_025)]), span_of_1),
+      (start_measured_game(ann, given: [(7, :diameter, 8_012)]), ""),
+    ]
+
+    for (game, measure) in cases {
+      expect hint(ann.get("{game}/{first_trial}").body, "measure") == measure
+    }
+  })
+}
+
 fn odds_and_worth(reply: Reply) -> (Int, Int) { (reply.int_at("odds"), reply.int_at("worth")) }
 
 test "each route shows an assembly's odds and worth" with scenarios, Luck = FixedLuck {} {

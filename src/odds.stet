@@ -1,7 +1,7 @@
 // How likely a hinge is to fit, and what that's worth. This module is given limits, and no sizes.
 import ./counting
 import ./designs { Design, Gap }
-import ./drawing { Limits }
+import ./drawing { Feature, Limits }
 
 pub type Odds = Int where 0 <= it <= 100
 
@@ -15,8 +15,30 @@ pub data HingeLimits {
   right: Limits,
 }
 
+pub table Place | feature: Feature | gap: Gap {
+  span          | :span            | :end_play
+  bore          | :bore            | :clearance
+  length        | :length          | :end_play
+  diameter      | :diameter        | :clearance
+  left          | :thickness       | :end_play
+  right         | :thickness       | :end_play
+}
+
+pub fn HingeLimits.at(self, place: Place) -> Limits {
+  match place {
+    :span => @span
+    :bore => @bore
+    :length => @length
+    :diameter => @diameter
+    :left => @left
+    :right => @right
+  }
+}
+
 // How many combinations of sizes fit, and how many there are.
 pub data Share { fits: Int, all: Int }
+
+pub fn Share.is_less_than(self, other: Share) -> Bool { @fits * other.all < other.fits * @all }
 
 pub fn HingeLimits.share(self, design: Design, gap: Gap) -> Share {
   window = designs.window(design, gap)
@@ -49,4 +71,11 @@ pub fn HingeLimits.choice(self, design: Design) -> Choice { Choice { design, odd
 
 pub fn Choice.worth(self) -> Int {
   (@odds * @design.reward - (100 - @odds) * @design.penalty).floor_div(100)
+}
+
+// The best choice has the greatest rank. Designs are listed from the loosest to the tightest.
+pub fn Choice.rank(self) -> (Int, Int, Int) { (@worth(), @odds, -Int(@design)) }
+
+pub fn HingeLimits.best_choice(self) -> Choice {
+  Design.all.map(design => @choice(design)).max_by(it => it.rank()) else panic("there are designs")
 }

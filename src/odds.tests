@@ -1,20 +1,5 @@
 import random
-import ./drawing { Feature }
-
-fn around(feature: Feature, deviation: Int, margin: Size) -> Limits {
-  Limits { low: feature.nominal + deviation - margin, high: feature.nominal + deviation + margin }
-}
-
-fn all_within(margin: Size) -> HingeLimits {
-  HingeLimits {
-    span: around(:span, 0, margin),
-    bore: around(:bore, 0, margin),
-    length: around(:length, 0, margin),
-    diameter: around(:diameter, 0, margin),
-    left: around(:thickness, 0, margin),
-    right: around(:thickness, 0, margin),
-  }
-}
+import ./samples { all_within, around }
 
 fn HingeLimits.all_odds(self) -> List<Int> { Design.all.map(design => Int(@odds(design))) }
 
@@ -31,6 +16,21 @@ fn worth(design: Design, odds: Odds) -> Int { Choice { design, odds }.worth() }
 test "worth is rounded down, even below 0" {
   expect [worth(:gatewing, 51), worth(:larkspur, 21), worth(:stargazer, 5)] == [-20, -55, -110]
   expect [worth(:gatewing, 99), worth(:larkspur, 100), worth(:stargazer, 89)] == [19, 40, 58]
+}
+
+test "choices go by worth, then odds, then the loosest design" {
+  worst_first = [
+    Choice { design: :stargazer, odds: 50 },
+    Choice { design: :larkspur, odds: 50 },
+    Choice { design: :gatewing, odds: 50 },
+    Choice { design: :stargazer, odds: 70 },
+    Choice { design: :larkspur, odds: 84 },
+    Choice { design: :gatewing, odds: 100 },
+    Choice { design: :stargazer, odds: 71 },
+  ]
+
+  expect worst_first.map(it => it.worth()) == [-20, -20, -20, 20, 20, 20, 22]
+  for at in 1..worst_first.size { expect worst_first[at - 1].rank() < worst_first[at].rank() }
 }
 
 test "limits as wide as the rework allowance don't overflow" {

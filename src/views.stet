@@ -7,6 +7,7 @@ import ./drawing { Kind, Limits }
 import ./game { Game, Move }
 import ./gauges { Measurement, Reading }
 import ./hinge { Label }
+import ./hints { MeasureHint }
 import ./odds { Odds }
 import ./overnight { Report }
 import ./rulebook
@@ -93,6 +94,7 @@ pub type TrialView {
   pub readonly labels: Map<Text, Label>,
   pub readonly odds: Map<Text, Odds>,
   pub readonly worth: Map<Text, Int>,
+  pub readonly measure: MeasureHint?,
 }
 
 pub TrialView is Json
@@ -108,12 +110,14 @@ pub fn of_trial(game: Game, pairing: Pairing) -> TrialView {
 
   stacked = pairing.hinge(game.parts)
   limits = stacked.limits()
+  best = limits.best_choice()
   TrialView {
     end_play: stacked.chain(:end_play).limits(),
     clearance: stacked.chain(:clearance).limits(),
     labels: Map.of(Design.all, design => (Text(design.name), stacked.label(design))),
     odds: Map.of(Design.all, design => (Text(design.name), limits.odds(design))),
     worth: Map.of(Design.all, design => (Text(design.name), limits.choice(design).worth())),
+    measure: hints.measure(pairing, limits, best),
   }
 }
 
