@@ -113,15 +113,19 @@ pub spec fn is_too_deep(feature: Feature, limits: Limits, depth: Depth) -> Bool 
   }
 }
 
-// Only the limits decide whether a cut is allowed, so a refusal gives nothing away.
+// Returns none if the cut is too deep. Only the limits decide that, so a refusal gives nothing
+// away.
+pub fn try_cut(feature: Feature, limits: Limits, depth: Depth) -> Limits? {
+  after = limits_after_cut(feature, limits, depth)
+  if feature.around_nominal(rework_allowance).contains(after) { after } else { none }
+}
+
 pub fn Dimension.cut(edit self, depth: Depth) {
   claim if is_too_deep(@feature, old @limits, depth) { fails Refusal.too_deep } else { succeeds }
   claim if succeeds { @is_cut_from(old self, depth) } else { identical(self, old self) }
   claim if succeeds { @limits == limits_after_cut(@feature, old @limits, depth) }
 
-  limits = limits_after_cut(@feature, @limits, depth)
-  if not @feature.around_nominal(rework_allowance).contains(limits) { fail Refusal.too_deep }
-
+  limits = try_cut(@feature, @limits, depth) else fail Refusal.too_deep
   removed = depth + chance.up_to(max_overcut)
   @limits = limits
   if @before_cuts is none { @before_cuts = @actual }

@@ -163,6 +163,10 @@ pub fn Game.score(self) -> Int { @reports.sum(it => it.points) }
 // Time that the queue will need is set aside, so that the queue can always run.
 pub fn Game.minutes_free(self) -> Int { @minutes_left - gauges.minutes_to_run(@queue) }
 
+pub fn Game.has_time_to_rework(self) -> Bool {
+  not @is_over() and @minutes_free() >= rework_minutes
+}
+
 // A part is on the bench from its delivery until it ships or is scrapped.
 pub fn Game.is_on_bench(self, part: Int) -> Bool {
   claim result == rulebook.is_on_bench(self, part)

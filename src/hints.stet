@@ -1,9 +1,10 @@
 // What to measure or cut next, for one pairing. This module is given limits, and no sizes.
 import json { Json }
 import ./assembly { Pairing }
-import ./designs { Gap }
+import ./designs { Design, Gap }
+import ./dimension { Depth }
 import ./drawing { Feature }
-import ./odds { Choice, HingeLimits, Place }
+import ./odds { Choice, HingeLimits, Odds, Place }
 
 pub data MeasureHint { part: Int, feature: Feature }
 pub MeasureHint is Json
@@ -18,4 +19,48 @@ pub fn measure(pairing: Pairing, limits: HingeLimits, choice: Choice) -> Measure
   widest = places.min_by(it => (-limits.at(it).count(), pairing.part_at(it)))
     else panic("every gap has sizes")
   MeasureHint { part: pairing.part_at(widest), feature: widest.feature }
+}
+
+pub data CutHint {
+  part: Int,
+  feature: Feature,
+  depth: Depth,
+  design: Design,
+  odds: Odds,
+  worth: Int,
+}
+
+pub CutHint is Json
+
+// Finds the single cut that leads to the best choice, if that's worth more than 0 and than `uncut`.
+// The caller checks that there's time for it.
+pub fn cut(pairing: Pairing, limits: HingeLimits, uncut: Choice, min_odds: Odds) -> CutHint? {
+  var best: CutHint? = none
+  for place in Place.all {
+    for depth in 1..=dimension.max_depth {
+      after = dimension.try_cut(place.feature, limits.at(place), depth) else continue
+      for design in Design.all {
+        choice = limits.replacing(place, after).choice(design)
+        if choice.odds < min_odds or choice.worth() <= max(uncut.worth(), 0) { continue }
+        found = CutHint {
+          part: pairing.part_at(place),
+          feature: place.feature,
+          depth,
+          design,
+          odds: choice.odds,
+          worth: choice.worth(),
+        }
+
+        if best is some(so_far) and so_far.rank() > found.rank() { continue }
+        best = found
+      }
+    }
+  }
+
+  best
+}
+
+// Features are listed with span before bore, and length before diameter.
+fn CutHint.rank(self) -> ((Int, Int, Int), Int, Int, Int) {
+  (Choice { design: @design, odds: @odds }.rank(), -@depth, -@part, -Int(@feature))
 }

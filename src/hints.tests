@@ -43,3 +43,42 @@ test "nothing needs measuring once the choice is certain either way" {
   expect to_measure(all_within(1)) is none
   expect to_measure(HingeLimits { ..all_within(4), span: around(:span, 100, 4) }) is none
 }
+
+fn to_cut(limits: HingeLimits, pairing: Pairing = mixed) -> (Int, Feature, Int)? {
+  cut(pairing, limits, limits.best_choice(), 0).map(it => (it.part, it.feature, Int(it.depth)))
+}
+
+test "of equally good cuts, the hint is the shallowest, and then the lowest part's" {
+  // The end play is 30. Any cut of 20 to 38 makes a stargazer certain.
+  tight = HingeLimits { ..all_within(0), span: around(:span, -30, 0) }
+  expect to_cut(tight) == (13, :thickness, 20)
+  expect to_cut(tight, Pairing { ..mixed, housing: 1 }) == (1, :span, 20)
+  expect to_cut(tight, Pairing { ..mixed, shaft: 7 }) == (7, :length, 20)
+}
+
+test "span goes before bore, and length before diameter" {
+  // Each gap misses a stargazer's window in 1 case of 9, so mending either gives odds of 88.
+  tight = HingeLimits { ..all_within(0), span: around(:span, -7, 4), bore: around(:bore, -3, 4) }
+  expect to_cut(tight, Pairing { ..mixed, housing: 1 }) == (1, :span, 1)
+  expect to_cut(tight, Pairing { ..mixed, shaft: 7 }) == (7, :length, 1)
+}
+
+test "a cut that could go past the allowance isn't hinted" {
+  // The end play is 30, and the right spacer has room for a cut of 20, or of just 19.
+  (deviation, part) = each((-178, 13), (-179, 14))
+  thin = HingeLimits {
+    ..all_within(0),
+    right: around(:thickness, deviation, 0),
+    span: around(:span, deviation - 30, 0),
+  }
+
+  expect to_cut(thin) == (part, :thickness, 20)
+}
+
+test "a cut has to be worth more than 0, and more than not cutting" {
+  expect to_cut(all_within(0)) is none
+
+  // A cut would raise a gatewing's odds from 50 to 65, which still loses.
+  hopeless = HingeLimits { ..all_within(0), span: around(:span, -40, 60) }
+  expect to_cut(hopeless) is none
+}

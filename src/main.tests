@@ -648,6 +648,50 @@ test "a trial hints at what to measure for its best choice" with scenarios, Luck
   })
 }
 
+const bore_by_11 =
+  `{"part":1,"feature":"bore","depth":11,"design":"stargazer","odds":84,"worth":48}`
+
+test "a trial hints at a cut only if it pays" with scenarios, Luck = FixedLuck {} {
+  with_loaded_dice(() => {
+    ann = sign_up("ann")
+    for game in [
+      start_game(ann),
+      start_measured_game(ann),
+      start_measured_game(ann, given: [(1, :span, 40_025)]),
+    ] {
+      expect hint(ann.get("{game}/{first_trial}").body, "cut") == ""
+    }
+
+    game = start_measured_game(ann, given: [(7, :diameter, 8_012)])
+    expect hint(ann.get("{game}/{first_trial}").body, "cut") == bore_by_11
+    expect ann.post("{game}/parts/1/rework", cutting("bore", 11)).status() == 200
+    expect ann.get("{game}/{first_trial}").int_at("odds.stargazer") == 84
+  })
+}
+
+test "a trial hints at a cut of paired parts too, but only while there's time for it"
+    with scenarios, Luck = FixedLuck {} {
+  with_loaded_dice(() => {
+    ann = sign_up("ann")
+    game = start_measured_game(ann, given: [(7, :diameter, 8_012)])
+    _ = ann.post("{game}/assemblies", nth_hinge(0))
+    expect ann.post("{game}/queue", by_micrometer(List.filled(39, (24, :thickness))))
+        .int_at("minutes_free")
+      == 10
+    expect hint(ann.get("{game}/{first_trial}").body, "cut") == bore_by_11
+
+    _ = ann.delete("{game}/queue")
+    expect ann.post("{game}/queue", calipers(24, 120)).int_at("minutes_free") == 9
+    expect hint(ann.get("{game}/{first_trial}").body, "cut") == ""
+
+    for today in 1..=5 {
+      _ = ann.post("{game}/days/{today}/end", "")
+      expect hint(ann.get("{game}/{first_trial}").body, "cut")
+        == if today < 5 { bore_by_11 } else { "" }
+    }
+  })
+}
+
 fn odds_and_worth(reply: Reply) -> (Int, Int) { (reply.int_at("odds"), reply.int_at("worth")) }
 
 test "each route shows an assembly's odds and worth" with scenarios, Luck = FixedLuck {} {

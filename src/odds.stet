@@ -35,6 +35,17 @@ pub fn HingeLimits.at(self, place: Place) -> Limits {
   }
 }
 
+pub fn HingeLimits.replacing(self, place: Place, limits: Limits) -> HingeLimits {
+  match place {
+    :span => HingeLimits { ..self, span: limits }
+    :bore => HingeLimits { ..self, bore: limits }
+    :length => HingeLimits { ..self, length: limits }
+    :diameter => HingeLimits { ..self, diameter: limits }
+    :left => HingeLimits { ..self, left: limits }
+    :right => HingeLimits { ..self, right: limits }
+  }
+}
+
 // How many combinations of sizes fit, and how many there are.
 pub data Share { fits: Int, all: Int }
 

@@ -7,7 +7,7 @@ import ./drawing { Kind, Limits }
 import ./game { Game, Move }
 import ./gauges { Measurement, Reading }
 import ./hinge { Label }
-import ./hints { MeasureHint }
+import ./hints { CutHint, MeasureHint }
 import ./odds { Odds }
 import ./overnight { Report }
 import ./rulebook
@@ -95,6 +95,7 @@ pub type TrialView {
   pub readonly odds: Map<Text, Odds>,
   pub readonly worth: Map<Text, Int>,
   pub readonly measure: MeasureHint?,
+  pub readonly cut: CutHint?,
 }
 
 pub TrialView is Json
@@ -118,6 +119,11 @@ pub fn of_trial(game: Game, pairing: Pairing) -> TrialView {
     odds: Map.of(Design.all, design => (Text(design.name), limits.odds(design))),
     worth: Map.of(Design.all, design => (Text(design.name), limits.choice(design).worth())),
     measure: hints.measure(pairing, limits, best),
+    cut: if game.has_time_to_rework() {
+      hints.cut(pairing, limits, best, min_odds: 0)
+    } else {
+      none
+    },
   }
 }
 
