@@ -18,11 +18,41 @@ pub fn end_play_fits(
   right: Limits,
   window: Limits,
 ) -> Int {
-  sum_over(-(left.low + right.low), left, right, shift => {
-    sum_over(span.high - length.low + shift, span, length, gap => {
-      fours_up_to(gap - window.low) - fours_up_to(gap - window.high - 1)
-    })
+  sum_over(
+    -(left.low + right.low),
+    left,
+    right,
+    shift => end_play_totals(span, length, window, shift),
+  )
+}
+
+// Spacers shift the end play down by their thickness.
+fn end_play_totals(span: Limits, length: Limits, window: Limits, shift: Int) -> Int {
+  sum_over(span.high - length.low + shift, span, length, gap => {
+    fours_up_to(gap - window.low) - fours_up_to(gap - window.high - 1)
   })
+}
+
+// Answers `end_play_fits` for one span, length and window, in four lookups for any two spacers.
+pub type EndPlayTable { first_shift: Int, totals: List<Int> }
+
+// `thickness` has to contain the limits of every spacer that will be asked about.
+pub fn EndPlayTable.new(
+  span: Limits,
+  length: Limits,
+  thickness: Limits,
+  window: Limits,
+) -> EndPlayTable {
+  first_shift = -2 * (thickness.high + 1)
+  totals = List.filled_by(
+    2 * thickness.count() + 1,
+    at => end_play_totals(span, length, window, first_shift + at),
+  )
+  EndPlayTable { first_shift, totals }
+}
+
+pub fn EndPlayTable.fits(self, left: Limits, right: Limits) -> Int {
+  sum_over(-(left.low + right.low), left, right, shift => @totals[shift - @first_shift])
 }
 
 // Adds up a function of a gap, as two sizes each go through their limits and close the gap from

@@ -41,7 +41,7 @@ pub fn cut(pairing: Pairing, limits: HingeLimits, uncut: Choice, min_odds: Odds)
       after = dimension.try_cut(place.feature, limits.at(place), depth) else continue
       for design in Design.all {
         choice = limits.replacing(place, after).choice(design)
-        if choice.odds < min_odds or choice.worth() <= max(uncut.worth(), 0) { continue }
+        if not choice.is_worth_making(min_odds) or choice.worth() <= uncut.worth() { continue }
         found = CutHint {
           part: pairing.part_at(place),
           feature: place.feature,

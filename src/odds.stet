@@ -84,6 +84,8 @@ pub fn Choice.worth(self) -> Int {
   (@odds * @design.reward - (100 - @odds) * @design.penalty).floor_div(100)
 }
 
+pub fn Choice.is_worth_making(self, min_odds: Odds) -> Bool { @worth() > 0 and @odds >= min_odds }
+
 // The best choice has the greatest rank. Designs are listed from the loosest to the tightest.
 pub fn Choice.rank(self) -> (Int, Int, Int) { (@worth(), @odds, -Int(@design)) }
 
