@@ -1,5 +1,6 @@
 // One trainee's course at the bench. `Game.play` is the only way to change it.
 import server/store
+import ./advice { Housing, LooseParts, Shaft, Spacer }
 import ./assembly { Assembly, Pairing }
 import ./designs { Design }
 import ./dimension { Depth }
@@ -203,6 +204,27 @@ pub fn Game.assembly_with(self, part: Int) -> Int? {
   }
 
   none
+}
+
+// The limits of the parts that are on the bench and in no assembly.
+pub fn Game.loose_parts(self) -> LooseParts {
+  var loose = LooseParts { housings: [], shafts: [], spacers: [] }
+  for at, part in @parts {
+    number = at + 1
+    if @scrapped_on.has(number) or @assembly_with(number) is not none { continue }
+    match part.kind {
+      :housing =>
+        loose.housings.push(Housing { number, span: part.limits(:span), bore: part.limits(:bore) })
+      :shaft => loose.shafts.push(Shaft {
+        number,
+        length: part.limits(:length),
+        diameter: part.limits(:diameter),
+      })
+      :spacer => loose.spacers.push(Spacer { number, thickness: part.limits(:thickness) })
+    }
+  }
+
+  loose
 }
 
 fn Game.check_loose(self, part: Int) {

@@ -4,15 +4,17 @@ import server/http { Created, Reply, Request, Response, SignedIn }
 import server/verbs { Verbs }
 import ./access
 import ./assembly { Pairing }
+import ./odds { Odds }
 import ./overnight { Report }
 import ./state { database }
-import ./views { GameList, GameView, TrialView }
+import ./views { AdviceView, GameList, GameView, TrialView }
 
 pub fn add_routes(edit router: http.Router<Text>) {
   router.write("POST /games", start)
   router.read("GET /games", list)
   router.read("GET /games/:id", show)
   router.read("GET /games/:id/trial", trial)
+  router.read("GET /games/:id/advice", advise)
   router.read("GET /games/:id/days/:day/report", show_report)
   router.write("DELETE /games/:id", delete)
 }
@@ -85,6 +87,15 @@ fn trial(caller: SignedIn<Text>, request: Request, id: Str, wanted: Trial) -> Tr
     game = access.find_game(state, access.viewer_for(caller), id)
     game.check_pairing(pairing) catch refusal { fail refusal.as_error() }
     views.of_trial(game, pairing)
+  })
+}
+
+data AdviceQuery { min_odds: Odds = 0 }
+AdviceQuery is http.Query { null_is_none = false }
+
+fn advise(caller: SignedIn<Text>, request: Request, id: Str, wanted: AdviceQuery) -> AdviceView {
+  database.read(request, state => {
+    views.of_advice(access.find_game(state, access.viewer_for(caller), id), wanted.min_odds)
   })
 }
 

@@ -5,7 +5,7 @@ import server/access_test { Customer }
 import server/request_search
 import server/scenarios {
   Reply, TestClient, anonymous, as_user, checkpoint, count_writes_containing, day, hour, kill,
-  send_sigterm, served_routes, start, wait,
+  send_sigterm, served_routes, start, stored_rows, wait,
 }
 import server/two_worlds
 import ./assembly { Pairing }
@@ -732,6 +732,148 @@ test "a report shows the odds that a hinge shipped with, and the points to expec
   })
 }
 
+const no_advice = `{"hinges":[]}`
+const first_parts = `"parts":{"housing":1,"shaft":7,"left_spacer":13,"right_spacer":14}`
+
+// The advice to pair parts 1, 7, 13 and 14, and nothing else.
+fn only_first_parts(design: Str, rest: Str) -> Text {
+  "\{\"hinges\":[\{\"design\":\"{design}\",{first_parts},{rest}\}]\}"
+}
+
+test "advice lists what's worth pairing, at odds of at least min_odds"
+    with scenarios, Luck = FixedLuck {} {
+  with_loaded_dice(() => {
+    ann = sign_up("ann")
+    expect ann.get("{start_game(ann)}/advice").body == no_advice
+
+    game = start_measured_game(ann)
+    for query in ["", "?min_odds=0", "?min_odds=89"] {
+      expect ann.get("{game}/advice{query}").body == only_first_parts(
+        "stargazer",
+        `"label":"may_fit","odds":89,"worth":58,"measure":` + bore_of_1,
+      )
+    }
+
+    for query in ["?min_odds=90", "?min_odds=100"] {
+      expect ann.get("{game}/advice{query}").body
+        == only_first_parts("larkspur", `"label":"certain_to_fit","odds":100,"worth":40`)
+    }
+
+    for bad in [
+      "101",
+      "-1",
+      "",
+      "50.5",
+      "50.0",
+      "1e1",
+      "ten",
+      "%2050",
+      "1&min_odds=2",
+      "9".repeat(30),
+    ] {
+      expect ann.get("{game}/advice?min_odds={bad}").status() == 400
+    }
+  })
+}
+
+test "advice is private, changes nothing, and ends with the course"
+    with scenarios, Luck = FixedLuck {} {
+  with_loaded_dice(() => {
+    (ann, bo) = (sign_up("ann"), sign_up("bo"))
+    game = start_measured_game(ann)
+    expect bo.get("{game}/advice").status() == 404
+      and anonymous().get("{game}/advice").status() == 401
+
+    saved = stored_rows("games")
+    advice = ann.get("{game}/advice")
+    expect advice.int_at("hinges.size") == 1 and stored_rows("games") == saved
+
+    for today in 1..=5 {
+      _ = ann.post("{game}/days/{today}/end", "")
+      expect ann.get("{game}/advice").body == if today < 5 { advice.body } else { no_advice }
+    }
+  })
+}
+
+test "advice hints at a cut that meets min_odds, while there's time for it"
+    with scenarios, Luck = FixedLuck {} {
+  with_loaded_dice(() => {
+    ann = sign_up("ann")
+    game = start_measured_game(ann, given: [(7, :diameter, 8_012)])
+    certain = `"label":"certain_to_fit","odds":100,"worth":20`
+    expect ann.get("{game}/advice").body
+      == only_first_parts("gatewing", "{certain},\"cut\":{bore_by_11}")
+    expect ann.get("{game}/advice?min_odds=100").json_at("hinges.0.cut")
+      == `{"part":1,"feature":"bore","depth":8,"design":"larkspur","odds":100,"worth":40}`
+
+    expect ann.post("{game}/queue", calipers(24, 120)).int_at("minutes_free") == 9
+    expect ann.get("{game}/advice").body == only_first_parts("gatewing", certain)
+
+    _ = ann.delete("{game}/queue")
+    expect ann.post("{game}/parts/1/rework", cutting("bore", 11)).status() == 200
+    expect ann.get("{game}/{first_trial}").int_at("odds.stargazer") == 84
+  })
+}
+
+// Each entry's design, parts, odds and worth.
+fn advice_in(reply: Reply) -> List<Text> {
+  List.filled_by(reply.int_at("hinges.size"), at => {
+    parts =
+      numbers_at(reply, "hinges.{at}.parts", ["housing", "shaft", "left_spacer", "right_spacer"])
+    "{reply.text_at("hinges.{at}.design")} {parts} {numbers_at(reply, "hinges.{at}", ["odds", "worth"])}"
+  })
+}
+
+test "advice pairs errors that cancel, among the parts that are still loose"
+    with scenarios, Luck = FixedLuck {} {
+  with_loaded_dice(() => {
+    ann = sign_up("ann")
+    game = start_measured_game(
+      ann,
+      [1, 2, 7, 8, 13, 14, 15, 16],
+      [
+        (1, :span, 40_020),
+        (2, :span, 39_980),
+        (7, :length, 35_940),
+        (8, :length, 35_960),
+        (15, :thickness, 1_990),
+        (16, :thickness, 1_990),
+      ],
+    )
+
+    second = "stargazer [2, 7, 15, 16] [89, 58]"
+    advice = ann.get("{game}/advice")
+    expect advice_in(advice) == ["stargazer [1, 8, 13, 14] [89, 58]", second]
+
+    body = "\{\"design\":\"stargazer\",\"parts\":{advice.json_at("hinges.0.parts")}\}"
+    expect odds_and_worth(ann.post("{game}/assemblies", body)) == (89, 58)
+    expect advice_in(ann.get("{game}/advice")) == [second]
+
+    _ = ann.post("{game}/parts/15/scrap", "")
+    expect advice_in(ann.get("{game}/advice")) == ["gatewing [2, 7, 16, 17] [99, 19]"]
+    _ = ann.post("{game}/assemblies/1/ship", "")
+    expect advice_in(ann.get("{game}/advice")) == ["gatewing [2, 7, 16, 17] [99, 19]"]
+  })
+}
+
+test "advice that's asked for during a move is from just before it, or just after"
+    with scenarios, Luck = FixedLuck {} {
+  with_loaded_dice(() => {
+    ann = sign_up("ann")
+    game = start_measured_game(ann)
+    before = ann.get("{game}/advice").body
+    Luck.fix(none)
+    replies = simulate(only: [], () => tasks.map_index(3, at => {
+      if at == 1 { ann.post("{game}/assemblies", nth_hinge(0)) } else { ann.get("{game}/advice") }
+    }))
+
+    expect replies[1].status() == 201
+    for at in [0, 2] {
+      expect replies[at].body == before or replies[at].body == no_advice
+    }
+  })
+}
+
 // With `sign` 1 or -1, every size is 12 above or below nominal, and all readings are nominal. The
 // cuts remove different amounts too. Returns the game's path.
 fn play_off_nominal(player: TestClient, sign: Int) -> Text {
@@ -739,6 +881,10 @@ fn play_off_nominal(player: TestClient, sign: Int) -> Text {
   game = start_game(player)
   Luck.fix(-12 * sign)
   _ = player.post("{game}/queue", one_measurement.replace("micrometer", "caliper"))
+
+  // These are enough for a hinge to be advised.
+  advisable = sizes_in_lot(1).filter(it => [6, 12, 22, 23].has(it.0))
+  _ = player.post("{game}/queue", by_micrometer(advisable).replace("micrometer", "caliper"))
   expect player.post("{game}/queue/run", "").int_at("readings.0.value") == 40_000
 
   // Only the limits rule out a fourth cut. Had the true size decided, one game would allow it.
@@ -789,6 +935,7 @@ fn probes() -> List<Probe> {
       route: "GET /games/:id/trial",
       query: "?housing=1&shaft=7&left_spacer=14&right_spacer=24",
     },
+    Probe { route: "GET /games/:id/advice" },
     Probe { route: "GET /games/:id/days/:day/report", number: 1 },
     Probe { route: "GET /handbook" },
     Probe { route: "GET /healthz" },
@@ -855,7 +1002,8 @@ test "no route tells apart two games that differ only in their true sizes"
 
     probe_every_route()
     game = "/games/{ann.get("/games").text_at("games.0.id")}"
-    worlds.also_get(["{game}/{first_trial}", "{game}/days/1/report"])
+    expect ann.get("{game}/advice").int_at("hinges.size") == 1
+    worlds.also_get(["{game}/{first_trial}", "{game}/advice", "{game}/days/1/report"])
   }, except: revealing)
 }
 

@@ -1,6 +1,7 @@
 // What a player is shown. Replies have types of their own, so that nothing stored is sent by
 // accident. Only this module can make or alter one that has limits or a label.
 import json { Json }
+import ./advice { Pick }
 import ./assembly { Pairing }
 import ./designs { Design }
 import ./drawing { Kind, Limits }
@@ -8,7 +9,7 @@ import ./game { Game, Move }
 import ./gauges { Measurement, Reading }
 import ./hinge { Label }
 import ./hints { CutHint, MeasureHint }
-import ./odds { Odds }
+import ./odds { Choice, HingeLimits, Odds }
 import ./overnight { Report }
 import ./rulebook
 
@@ -119,12 +120,55 @@ pub fn of_trial(game: Game, pairing: Pairing) -> TrialView {
     odds: Map.of(Design.all, design => (Text(design.name), limits.odds(design))),
     worth: Map.of(Design.all, design => (Text(design.name), limits.choice(design).worth())),
     measure: hints.measure(pairing, limits, best),
-    cut: if game.has_time_to_rework() {
-      hints.cut(pairing, limits, best, min_odds: 0)
-    } else {
-      none
-    },
+    cut: cut_hint(game, pairing, limits, best, min_odds: 0),
   }
+}
+
+fn cut_hint(
+  game: Game,
+  pairing: Pairing,
+  limits: HingeLimits,
+  uncut: Choice,
+  min_odds: Odds,
+) -> CutHint? {
+  if game.has_time_to_rework() { hints.cut(pairing, limits, uncut, min_odds) } else { none }
+}
+
+pub type AdvisedHinge {
+  design: Design,
+  parts: Pairing,
+  label: Label,
+  odds: Odds,
+  worth: Int,
+  measure: MeasureHint?,
+  cut: CutHint?,
+}
+
+pub AdvisedHinge is Json
+
+// The search only picks the parts and the design. The rest is worked out as it is for a trial.
+fn of_pick(game: Game, pick: Pick, min_odds: Odds) -> AdvisedHinge {
+  stacked = pick.pairing.hinge(game.parts)
+  limits = stacked.limits()
+  choice = limits.choice(pick.choice.design)
+  AdvisedHinge {
+    design: choice.design,
+    parts: pick.pairing,
+    label: stacked.label(choice.design),
+    odds: choice.odds,
+    worth: choice.worth(),
+    measure: hints.measure(pick.pairing, limits, choice),
+    cut: cut_hint(game, pick.pairing, limits, choice, min_odds),
+  }
+}
+
+pub type AdviceView { pub readonly hinges: List<AdvisedHinge> }
+pub AdviceView is Json
+
+pub fn of_advice(game: Game, min_odds: Odds) -> AdviceView {
+  if game.is_over() { return AdviceView { hinges: [] } }
+  picks = advice.pick_all(game.loose_parts(), min_odds)
+  AdviceView { hinges: picks.map(pick => of_pick(game, pick, min_odds)) }
 }
 
 pub data GaugesView is Json { minutes_free: Int, queue: List<Measurement>, readings: List<Reading> }
