@@ -1,6 +1,7 @@
 import random { Rng }
 import ./drawing { Feature }
 import ./odds { HingeLimits }
+import ./samples { around }
 
 // The rule, followed plainly: rate every choice, and go through them from the best. It shares only
 // `HingeLimits.odds` and `Choice.worth` with the search, and those have tests of their own.
@@ -71,4 +72,31 @@ test "the search picks what rating every choice would" (seed: u64) {
   }
 
   expect pick_all(loose, min_odds) == pick_plainly(loose, min_odds)
+}
+
+// Every housing and shaft wants the same spacers each time, so each has to be tried again, and the
+// one thin spacer makes the tables their longest.
+test "the slowest full bench gives its best spacers to its lowest parts" {
+  set_time_limit(120s)
+  loose = LooseParts {
+    housings: List.filled_by(30, at => Housing {
+      number: 1 + at,
+      span: around(:span, 0, 1),
+      bore: around(:bore, 0, 1),
+    }),
+    shafts: List.filled_by(30, at => Shaft {
+      number: 31 + at,
+      length: around(:length, 0, 1),
+      diameter: around(:diameter, 0, 1),
+    }),
+    spacers: List.filled_by(60, at => Spacer {
+      number: 61 + at,
+      thickness: around(:thickness, if at == 59 { -160 } else { 0 }, 5 + at / 2),
+    }),
+  }
+
+  picks = pick_all(loose, 0)
+  expect picks.map(it => (it.pairing.housing, it.pairing.shaft))
+    == List.filled_by(29, at => (1 + at, 31 + at))
+  expect picks[0].pairing.left_spacer == 61 and picks.map(it => -it.choice.worth()).is_sorted()
 }

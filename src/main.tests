@@ -454,7 +454,12 @@ fn numbers_at(reply: Reply, path: Str, fields: [Str]) -> List<Int> {
 
 fn set_up_customer(name: Str) -> Customer {
   (owner, spare) = (sign_up(name), log_in(name))
-  game = start_game(owner)
+
+  // Each customer is advised to pair the same parts. If only one were shown some part's number, the
+  // access test would take that number for an id of theirs. Their scrap differs, and so do their
+  // reports.
+  game = start_measured_game(owner, [6, 12, 21, 22], [(24, :thickness, 2_000 + name.size)])
+  Luck.fix(none)
   for (part, feature) in [
     (1, "span"),
     (1, "bore"),
@@ -482,16 +487,17 @@ fn set_up_customer(name: Str) -> Customer {
   Customer { people: [owner], leavers: [(spare, spare.new_request("POST", "/logout", ""))] }
 }
 
-test "each route keeps players apart" with scenarios {
+test "each route keeps players apart" with scenarios, Luck = FixedLuck {} {
   set_time_limit(5m)
-  access_test.run(with_server, set_up_customer)
+  access_test.run(with_loaded_dice, set_up_customer)
 }
 
 // This sends thousands of generated requests, and fails if one breaks a rule in state.stet, causes
 // a panic or gets a 500.
-test "no sequence of requests breaks a rule" (seed: request_search.Seed) with scenarios {
+test "no sequence of requests breaks a rule" (seed: request_search.Seed)
+    with scenarios, Luck = FixedLuck {} {
   set_time_limit(5m)
-  request_search.run(with_server, seed, set_up_customer)
+  request_search.run(with_loaded_dice, seed, set_up_customer)
 }
 
 test "nobody else can tell that Ann has a game" with scenarios {

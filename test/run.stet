@@ -13,7 +13,9 @@ data Measurement is Json { part: Int, feature: Text, gauge: Text }
 data Gauges is Json { minutes_free: Int, readings: List<json.RawJson> }
 data Trial is Json { labels: Map<Text, Text> }
 data Pairing is Json { housing: Int, shaft: Int, left_spacer: Int, right_spacer: Int }
-data Assembly is Json { number: Int, label: Text }
+data Assembly is Json { number: Int, label: Text, odds: Int, worth: Int }
+data Advised is Json { design: Text, parts: Pairing, label: Text, odds: Int, worth: Int }
+data Advice is Json { hinges: List<Advised> }
 
 data Report is Json { good_fits: List<json.RawJson>, escaped_faults: List<json.RawJson> }
 
@@ -72,16 +74,42 @@ fn ship_one(api: web.Client, id: Str) -> Bool {
   false
 }
 
+fn measure_new_lot(api: web.Client, id: Str, day: Int, gauge: Str) {
+  lot = api.get_json<Game>("/games/{id}").parts.filter(it => it.number > 24 * (day - 1))
+  _ = measure(api, id, lot.flat_map(part => part.limits.keys()
+    .map(feature => { Measurement { part: part.number, feature, gauge } })))
+}
+
+// Measures every size of a course and pairs nothing, and then follows the advice for all 120 parts.
+fn follow_longest_advice(api: web.Client, gauge: Str) {
+  id = api.post_json<Game>("/games", no_body).id
+  for day in 1..=5 {
+    measure_new_lot(api, id, day, gauge)
+    if day < 5 {
+      _ = api.post_json<Report>("/games/{id}/days/{day}/end", no_body)
+    }
+  }
+
+  asked_at = Clock.monotonic()
+  advice = api.get_json<Advice>("/games/{id}/advice")
+  if Clock.monotonic() - asked_at > 1s { panic("advice took over a second") }
+  if advice.hinges.is_empty() { panic("nothing was advised") }
+
+  for it in advice.hinges {
+    body = json.object().put("design", it.design).put("parts", it.parts).finish()
+    paired = api.post_json<Assembly>("/games/{id}/assemblies", body)
+    if (paired.label, paired.odds, paired.worth) != (it.label, it.odds, it.worth) {
+      panic("an assembly and its advice disagree")
+    }
+  }
+}
+
 // Plays a whole course with the micrometer, and ships only what's labeled certain to fit.
 fn play_carefully(api: web.Client) -> Text {
   id = api.post_json<Game>("/games", no_body).id
   var total_shipped = 0
   for day in 1..=5 {
-    lot = api.get_json<Game>("/games/{id}").parts.filter(it => it.number > 24 * (day - 1))
-    _ = measure(api, id, lot.flat_map(part => part.limits.keys().map(feature => {
-      Measurement { part: part.number, feature, gauge: "micrometer" }
-    })))
-
+    measure_new_lot(api, id, day, "micrometer")
     var shipped = 0
     while ship_one(api, id) { shipped += 1 }
     report = api.post_json<Report>("/games/{id}/days/{day}/end", no_body)
@@ -114,6 +142,7 @@ fn main() {
   token = api.post_json<Joined>("/join", json.encode(login)).token
   api.auth = web.bearer_from_secret(copy token, url)
   play_largest(api)
+  for gauge in ["micrometer", "caliper"] { follow_longest_advice(api, gauge) }
   id = play_carefully(api)
   finished = api.get_json<json.RawJson>("/games/{id}")
 
