@@ -1,9 +1,10 @@
 // Which parts are paired with which.
 import json { Json }
+import ./combinations
 import ./designs { Design }
 import ./drawing { Feature, Limits }
 import ./hinge { Hinge, Label, Link, Sizes }
-import ./odds { Place }
+import ./odds { HingeLimits, Place }
 import ./parts { Part }
 
 // The numbers of a hinge's parts.
@@ -49,6 +50,7 @@ pub fn Pairing.hinge(self, all: [Part]) -> Hinge {
   claim is_link(result.diameter, all, @shaft, :diameter)
   claim is_link(result.left, all, @left_spacer, :thickness)
   claim is_link(result.right, all, @right_spacer, :thickness)
+  claim result.limits() == @limits(all)
 
   Hinge {
     span: link(all, @housing, :span),
@@ -87,6 +89,21 @@ pub spec fn Pairing.true_sizes(self, all: [Part]) -> Sizes {
   }
 }
 
+pub spec fn Pairing.limits(self, all: [Part]) -> HingeLimits {
+  HingeLimits {
+    span: parts.limits_of(all, @housing, :span),
+    bore: parts.limits_of(all, @housing, :bore),
+    length: parts.limits_of(all, @shaft, :length),
+    diameter: parts.limits_of(all, @shaft, :diameter),
+    left: parts.limits_of(all, @left_spacer, :thickness),
+    right: parts.limits_of(all, @right_spacer, :thickness),
+  }
+}
+
+pub spec fn Pairing.odds(self, all: [Part], design: Design) -> Int {
+  combinations.odds(@limits(all), design)
+}
+
 spec fn Pairing.allows(self, all: [Part], sizes: Sizes) -> Bool {
   could_be(all, @housing, :span, sizes.span)
     and could_be(all, @housing, :bore, sizes.bore)
@@ -111,6 +128,18 @@ pub spec fn Pairing.deserves(self, label: Label, all: [Part], design: Design) ->
   }
 
   (label is :certain_to_fit) == all_fit and (label is :cannot_fit) == none_fit
+}
+
+// Wherever a label is shown with odds, the two agree.
+pub proof fn odds_agree_with_label(pairing: Pairing, label: Label, all: [Part], design: Design) {
+  require pairing.deserves(label, all, design)
+  claim (pairing.odds(all, design) == 100) == (label is :certain_to_fit)
+  claim (pairing.odds(all, design) == 0) == (label is :cannot_fit)
+
+  combinations.odds_at_extremes(pairing.limits(all), design)
+  prove every sizes: Sizes {
+    pairing.allows(all, sizes) == combinations.allows(pairing.limits(all), sizes)
+  }
 }
 
 pub spec fn Pairing.has_gaps(self, end_play: Limits, clearance: Limits, all: [Part]) -> Bool {

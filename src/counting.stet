@@ -3,9 +3,18 @@
 // A sum over a range is the difference of two running totals, so a sum over two ranges takes just
 // four values of a function that has been totaled twice. The running totals of a window are
 // polynomials.
+import ./combinations
 import ./drawing { Limits }
 
+pub fn pairs(one: Limits, other: Limits) -> Int {
+  claim result == combinations.pairs(one, other)
+
+  one.count() * other.count()
+}
+
 pub fn clearance_fits(bore: Limits, diameter: Limits, window: Limits) -> Int {
+  claim result == combinations.in_window(bore, diameter, window, 0)
+
   sum_over(bore.high - diameter.low, bore, diameter, gap => {
     pairs_up_to(gap - window.low) - pairs_up_to(gap - window.high - 1)
   })
@@ -18,6 +27,8 @@ pub fn end_play_fits(
   right: Limits,
   window: Limits,
 ) -> Int {
+  claim result == combinations.end_plays_in_window(span, length, left, right, window)
+
   sum_over(
     -(left.low + right.low),
     left,
@@ -28,6 +39,8 @@ pub fn end_play_fits(
 
 // Spacers shift the end play down by their thickness.
 fn end_play_totals(span: Limits, length: Limits, window: Limits, shift: Int) -> Int {
+  claim result == combinations.in_window_totals(span, length, window, shift)
+
   sum_over(span.high - length.low + shift, span, length, gap => {
     fours_up_to(gap - window.low) - fours_up_to(gap - window.high - 1)
   })
@@ -70,5 +83,7 @@ fn pairs_up_to(most: Int) -> Int {
 }
 
 fn fours_up_to(most: Int) -> Int {
+  claim result == combinations.step_4(most)
+
   if most < 0 { 0 } else { (most + 1) * (most + 2) * (most + 3) * (most + 4) / 24 }
 }

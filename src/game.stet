@@ -393,7 +393,7 @@ fn Game.tonights_report(self) -> Report {
 
 fn Game.test_shipments(self) -> List<TestedHinge> {
   claim every it in result { truth.is_true_hinge(it, self, it.is_good()) }
-  claim every it in result { truth.has_own_label(it, self) }
+  claim every it in result { truth.has_own_rating(it, self) }
   claim result.map(it => it.assembly) == truth.shipments(self, @day)
   claim every number: Int {
     result.count(it => it.assembly == number)

@@ -1,4 +1,5 @@
 // How likely a hinge is to fit, and what that's worth. This module is given limits, and no sizes.
+import ./combinations
 import ./counting
 import ./designs { Design, Gap }
 import ./drawing { Feature, Limits }
@@ -56,19 +57,27 @@ pub fn HingeLimits.share(self, design: Design, gap: Gap) -> Share {
   match gap {
     :end_play => Share {
       fits: counting.end_play_fits(@span, @length, @left, @right, window),
-      all: @span.count() * @length.count() * @left.count() * @right.count(),
+      all: counting.pairs(@span, @length) * counting.pairs(@left, @right),
     }
     :clearance => Share {
       fits: counting.clearance_fits(@bore, @diameter, window),
-      all: @bore.count() * @diameter.count(),
+      all: counting.pairs(@bore, @diameter),
     }
   }
 }
 
 // The two gaps have no size in common, so their counts multiply.
 pub fn HingeLimits.odds(self, design: Design) -> Odds {
+  claim result == combinations.odds(self, design)
+
   (end_play, clearance) = (@share(design, :end_play), @share(design, :clearance))
-  Share { fits: end_play.fits * clearance.fits, all: end_play.all * clearance.all }.odds()
+  both = Share { fits: end_play.fits * clearance.fits, all: end_play.all * clearance.all }
+  prove both.fits == combinations.fitting(self, design) by {
+    combinations.count_of_all(self, design)
+  }
+
+  prove both.all == combinations.all(self)
+  both.odds()
 }
 
 pub fn Share.odds(self) -> Odds {
@@ -78,9 +87,15 @@ pub fn Share.odds(self) -> Odds {
 // A design for some pairing, and its odds of a fit.
 pub data Choice { design: Design, odds: Odds }
 
-pub fn HingeLimits.choice(self, design: Design) -> Choice { Choice { design, odds: @odds(design) } }
+pub fn HingeLimits.choice(self, design: Design) -> Choice {
+  claim result.design == design and result.odds == combinations.odds(self, design)
+
+  Choice { design, odds: @odds(design) }
+}
 
 pub fn Choice.worth(self) -> Int {
+  claim result == combinations.worth(@design, @odds)
+
   (@odds * @design.reward - (100 - @odds) * @design.penalty).floor_div(100)
 }
 

@@ -3,6 +3,7 @@
 part proofs/truth
 
 import ./assembly { Assembly }
+import ./combinations
 import ./designs { Design, Gap }
 import ./drawing { Feature }
 import ./game { Day, Game, last_day }
@@ -28,12 +29,18 @@ pub spec fn is_tonights_report(report: Report, game: Game, parts_stored: Int) ->
   opaque
   is_true_report(report, game)
     and is_in_order(report, game)
-    and every it in report.good_fits { has_own_label(it, game) }
-    and every it in report.escaped_faults { has_own_label(it, game) }
+    and every it in report.good_fits { has_own_rating(it, game) }
+    and every it in report.escaped_faults { has_own_rating(it, game) }
     and report.parts_stored == parts_stored
     and report.points
       == report.good_fits.sum(it => it.design.reward)
         - report.escaped_faults.sum(it => it.design.penalty)
+        - report.needlessly_scrapped.size * overnight.needless_scrap_penalty
+        - parts_stored * overnight.storage_cost
+    and report.expected_points is some(expected)
+    and expected
+      == report.good_fits.sum(it => worth(it))
+        + report.escaped_faults.sum(it => worth(it))
         - report.needlessly_scrapped.size * overnight.needless_scrap_penalty
         - parts_stored * overnight.storage_cost
 }
@@ -78,9 +85,15 @@ pub spec fn is_sound_now(part: Part) -> Bool {
   }
 }
 
-pub spec fn has_own_label(tested: TestedHinge, game: Game) -> Bool {
+pub spec fn has_own_rating(tested: TestedHinge, game: Game) -> Bool {
   game.assemblies.get(tested.assembly) is some(it)
     and it.pairing.deserves(tested.label, game.parts, it.design)
+    and tested.odds is some(odds)
+    and odds == it.pairing.odds(game.parts, it.design)
+}
+
+pub spec fn worth(tested: TestedHinge) -> Int {
+  combinations.worth(tested.design, tested.odds else 0)
 }
 
 // The report lists all that was shipped or scrapped on its day, once, and nothing else. Each is in

@@ -3,6 +3,7 @@
 import json { Json }
 import ./advice { Pick }
 import ./assembly { Pairing }
+import ./combinations
 import ./designs { Design }
 import ./drawing { Kind, Limits }
 import ./game { Game, Move }
@@ -60,6 +61,8 @@ pub spec fn AssemblyView.is_true_of(self, game: Game) -> Bool {
     and (@design, @parts, @shipped_on) == (own.design, own.pairing, own.shipped_on)
     and own.pairing.has_gaps(@end_play, @clearance, game.parts)
     and own.pairing.deserves(@label, game.parts, own.design)
+    and @odds == own.pairing.odds(game.parts, own.design)
+    and @worth == combinations.worth(own.design, @odds)
 }
 
 pub fn of_assembly(game: Game, number: Int) -> AssemblyView {
@@ -75,13 +78,17 @@ pub fn of_assembly(game: Game, number: Int) -> AssemblyView {
 
   found = game.assemblies.get(number) else panic("only an assembly that exists is shown")
   stacked = found.pairing.hinge(game.parts)
+  (end_play, clearance) = (stacked.chain(:end_play).limits(), stacked.chain(:clearance).limits())
+  prove end_play.low <= truth.span - truth.left - truth.length - truth.right <= end_play.high
+  prove clearance.low <= truth.bore - truth.diameter <= clearance.high
+  prove found.pairing.has_gaps(end_play, clearance, game.parts)
   choice = stacked.limits().choice(found.design)
   AssemblyView {
     number,
     design: found.design,
     parts: found.pairing,
-    end_play: stacked.chain(:end_play).limits(),
-    clearance: stacked.chain(:clearance).limits(),
+    end_play,
+    clearance,
     label: stacked.label(found.design),
     odds: choice.odds,
     worth: choice.worth(),
@@ -103,7 +110,12 @@ pub TrialView is Json
 
 pub spec fn TrialView.is_true_of(self, game: Game, pairing: Pairing) -> Bool {
   pairing.has_gaps(@end_play, @clearance, game.parts) and every design: Design {
-    @labels.get(design.name) is some(label) and pairing.deserves(label, game.parts, design)
+    @labels.get(design.name) is some(label)
+      and pairing.deserves(label, game.parts, design)
+      and @odds.get(design.name) is some(odds)
+      and odds == pairing.odds(game.parts, design)
+      and @worth.get(design.name) is some(worth)
+      and worth == combinations.worth(design, odds)
   }
 }
 
@@ -111,17 +123,42 @@ pub fn of_trial(game: Game, pairing: Pairing) -> TrialView {
   claim result.is_true_of(game, pairing)
 
   stacked = pairing.hinge(game.parts)
+  (end_play, clearance) = (stacked.chain(:end_play).limits(), stacked.chain(:clearance).limits())
+  prove pairing.has_gaps(end_play, clearance, game.parts)
+  labels = Map.of(Design.all, design => (Text(design.name), stacked.label(design)))
+  prove every design: Design {
+    labels.get(design.name) is some(label) and pairing.deserves(label, game.parts, design)
+  }
+
   limits = stacked.limits()
+  prove limits == pairing.limits(game.parts)
   best = limits.best_choice()
   TrialView {
-    end_play: stacked.chain(:end_play).limits(),
-    clearance: stacked.chain(:clearance).limits(),
-    labels: Map.of(Design.all, design => (Text(design.name), stacked.label(design))),
-    odds: Map.of(Design.all, design => (Text(design.name), limits.odds(design))),
-    worth: Map.of(Design.all, design => (Text(design.name), limits.choice(design).worth())),
+    end_play,
+    clearance,
+    labels,
+    odds: odds_by_design(limits),
+    worth: worth_by_design(limits),
     measure: hints.measure(pairing, limits, best),
     cut: cut_hint(game, pairing, limits, best, min_odds: 0),
   }
+}
+
+fn odds_by_design(limits: HingeLimits) -> Map<Text, Odds> {
+  claim every design: Design {
+    result.get(design.name) is some(it) and it == combinations.odds(limits, design)
+  }
+
+  Map.of(Design.all, design => (Text(design.name), limits.odds(design)))
+}
+
+fn worth_by_design(limits: HingeLimits) -> Map<Text, Int> {
+  claim every design: Design {
+    result.get(design.name) is some(it)
+      and it == combinations.worth(design, combinations.odds(limits, design))
+  }
+
+  Map.of(Design.all, design => (Text(design.name), limits.choice(design).worth()))
 }
 
 fn cut_hint(
@@ -211,7 +248,7 @@ pub fn of_game(id: Str, game: Game) -> GameView {
     queue: game.queue,
     readings: game.readings,
     parts: game.parts_on_bench().map(number => of_part(game, number)),
-    assemblies: game.assemblies.map((number, _) => of_assembly(game, number)),
+    assemblies: game.assemblies.keys().map(number => of_assembly(game, number)),
   }
 }
 

@@ -108,12 +108,12 @@ proof fn same_hinges(
   require firsts.map(it => it.assembly) == seconds.map(it => it.assembly)
   require every it in firsts {
     truth.is_true_hinge(it, one, fits)
-      and truth.has_own_label(it, one)
+      and truth.has_own_rating(it, one)
       and truth.shipments(one, day).has(it.assembly)
   }
 
   require every it in seconds {
-    truth.is_true_hinge(it, other, fits) and truth.has_own_label(it, other)
+    truth.is_true_hinge(it, other, fits) and truth.has_own_rating(it, other)
   }
 
   require tested_alike(one, other, day) and parts_look_alike(one.parts, other.parts)

@@ -115,7 +115,7 @@ pub proof fn outlasts_delivery(report: Report, night: Game, morning: Game, parts
   prove is_true_report(report, night)
   prove every it in report.good_fits {
     is_true_hinge(it, morning, true)
-      and has_own_label(it, morning)
+      and has_own_rating(it, morning)
       and truly_fits(morning, it.assembly)
   } by {
     hinge_outlasts_delivery(it, night, morning, true)
@@ -123,7 +123,7 @@ pub proof fn outlasts_delivery(report: Report, night: Game, morning: Game, parts
 
   prove every it in report.escaped_faults {
     is_true_hinge(it, morning, false)
-      and has_own_label(it, morning)
+      and has_own_rating(it, morning)
       and not truly_fits(morning, it.assembly)
   } by {
     hinge_outlasts_delivery(it, night, morning, false)
@@ -147,11 +147,11 @@ pub proof fn outlasts_delivery(report: Report, night: Game, morning: Game, parts
 }
 
 proof fn hinge_outlasts_delivery(tested: TestedHinge, night: Game, morning: Game, fits: Bool) {
-  require is_true_hinge(tested, night, fits) and has_own_label(tested, night)
+  require is_true_hinge(tested, night, fits) and has_own_rating(tested, night)
   require night.parts.is_prefix_of(morning.parts)
     and identical(night.assemblies, morning.assemblies)
   claim is_true_hinge(tested, morning, fits)
-    and has_own_label(tested, morning)
+    and has_own_rating(tested, morning)
     and truly_fits(morning, tested.assembly) == fits
 
   prove every number in 1..=night.parts.size {
