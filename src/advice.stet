@@ -15,18 +15,57 @@ pub data Spacer { number: Int, thickness: Limits }
 // Each list is in order of number. A tie goes to what's tried first, and so to the lowest.
 pub data LooseParts { housings: List<Housing>, shafts: List<Shaft>, spacers: List<Spacer> }
 
+pub spec fn LooseParts.can_make(self, pairing: Pairing) -> Bool {
+  any it in @housings { it.number == pairing.housing }
+    and any it in @shafts { it.number == pairing.shaft }
+    and are_two_of(@spacers, pairing)
+}
+
+spec fn are_two_of(spacers: [Spacer], pairing: Pairing) -> Bool {
+  any it in spacers { it.number == pairing.left_spacer }
+    and any it in spacers { it.number == pairing.right_spacer }
+    and pairing.left_spacer != pairing.right_spacer
+}
+
+pub spec fn are_in_order(spacers: [Spacer]) -> Bool {
+  every at, it in spacers {
+    every earlier in 0..at { spacers[earlier].number < it.number }
+  }
+}
+
 pub data Pick { pairing: Pairing, choice: Choice }
 
 // Takes the best choice, and then the best among the parts that remain, until none is worth making.
 pub fn pick_all(loose: LooseParts, min_odds: Odds) -> List<Pick> {
+  proved require are_in_order(loose.spacers)
+  claim every it in result { loose.can_make(it.pairing) }
+  claim every at, it in result {
+    every earlier in 0..at { not result[earlier].pairing.shares_a_part_with(it.pairing) }
+  }
+
   var frames = frames_of(loose, min_odds), spacers = copy loose.spacers, picks = List<Pick>()
   while pick_best(edit frames, spacers, min_odds) is some(best) {
+    invariant are_in_order(spacers)
+    invariant every it in spacers { loose.spacers.has(it) and is_free(it.number, picks) }
+    invariant every it in frames {
+      it.is_from(loose) and is_free(it.housing, picks) and is_free(it.shaft, picks)
+    }
+
+    invariant every it in picks { loose.can_make(it.pairing) }
+    invariant every at, it in picks {
+      every earlier in 0..at { not picks[earlier].pairing.shares_a_part_with(it.pairing) }
+    }
+
     frames.retain(it => not best.pairing.has(it.housing) and not best.pairing.has(it.shaft))
     spacers.retain(it => not best.pairing.has(it.number))
     picks.push(best)
   }
 
   picks
+}
+
+spec fn is_free(part: Int, picks: [Pick]) -> Bool {
+  every it in picks { not it.pairing.has(part) }
 }
 
 // A housing, a shaft and a design, which need only spacers.
@@ -39,7 +78,14 @@ data Frame {
   at_best: Choice,    // No spacers that remain do better than this.
 }
 
+spec fn Frame.is_from(self, loose: LooseParts) -> Bool {
+  any it in loose.housings { it.number == @housing }
+    and any it in loose.shafts { it.number == @shaft }
+}
+
 fn frames_of(loose: LooseParts, min_odds: Odds) -> List<Frame> {
+  claim every it in result { it.is_from(loose) }
+
   var frames = List<Frame>()
   thickness = Limits {
     low: loose.spacers.map(it => it.thickness.low).min() else return frames,
@@ -70,6 +116,16 @@ fn frames_of(loose: LooseParts, min_odds: Odds) -> List<Frame> {
 }
 
 fn pick_best(edit frames: [Frame], spacers: [Spacer], min_odds: Odds) -> Pick? {
+  proved require are_in_order(spacers)
+  claim every at, it in frames {
+    it.housing == old frames[at].housing and it.shaft == old frames[at].shaft
+  }
+
+  claim if result is some(Pick { pairing, .. }) {
+    are_two_of(spacers, pairing)
+      and any it in frames { it.housing == pairing.housing and it.shaft == pairing.shaft }
+  }
+
   var best: Pick? = none
   for edit frame in frames {
     if not improves(frame.at_best, best, min_odds) { continue }
@@ -88,6 +144,11 @@ fn improves(choice: Choice, best: Pick?, min_odds: Odds) -> Bool {
 
 // Returns none if there aren't two spacers. Swapping them changes nothing, so the lower goes left.
 fn Frame.with_best_spacers(self, spacers: [Spacer]) -> Pick? {
+  proved require are_in_order(spacers)
+  claim if result is some(Pick { pairing, .. }) {
+    pairing.housing == @housing and pairing.shaft == @shaft and are_two_of(spacers, pairing)
+  }
+
   var best: Pick? = none
   for at, left in spacers {
     for right in spacers[at + 1..] {

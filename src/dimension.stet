@@ -3,6 +3,7 @@ import server/store
 import ./chance
 import ./drawing { Feature, Limits }
 import ./gauges { Gauge }
+import ./outcome
 import ./refusals { Refusal }
 
 // A cut removes the depth that was asked for, and up to this much more.
@@ -116,6 +117,9 @@ pub spec fn is_too_deep(feature: Feature, limits: Limits, depth: Depth) -> Bool 
 // Returns none if the cut is too deep. Only the limits decide that, so a refusal gives nothing
 // away.
 pub fn try_cut(feature: Feature, limits: Limits, depth: Depth) -> Limits? {
+  claim (result is none) == is_too_deep(feature, limits, depth)
+  claim if result is some(it) { outcome.is_moved(limits, it, feature, depth) }
+
   after = limits_after_cut(feature, limits, depth)
   if feature.around_nominal(rework_allowance).contains(after) { after } else { none }
 }

@@ -4,7 +4,7 @@ import ./advice { Housing, LooseParts, Shaft, Spacer }
 import ./assembly { Assembly, Pairing }
 import ./designs { Design }
 import ./dimension { Depth }
-import ./drawing { Feature }
+import ./drawing { Feature, Kind, Limits }
 import ./gauges { Measurement, Reading }
 import ./history
 import ./outcome
@@ -208,23 +208,61 @@ pub fn Game.assembly_with(self, part: Int) -> Int? {
 
 // The limits of the parts that are on the bench and in no assembly.
 pub fn Game.loose_parts(self) -> LooseParts {
-  var loose = LooseParts { housings: [], shafts: [], spacers: [] }
-  for at, part in @parts {
-    number = at + 1
-    if @scrapped_on.has(number) or @assembly_with(number) is not none { continue }
-    match part.kind {
-      :housing =>
-        loose.housings.push(Housing { number, span: part.limits(:span), bore: part.limits(:bore) })
-      :shaft => loose.shafts.push(Shaft {
-        number,
-        length: part.limits(:length),
-        diameter: part.limits(:diameter),
-      })
-      :spacer => loose.spacers.push(Spacer { number, thickness: part.limits(:thickness) })
-    }
+  claim advice.are_in_order(result.spacers)
+  claim every pairing: Pairing {
+    if result.can_make(pairing) { rulebook.of_pair(self, pairing) is none }
   }
 
-  loose
+  claim result.housings.map(it => it.number) == rulebook.loose(self, :housing)
+  claim result.shafts.map(it => it.number) == rulebook.loose(self, :shaft)
+  claim result.spacers.map(it => it.number) == rulebook.loose(self, :spacer)
+  claim every it in result.housings {
+    it.span == parts.limits_of(@parts, it.number, :span)
+      and it.bore == parts.limits_of(@parts, it.number, :bore)
+  }
+
+  claim every it in result.shafts {
+    it.length == parts.limits_of(@parts, it.number, :length)
+      and it.diameter == parts.limits_of(@parts, it.number, :diameter)
+  }
+
+  claim every it in result.spacers {
+    it.thickness == parts.limits_of(@parts, it.number, :thickness)
+  }
+
+  LooseParts {
+    housings: @loose(:housing).map(number => Housing {
+      number,
+      span: @limits(number, :span),
+      bore: @limits(number, :bore),
+    }),
+    shafts: @loose(:shaft).map(number => Shaft {
+      number,
+      length: @limits(number, :length),
+      diameter: @limits(number, :diameter),
+    }),
+    spacers: @loose(:spacer)
+      .map(number => Spacer { number, thickness: @limits(number, :thickness) }),
+  }
+}
+
+fn Game.loose(self, kind: Kind) -> List<Int> {
+  claim result == rulebook.loose(self, kind)
+
+  numbers = List.filled_by(@parts.size, at => at + 1)
+  prove numbers == range_list(1, @parts.size + 1)
+  numbers.filter(
+    number => @parts[number - 1].kind == kind
+      and not @scrapped_on.has(number)
+      and @assembly_with(number) is none
+  )
+}
+
+fn Game.limits(self, number: Int, feature: Feature) -> Limits {
+  claim result == parts.limits_of(@parts, number, feature)
+
+  part = @parts[number - 1]
+  part.dimensions[part.find(feature) else panic("a part has its kind's features")].limits
 }
 
 fn Game.check_loose(self, part: Int) {

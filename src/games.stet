@@ -6,6 +6,7 @@ import ./access
 import ./assembly { Pairing }
 import ./odds { Odds }
 import ./overnight { Report }
+import ./promises
 import ./state { database }
 import ./views { AdviceView, GameList, GameView, TrialView }
 
@@ -94,6 +95,14 @@ data AdviceQuery { min_odds: Odds = 0 }
 AdviceQuery is http.Query { null_is_none = false }
 
 fn advise(caller: SignedIn<Text>, request: Request, id: Str, wanted: AdviceQuery) -> AdviceView {
+  claim if succeeds {
+    any access.find_game(_, _, asked) returned game {
+      asked == id
+        and identical(result, views.of_advice(game, wanted.min_odds))
+        and promises.can_follow(result.hinges, game)
+    }
+  }
+
   database.read(request, state => {
     views.of_advice(access.find_game(state, access.viewer_for(caller), id), wanted.min_odds)
   })

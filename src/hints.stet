@@ -1,10 +1,12 @@
 // What to measure or cut next, for one pairing. This module is given limits, and no sizes.
 import json { Json }
 import ./assembly { Pairing }
+import ./combinations
 import ./designs { Design, Gap }
 import ./dimension { Depth }
-import ./drawing { Feature }
+import ./drawing { Feature, Limits }
 import ./odds { Choice, HingeLimits, Odds, Place }
+import ./outcome
 
 pub data MeasureHint { part: Int, feature: Feature }
 pub MeasureHint is Json
@@ -32,9 +34,28 @@ pub data CutHint {
 
 pub CutHint is Json
 
+// It names one of the pairing's sizes, isn't too deep, and shows what the limits would then give.
+pub spec fn CutHint.is_true_of(self, pairing: Pairing, limits: HingeLimits) -> Bool {
+  opaque
+  @worth == combinations.worth(@design, @odds) and any place: Place {
+    pairing.part_at(place) == @part
+      and place.feature == @feature
+      and not dimension.is_too_deep(@feature, limits.at(place), @depth)
+      and any after: Limits {
+        outcome.is_moved(limits.at(place), after, @feature, @depth)
+          and @odds == combinations.odds(limits.replacing(place, after), @design)
+      }
+  }
+}
+
 // Finds the single cut that leads to the best choice, if that's worth more than 0 and than `uncut`.
 // The caller checks that there's time for it.
 pub fn cut(pairing: Pairing, limits: HingeLimits, uncut: Choice, min_odds: Odds) -> CutHint? {
+  claim if result is some(it) { it.is_true_of(pairing, limits) }
+  claim if result is some(it) {
+    it.odds >= min_odds and it.worth > 0 and it.worth > combinations.worth(uncut.design, uncut.odds)
+  }
+
   var best: CutHint? = none
   for place in Place.all {
     for depth in 1..=dimension.max_depth {

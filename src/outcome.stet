@@ -152,7 +152,7 @@ pub spec fn is_cut(was: Part, now: Part, feature: Feature, depth: Depth) -> Bool
 }
 
 // The limits allow for any overcut, so they don't show how much was really removed.
-spec fn is_moved(was: Limits, now: Limits, feature: Feature, depth: Depth) -> Bool {
+pub spec fn is_moved(was: Limits, now: Limits, feature: Feature, depth: Depth) -> Bool {
   deepest = depth + dimension.max_overcut
   match feature {
     :span | :bore => now.low == was.low + depth and now.high == was.high + deepest

@@ -15,10 +15,6 @@ pub fn Part.find(self, feature: Feature) -> Int? {
   @dimensions.find_where(it => it.feature == feature)
 }
 
-pub fn Part.limits(self, feature: Feature) -> Limits {
-  @dimensions[@find(feature) else panic("a part has its kind's features")].limits
-}
-
 pub fn Part.measure(edit self, feature: Feature, gauge: Gauge) -> Int {
   claim @has_sizes_of(old self)
   claim outcome.is_measured(old self, self, feature, gauge, result)

@@ -2,6 +2,7 @@
 // and calls none of the game's helpers, so that a slip in one can't change both.
 import ./assembly { Pairing }
 import ./dimension
+import ./drawing { Kind }
 import ./game { Cut, Game, Move, last_day, rework_minutes }
 import ./gauges { Gauge, Measurement }
 import ./parts
@@ -81,6 +82,14 @@ pub spec fn of_loose_part(game: Game, part: Int) -> Refusal? {
   } else {
     none
   }
+}
+
+pub spec fn is_loose(game: Game, part: Int, kind: Kind) -> Bool {
+  of_loose_part(game, part) is none and game.parts[part - 1].kind == kind
+}
+
+pub spec fn loose(game: Game, kind: Kind) -> [Int] {
+  range_list(1, game.parts.size + 1).filter(part => is_loose(game, part, kind))
 }
 
 pub spec fn of_rework(game: Game, cut: Cut) -> Refusal? {

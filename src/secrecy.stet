@@ -2,10 +2,12 @@
 // calls this code. Add a proof here for each new view.
 part proofs/secrecy
 
+import ./advice { Pick }
 import ./assembly { Pairing }
 import ./designs { Design }
-import ./drawing { Feature }
+import ./drawing { Feature, Kind }
 import ./game { Game, Move }
+import ./odds { Odds }
 import ./outcome
 import ./overnight { Report, TestedHinge, TestedPart }
 import ./parts { Part }
@@ -83,6 +85,38 @@ pub fn trial_hides_sizes(one: Game, other: Game, pairing: Pairing) -> ProofOnly<
   prove first.labels.keys() == second.labels.keys()
   prove first.labels.entry_list() == second.labels.entry_list()
   proof maps_go_by_entries()
+  proof_only(identical(first, second))
+}
+
+pub proof fn pick_hides_sizes(one: Game, other: Game, pick: Pick, min_odds: Odds) {
+  require look_alike(one, other)
+  claim if views.of_pick(one, pick, min_odds) returns first {
+    if views.of_pick(other, pick, min_odds) returns second { first == second }
+  }
+
+  same_limits(one.parts, other.parts)
+}
+
+pub fn advice_hides_sizes(one: Game, other: Game, min_odds: Odds) -> ProofOnly<Bool> {
+  proved require look_alike(one, other)
+  claim result
+
+  (first, second) = (views.of_advice(one, min_odds), views.of_advice(other, min_odds))
+  if not one.is_over() {
+    proof same_limits(one.parts, other.parts)
+    proof same_loose_parts(one, other)
+    (ones, others) = (one.loose_parts(), other.loose_parts())
+    prove ones.housings == others.housings
+    prove ones.shafts == others.shafts
+    prove ones.spacers == others.spacers
+    prove identical(ones, others)
+    picks = advice.pick_all(ones, min_odds)
+    prove first.hinges.size == picks.size == second.hinges.size
+    prove every at, it in first.hinges { it == second.hinges[at] } by {
+      pick_hides_sizes(one, other, picks[at], min_odds)
+    }
+  }
+
   proof_only(identical(first, second))
 }
 

@@ -6,12 +6,13 @@ import ./assembly { Pairing }
 import ./combinations
 import ./designs { Design }
 import ./drawing { Kind, Limits }
-import ./game { Game, Move }
+import ./game { Game, Move, last_day, rework_minutes }
 import ./gauges { Measurement, Reading }
 import ./hinge { Label }
 import ./hints { CutHint, MeasureHint }
 import ./odds { Choice, HingeLimits, Odds }
 import ./overnight { Report }
+import ./promises
 import ./rulebook
 
 pub type PartView {
@@ -121,6 +122,7 @@ pub spec fn TrialView.is_true_of(self, game: Game, pairing: Pairing) -> Bool {
 
 pub fn of_trial(game: Game, pairing: Pairing) -> TrialView {
   claim result.is_true_of(game, pairing)
+  claim if result.cut is some(it) { promises.is_true_cut(it, game, pairing) }
 
   stacked = pairing.hinge(game.parts)
   (end_play, clearance) = (stacked.chain(:end_play).limits(), stacked.chain(:clearance).limits())
@@ -168,12 +170,18 @@ fn cut_hint(
   uncut: Choice,
   min_odds: Odds,
 ) -> CutHint? {
+  claim if result is some(it) {
+    game.reports.size < last_day
+      and game.minutes_left - rulebook.minutes_for(game.queue) >= rework_minutes
+      and it.is_true_of(pairing, limits)
+  }
+
   if game.has_time_to_rework() { hints.cut(pairing, limits, uncut, min_odds) } else { none }
 }
 
 pub type AdvisedHinge {
-  design: Design,
-  parts: Pairing,
+  pub readonly design: Design,
+  pub readonly parts: Pairing,
   label: Label,
   odds: Odds,
   worth: Int,
@@ -183,8 +191,18 @@ pub type AdvisedHinge {
 
 pub AdvisedHinge is Json
 
+pub spec fn AdvisedHinge.is_true_of(self, game: Game) -> Bool {
+  opaque
+  @parts.deserves(@label, game.parts, @design)
+    and @odds == @parts.odds(game.parts, @design)
+    and @worth == combinations.worth(@design, @odds)
+    and if @cut is some(it) { promises.is_true_cut(it, game, @parts) }
+}
+
 // The search only picks the parts and the design. The rest is worked out as it is for a trial.
-fn of_pick(game: Game, pick: Pick, min_odds: Odds) -> AdvisedHinge {
+pub fn of_pick(game: Game, pick: Pick, min_odds: Odds) -> AdvisedHinge {
+  claim result.parts == pick.pairing and result.is_true_of(game)
+
   stacked = pick.pairing.hinge(game.parts)
   limits = stacked.limits()
   choice = limits.choice(pick.choice.design)
@@ -203,6 +221,16 @@ pub type AdviceView { pub readonly hinges: List<AdvisedHinge> }
 pub AdviceView is Json
 
 pub fn of_advice(game: Game, min_odds: Odds) -> AdviceView {
+  claim promises.can_follow(result.hinges, game)
+  claim if game.is_over() {
+    result.hinges.is_empty()
+  } else {
+    picks = advice.pick_all(game.loose_parts(), min_odds)
+    result.hinges.size == picks.size and every at, pick in picks {
+      of_pick(game, pick, min_odds) returns _ and result.hinges[at] == of_pick(game, pick, min_odds)
+    }
+  }
+
   if game.is_over() { return AdviceView { hinges: [] } }
   picks = advice.pick_all(game.loose_parts(), min_odds)
   AdviceView { hinges: picks.map(pick => of_pick(game, pick, min_odds)) }

@@ -9,6 +9,20 @@ proof fn same_limits(ones: [Part], others: [Part]) {
   }
 }
 
+proof fn same_loose_parts(one: Game, other: Game) {
+  require look_alike(one, other)
+  claim every kind: Kind { rulebook.loose(one, kind) == rulebook.loose(other, kind) }
+
+  numbers = range_list(1, one.parts.size + 1)
+  prove every kind: Kind { rulebook.loose(one, kind) == rulebook.loose(other, kind) } by {
+    filter_same(
+      numbers,
+      it => rulebook.is_loose(one, it, kind),
+      it => rulebook.is_loose(other, it, kind),
+    )
+  }
+}
+
 proof fn same_refusal(one: Game, other: Game, move: Move) {
   require look_alike(one, other)
   claim rulebook.refusal_of(one, move) == rulebook.refusal_of(other, move)

@@ -1,0 +1,96 @@
+// What it means for hints and advice not to mislead. This is only for claims, and it's written in
+// terms of the rulebook and the outcome of a move, and not of the code that gives the advice.
+import ./assembly { Pairing }
+import ./combinations
+import ./dimension
+import ./drawing { Feature }
+import ./game { Cut, Game, last_day, rework_minutes }
+import ./hints { CutHint }
+import ./odds { Place }
+import ./outcome
+import ./parts
+import ./rulebook
+import ./views { AdvisedHinge }
+
+// There's time for the cut, and it's a cut of one of the pairing's sizes that pays as it says.
+pub spec fn is_true_cut(hint: CutHint, game: Game, pairing: Pairing) -> Bool {
+  game.reports.size < last_day
+    and game.minutes_left - rulebook.minutes_for(game.queue) >= rework_minutes
+    and parts.dimension_of(game.parts, hint.part, hint.feature) is not none
+    and hint.is_true_of(pairing, pairing.limits(game.parts))
+}
+
+spec fn cut_in(hint: CutHint) -> Cut {
+  Cut { part: hint.part, feature: hint.feature, depth: hint.depth }
+}
+
+// Rework accepts a hinted cut if its part is loose.
+pub proof fn hinted_cut_is_accepted(hint: CutHint, game: Game, pairing: Pairing) {
+  require is_true_cut(hint, game, pairing)
+  require rulebook.of_loose_part(game, hint.part) is none or rulebook.of_pair(game, pairing) is none
+  claim rulebook.refusal_of(game, :rework(cut_in(hint))) is none
+}
+
+// However much the cut really removes, it leaves the odds that the hint showed.
+pub proof fn hinted_cut_gives_its_odds(hint: CutHint, game: Game, pairing: Pairing, after: Game) {
+  require is_true_cut(hint, game, pairing) and rulebook.of_trial(game, pairing) is none
+  require outcome.is_outcome(game, :rework(cut_in(hint)), after)
+  claim pairing.odds(after.parts, hint.design) == hint.odds
+
+  prove every number: Int, feature: Feature {
+    (was, now) =
+      (parts.limits_of(game.parts, number, feature), parts.limits_of(after.parts, number, feature))
+    if number == hint.part and feature == hint.feature {
+      outcome.is_moved(was, now, feature, hint.depth)
+    } else {
+      now == was
+    }
+  } by {
+    cut_moves_one_size(game, cut_in(hint), after, number, feature)
+  }
+
+  moved = parts.limits_of(after.parts, hint.part, hint.feature)
+  prove every place: Place {
+    if pairing.part_at(place) == hint.part and place.feature == hint.feature {
+      pairing.limits(after.parts) == pairing.limits(game.parts).replacing(place, moved)
+    }
+  } by {
+    cases place
+  }
+}
+
+proof fn cut_moves_one_size(game: Game, cut: Cut, after: Game, number: Int, feature: Feature) {
+  require outcome.is_outcome(game, :rework(cut), after)
+  require parts.dimension_of(game.parts, cut.part, cut.feature) is not none
+
+  spec (was, now) =
+    (parts.limits_of(game.parts, number, feature), parts.limits_of(after.parts, number, feature))
+  claim if number == cut.part and feature == cut.feature {
+    outcome.is_moved(was, now, feature, cut.depth)
+  } else {
+    now == was
+  }
+
+  if 1 <= number <= game.parts.size {
+    prove after.parts[number - 1].find(feature) == game.parts[number - 1].find(feature)
+  }
+}
+
+// Each hinge can be paired now, is shown as it then would be, and shares no part with another.
+pub spec fn can_follow(hinges: [AdvisedHinge], game: Game) -> Bool {
+  every at, it in hinges {
+    rulebook.refusal_of(game, :pair(it.design, it.parts)) is none
+      and it.is_true_of(game)
+      and every earlier in 0..at { not hinges[earlier].parts.shares_a_part_with(it.parts) }
+  }
+}
+
+// Pairing the first hinge leaves the same true of the rest, so the whole list can be paired.
+pub proof fn rest_can_be_followed(hinges: [AdvisedHinge], game: Game, after: Game) {
+  require can_follow(hinges, game) and hinges.size > 0
+  require outcome.is_outcome(game, :pair(hinges[0].design, hinges[0].parts), after)
+    and after.reports == game.reports
+  claim hinges[0].is_true_of(after) and can_follow(hinges[1..], after)
+
+  prove after.parts == game.parts
+}
