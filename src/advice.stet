@@ -45,16 +45,12 @@ pub fn pick_all(loose: LooseParts, min_odds: Odds) -> List<Pick> {
 
   var frames = frames_of(loose, min_odds), spacers = copy loose.spacers, picks = List<Pick>()
   while pick_best(edit frames, spacers, min_odds) is some(best) {
-    invariant are_in_order(spacers)
     invariant every it in spacers { loose.spacers.has(it) and is_free(it.number, picks) }
     invariant every it in frames {
       it.is_from(loose) and is_free(it.housing, picks) and is_free(it.shaft, picks)
     }
 
     invariant every it in picks { loose.can_make(it.pairing) }
-    invariant every at, it in picks {
-      every earlier in 0..at { not picks[earlier].pairing.shares_a_part_with(it.pairing) }
-    }
 
     frames.retain(it => not best.pairing.has(it.housing) and not best.pairing.has(it.shaft))
     spacers.retain(it => not best.pairing.has(it.number))

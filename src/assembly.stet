@@ -137,9 +137,6 @@ pub proof fn odds_agree_with_label(pairing: Pairing, label: Label, all: [Part], 
   claim (pairing.odds(all, design) == 0) == (label is :cannot_fit)
 
   combinations.odds_at_extremes(pairing.limits(all), design)
-  prove every sizes: Sizes {
-    pairing.allows(all, sizes) == combinations.allows(pairing.limits(all), sizes)
-  }
 }
 
 pub spec fn Pairing.has_gaps(self, end_play: Limits, clearance: Limits, all: [Part]) -> Bool {

@@ -76,7 +76,6 @@ pub fn HingeLimits.odds(self, design: Design) -> Odds {
     combinations.count_of_all(self, design)
   }
 
-  prove both.all == combinations.all(self)
   both.odds()
 }
 

@@ -120,6 +120,7 @@ pub fn report(
   scrapped: [TestedPart],
   parts_stored: Int,
 ) -> Report {
+  proved require every it in shipped { it.odds is not none }
   claim every number: Int {
     truth.times_shipped(result, number) == shipped.count(it => it.assembly == number)
   }
@@ -127,6 +128,13 @@ pub fn report(
   claim every number: Int {
     truth.times_scrapped(result, number) == scrapped.count(it => it.part == number)
   }
+
+  claim result.expected_points is some(expected)
+    and expected
+      == result.good_fits.sum(it => truth.worth(it))
+        + result.escaped_faults.sum(it => truth.worth(it))
+        - result.needlessly_scrapped.size * needless_scrap_penalty
+        - parts_stored * storage_cost
 
   good_fits = shipped.filter(it => it.is_good())
   escaped_faults = shipped.filter(it => not it.is_good())

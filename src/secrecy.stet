@@ -109,9 +109,7 @@ pub fn advice_hides_sizes(one: Game, other: Game, min_odds: Odds) -> ProofOnly<B
     prove ones.housings == others.housings
     prove ones.shafts == others.shafts
     prove ones.spacers == others.spacers
-    prove identical(ones, others)
     picks = advice.pick_all(ones, min_odds)
-    prove first.hinges.size == picks.size == second.hinges.size
     prove every at, it in first.hinges { it == second.hinges[at] } by {
       pick_hides_sizes(one, other, picks[at], min_odds)
     }

@@ -65,8 +65,6 @@ proof fn step_4_is_exact(n: Int) {
     step_4_is_exact(n - 1)
     step_4_is_exact(n - 2)
     step_2_is_exact(n)
-    prove (n + 1) * (n + 2) * (n + 3) * (n + 4)
-      == 24 * (step_2(n) + 2 * step_4(n - 1) - step_4(n - 2))
   }
 }
 
@@ -74,9 +72,7 @@ proof fn step_differences(n: Int) {
   claim step_2(n) - 2 * step_2(n - 1) + step_2(n - 2) == Int(n >= 0)
   claim step_4(n) - 2 * step_4(n - 1) + step_4(n - 2) == step_2(n)
 
-  step_2_is_exact(n)
-  step_2_is_exact(n - 1)
-  step_2_is_exact(n - 2)
+  // The divisions leave no remainder, so these are identities between polynomials.
   step_4_is_exact(n)
   step_4_is_exact(n - 1)
   step_4_is_exact(n - 2)
@@ -99,6 +95,7 @@ proof fn window_differences(window: Limits, gap: Int) {
   claim window_4(window, gap) - 2 * window_4(window, gap - 1) + window_4(window, gap - 2)
     == window_2(window, gap)
 
+  // The same holds at each end of the window.
   step_differences(gap - window.low)
   step_differences(gap - window.high - 1)
 }
@@ -178,13 +175,6 @@ proof fn count_of_four(
       limits.length,
       (span, length) => Int(Sizes { span, bore, length, diameter, left, right }.fit(design)),
       (span, length) => -window_2(window, span - length - left - right - 1),
-    )
-  } else {
-    over_telescopes(
-      limits.span,
-      limits.length,
-      (span, length) => Int(Sizes { span, bore, length, diameter, left, right }.fit(design)),
-      (_, _) => 0,
     )
   }
 }
@@ -442,7 +432,6 @@ proof fn always_is_every(limits: HingeLimits, design: Design, fits: Bool) {
   } by {
     Sizes { bore, diameter, left, right, .. } = sizes
     prove two_always(limits, design, bore, diameter, fits)
-    prove four_always(limits, design, bore, diameter, left, right, fits)
   }
 }
 

@@ -130,7 +130,11 @@ pub proof fn outlasts_delivery(report: Report, night: Game, morning: Game, parts
   }
 
   prove is_true_report(report, morning)
-  prove every it in shipped { truly_fits(night, it) == truly_fits(morning, it) }
+  prove every it in shipped { truly_fits(night, it) == truly_fits(morning, it) } by {
+    // Each shipment is in one of the two lists above.
+    prove times_shipped(report, it) == 1
+  }
+
   prove every it in scrapped {
     is_truly_needless(night, it) == is_truly_needless(morning, it)
   }
