@@ -28,6 +28,7 @@ A first day, with no join code, in another shell:
     api $G/queue --json '{"measurements":[{"part":1,"feature":"bore","gauge":"micrometer"},
                                           {"part":7,"feature":"diameter","gauge":"micrometer"}]}'
     api -X POST $G/queue/run
+    api $G/advice
     api $G/parts/13/rework --json '{"feature":"thickness","depth":5}'
     api $G/assemblies --json '{"design":"gatewing",
       "parts":{"housing":1,"shaft":7,"left_spacer":13,"right_spacer":14}}'
@@ -60,8 +61,8 @@ to be off in the same direction.
 | shaft | `diameter` | 8,000 | ±12 | ±20 |
 | spacer | `thickness` | 2,000 | ±15 | ±25 |
 
-- **Measure.** Queue measurements, and then run the queue. Each reading narrows that size's *limits*.
-  A gauge is set up once for each run, so planning ahead saves time.
+- **Measure.** Queue measurements, and then run the queue. Each reading narrows that size's
+  *limits*. A gauge is set up once for each run, so planning ahead saves time.
 
   | Gauge | Off by at most | Minutes a reading | Minutes to set up |
   |-|-|-|-|
@@ -71,8 +72,8 @@ to be off in the same direction.
 
 - **Rework.** A cut takes 10 minutes, and removes the `depth` that you ask for (1 to 50) and up to 2
   more. Spans and bores grow, and the rest shrink, so it can loosen a hinge but never tighten one.
-- **Pair.** An assembly is labeled `certain_to_fit`, `may_fit` or `cannot_fit`, from its parts' limits
-  alone. You may ship it whatever its label says. Pairing and taking apart take no time.
+- **Pair.** An assembly is labeled `certain_to_fit`, `may_fit` or `cannot_fit`, from its parts'
+  limits alone. You may ship it whatever its label says. Pairing and taking apart take no time.
 - **End the day.** The report adds up the true sizes of all that you shipped, and lists good fits,
   escaped faults and scrap. Each part that's still on the bench costs 2 for the night, even in an
   assembly.
@@ -80,10 +81,45 @@ to be off in the same direction.
   delivered, or all are when it's scrapped. Any other is *rightly* scrapped, and costs nothing. In
   both lists, a size that has been cut also shows `delivered`, its true size on delivery.
 
+### Odds, hints and advice
+
+A *choice* is a pairing and a design. Every assembly shows its `odds` and `worth`, and a trial shows
+them for each design.
+
+- `odds` is the percentage of the combinations of whole sizes within the six limits that fit. It's
+  rounded down, but is at least 1 if any fits. **Odds rest on limits alone.** They count every
+  combination as equally likely, and ignore a lot's shared drift.
+- `worth` is (`odds` × reward − (100 − `odds`) × penalty) ÷ 100, rounded down, so −19.2 is −20.
+- The *best* choice has the greatest worth, then the greatest odds, then the loosest design.
+
+A trial also has two hints for its best choice. One that doesn't apply is left out.
+
+- `measure` has the `part` and `feature` to measure next, unless the odds are 0 or 100. It's from
+  the gap that's less likely to fit, unrounded, or end play on a tie. It's that gap's size with the
+  widest limits, and on a tie the lowest part's.
+- `cut` has a `part`, `feature` and `depth`, and the `design`, `odds` and `worth` of the best choice
+  that any single cut leads to. Ties go to the shallowest, then the lowest part, then span or
+  length. It applies only if rework would accept it now, were the parts loose, and its worth beats
+  both 0 and the uncut choice's.
+
+**Advice** lists `hinges` to make from the loose parts of any day. The first is the best choice of
+all, and each next one is the best among the parts that remain, until none is worth more than 0.
+Ties go to the lowest housing, then shaft, left spacer and right spacer. Each has its `design`,
+`parts`, `label`, `odds`, `worth` and hints. `min_odds`, from 0 to 100, rules out choices with lower
+odds, in the list and in its cuts. Advice costs no minutes, and a finished game's list is empty.
+
+A report shows the `odds` that each hinge shipped with. Its `expected_points` are its points with
+each hinge's worth in place of its reward or penalty, so the difference between the two is luck.
+They don't count toward the score.
+
+### Games from earlier versions
+
+A report that was saved before there were odds has no `odds` or `expected_points`.
+
 Earlier versions didn't keep delivered sizes. So a size in a game that one of them saved counts as
 delivered at the value that it has on upgrading, and shows no `delivered` unless it's cut again.
-Saved reports and scores stay as written. Once a part has been cut under this version, an earlier
-one refuses the data, so take a backup if you may go back.
+Saved reports and scores stay as written. Once a day has ended or a part has been cut under this
+version, an earlier one may refuse the data, so take a backup if you may go back.
 
 ## Routes
 
@@ -98,7 +134,8 @@ one refuses the data, so take a backup if you may go back.
 | `POST /games/:id/queue/run` | Run the queue, and return its readings |
 | `POST /games/:id/parts/:part/rework` | Cut a `feature` by a `depth` |
 | `POST /games/:id/parts/:part/scrap` | Scrap a part |
-| `GET /games/:id/trial?housing=1&shaft=7&left_spacer=13&right_spacer=14` | Label those parts for every design, without pairing them |
+| `GET /games/:id/trial?housing=1&shaft=7&left_spacer=13&right_spacer=14` | Show those parts' label, odds and worth for every design, and hints, without pairing them |
+| `GET /games/:id/advice`, with an optional `?min_odds=90` | List the best hinges to make from the loose parts |
 | `POST /games/:id/assemblies` | Pair `parts` for a `design` |
 | `DELETE /games/:id/assemblies/:number` | Take an assembly apart |
 | `POST /games/:id/assemblies/:number/ship` | Ship it |
@@ -124,9 +161,21 @@ Proved about sizes and labels:
   `cannot_fit` exactly when none would. True sizes never contradict the label, a paired part can't
   be reworked, and no report has a `certain_to_fit` hinge among its escaped faults.
 - True sizes stay hidden, present or as delivered. Two games that differ only in them show the same
-  bench, list entry, trials and replies to moves, and refuse the same moves for the same reasons.
-  That goes on until a gauge gives different readings, or the night tests shipped or scrapped parts
-  whose sizes differ.
+  bench, list entry, trials, advice and replies to moves, with the same odds and hints, and refuse
+  the same moves for the same reasons. That goes on until a gauge gives different readings, or the
+  night tests shipped or scrapped parts whose sizes differ.
+
+Proved about odds, hints and advice:
+- The odds and worth of an assembly, a trial or an advised hinge are just what going through every
+  combination of sizes would give. Odds are 100 exactly when the label is `certain_to_fit`, and 0
+  exactly when it's `cannot_fit`.
+- The whole list of advice can be paired as given, and each hinge then has the label, odds and worth
+  that it showed. A finished game's list is empty.
+- Rework accepts any one hinted cut of a loose part, and the pairing then has the odds that the hint
+  showed, however much the cut really removes.
+- No proof says that advice or a hint is the *best*, or that one is given whenever it applies.
+  That's only tested, as are `min_odds`, the `measure` hint and the time that advice takes. The list
+  is compared with a plain version that rates every choice.
 
 Proved about moves and reports:
 - A move is refused exactly when `src/rulebook.stet` says so, and then changes nothing. Any other
@@ -139,6 +188,8 @@ Proved about moves and reports:
   were cut. A hinge is a good fit exactly when its sizes fit. Scrap is needless exactly when it was
   all within tolerance as delivered, or all is now. The points follow from those lists and the parts
   left on the bench.
+- Each hinge in a new report has the odds that its limits give that night, and the expected points
+  follow from those. That they're still the odds that it shipped with is only tested.
 - No report lists a part that was delivered sound as rightly scrapped, whatever was cut from it.
 - A report is never rewritten, and no route can make a saved game's reports untrue.
 
@@ -168,7 +219,7 @@ Checked only at run time: a player keeps at most 100 games. The limits on retrie
 allow a player at most 100 MB of kept replies, but that the server applies them is only tested.
 
 Where the proofs stop:
-- They start from the move or the trial that a request was read as, and end at the record that's
+- They start from the move or the query that a request was read as, and end at the record that's
   sent. Reading requests, writing JSON, status codes and which games `GET /games` lists are only
   tested.
 - On the bench, they cover the parts' limits and the assemblies. That it shows the right day, score,
@@ -184,5 +235,5 @@ Where the proofs stop:
   generated requests looks for panics.
 
 Also only tested: whole courses against a plain model, that players can't see each other's games,
-that acknowledged moves survive crashes, disk faults and races, that the last version's data still
+that acknowledged moves survive crashes, disk faults and races, that earlier versions' data still
 opens, that a short join code stops the server, and that the code is in no reply, log or file.
