@@ -116,7 +116,7 @@ They don't count toward the score.
 
 A report that was saved before there were odds has no `odds` or `expected_points`.
 
-Earlier versions didn't keep delivered sizes. So a size in a game that one of them saved counts as
+The first versions didn't keep delivered sizes. So a size in a game that one of them saved counts as
 delivered at the value that it has on upgrading, and shows no `delivered` unless it's cut again.
 Saved reports and scores stay as written. Once a day has ended or a part has been cut under this
 version, an earlier one may refuse the data, so take a backup if you may go back.

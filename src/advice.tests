@@ -49,9 +49,7 @@ fn draw(edit rng: Rng, feature: Feature, step: Int, most_margin: Int) -> Limits 
   Limits { low: middle - margin, high: middle + margin + rng.below(2) / step }
 }
 
-test "the search picks what rating every choice would" (seed: u64) {
-  set_time_limit(120s)
-  var rng = random.new(seed)
+fn compare_on_a_bench(edit rng: Rng) {
   (step, margin) = ([1, 1, 4, 6][rng.below(4)], [1, 4, 8, 14][rng.below(4)])
   min_odds = [0, 0, 100, rng.between(60, 100)][rng.below(4)]
   loose = LooseParts {
@@ -72,6 +70,12 @@ test "the search picks what rating every choice would" (seed: u64) {
   }
 
   expect pick_all(loose, min_odds) == pick_plainly(loose, min_odds)
+}
+
+test "the search picks what rating every choice would" (seed: u64) {
+  set_time_limit(120s)
+  var rng = random.new(seed)
+  for _ in 0..10 { compare_on_a_bench(edit rng) }
 }
 
 // Every housing and shaft wants the same spacers each time, so each has to be tried again, and the
