@@ -1,5 +1,13 @@
 # Notes
 
+## Open question
+**Should `scrap_cost` be shown for a part whose readings don't settle it?** The ticket asked for it
+on every loose part, and for it to be exact. On such a part, an exact cost would be a free gauge: it
+would sort a new lot into sound and faulty without a reading, and with small cuts it would find a
+size. That breaks rule 5, which the ticket doesn't name, so the field is left out on just those
+parts. To show it there, the owner would have to give up rule 5, or else accept a range or an
+estimate in place of an exact cost.
+
 ## What must always hold
 1. A part's true dimensions are whole numbers that change only when I rework it, and rework only
    removes material.
@@ -9,7 +17,8 @@
 4. No part is in two assemblies at once, or in another once it has shipped, and a part that I
    scrapped goes into none.
 5. I can't learn a true dimension, present or as delivered, except by measuring it or from the
-   overnight report. Odds, hints and advice tell me nothing about one that its limits don't.
+   overnight report. Odds, hints and advice tell me nothing about one that its limits don't, and a
+   scrap cost tells me nothing that my own readings and cuts don't.
 6. The overnight report tells the truth about all that I shipped and scrapped that day, once.
 7. Nobody else can see or play my game, and a move that was acknowledged is never lost. No other
    game ever takes the place of mine.
@@ -20,6 +29,8 @@
 11. Odds are 100 exactly when the label is `certain_to_fit`, and 0 exactly when it's `cannot_fit`.
 12. Advice never misleads me. I can pair its whole list as given, and get the odds that it showed.
     Making any one hinted cut gives the odds that the hint promised.
+13. A scrap cost that I'm shown is exactly what the report charges, if I scrap that part next. It
+    stays the same over a restart.
 
 ## Other rules
 - A day is a turn: the player ends it, and the overnight test runs at once.
@@ -42,3 +53,4 @@
 - Odds, hints and advice take no account of measurements that are still queued, apart from their
   minutes. `measure` is shown even when there's no time left to measure, or the game is over.
 - An empty `min_odds` gets 400. A bad one gets 400 whether or not the game is mine.
+- A scrap cost takes no account of queued measurements, or of what a lot's shared drift suggests.
