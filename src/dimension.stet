@@ -16,6 +16,11 @@ pub const max_depth = 50
 
 pub type Depth = Int where 1 <= it <= max_depth
 
+// What a player can tell of a size's past: it was delivered within one pair of limits, and cuts
+// have since changed it by an amount within the other. Both follow from readings and from the
+// depths that were asked for, and never from a true size.
+pub data Past { delivered: Limits, change: Limits }
+
 pub type Dimension {
   pub readonly feature: Feature,
   pub readonly limits: Limits,
@@ -23,9 +28,20 @@ pub type Dimension {
   // The first cut saves the size as delivered here. A size that was saved before this field was
   // added counts as uncut, and so as delivered at the value that it had then.
   before_cuts: Int? = none,
+  // Each cut saves this. A size that was last cut before this field was added has none.
+  pub readonly saved_past: Past? = none,
 }
   claim @limits.low <= @actual <= @limits.high
   claim @actual > 0
+  claim @feature.around_nominal(rework_allowance).contains(@limits)
+  claim if @before_cuts is some(delivered) {
+    past = @saved_past else unrecorded_past(@feature)
+    @feature.around_nominal(rework_allowance).has(delivered)
+      and past.delivered.has(delivered)
+      and past.change.low <= @actual - delivered <= past.change.high
+  } else {
+    @saved_past is none
+  }
 
 pub Dimension is store.Row
 pub Dimension is Equal
@@ -52,7 +68,32 @@ pub spec fn Dimension.delivered(self) -> Int { @before_cuts else @actual }
 pub spec fn Dimension.is_cut(self) -> Bool { @before_cuts is not none }
 
 pub spec fn Dimension.has_size_of(self, earlier: Dimension) -> Bool {
-  @feature == earlier.feature and @actual == earlier.actual and @before_cuts == earlier.before_cuts
+  @feature == earlier.feature
+    and @actual == earlier.actual
+    and @before_cuts == earlier.before_cuts
+    and @saved_past == earlier.saved_past
+}
+
+pub fn Dimension.past(self) -> Past {
+  claim result.delivered.has(@delivered())
+  claim result.change.low <= @size() - @delivered() <= result.change.high
+
+  if @before_cuts is none {
+    return Past { delivered: @limits, change: Limits { low: 0, high: 0 } }
+  }
+
+  @saved_past else unrecorded_past(@feature)
+}
+
+// Of the cuts that an earlier version made, all that's known is that they removed something.
+fn unrecorded_past(feature: Feature) -> Past {
+  most = 2 * rework_allowance
+  change = match feature.side {
+    :inside => Limits { low: 1, high: most }
+    :outside => Limits { low: -most, high: -1 }
+  }
+
+  Past { delivered: feature.around_nominal(rework_allowance), change }
 }
 
 // Returns a reading, and narrows the limits to the sizes that could have given it.
@@ -124,6 +165,18 @@ pub fn try_cut(feature: Feature, limits: Limits, depth: Depth) -> Limits? {
   if feature.around_nominal(rework_allowance).contains(after) { after } else { none }
 }
 
+// A cut blurs the limits, so this first keeps all that they say of the size as delivered.
+fn Dimension.past_after_cut(self, depth: Depth) -> Past {
+  Past { delivered, change } = @past()
+  Past {
+    delivered: Limits {
+      low: max(delivered.low, @limits.low - change.high),
+      high: min(delivered.high, @limits.high - change.low),
+    },
+    change: limits_after_cut(@feature, change, depth),
+  }
+}
+
 pub fn Dimension.cut(edit self, depth: Depth) {
   claim if is_too_deep(@feature, old @limits, depth) { fails Refusal.too_deep } else { succeeds }
   claim if succeeds { @is_cut_from(old self, depth) } else { identical(self, old self) }
@@ -131,6 +184,7 @@ pub fn Dimension.cut(edit self, depth: Depth) {
 
   limits = try_cut(@feature, @limits, depth) else fail Refusal.too_deep
   removed = depth + chance.up_to(max_overcut)
+  @saved_past = @past_after_cut(depth)
   @limits = limits
   if @before_cuts is none { @before_cuts = @actual }
   match @feature.side {
