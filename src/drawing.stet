@@ -11,6 +11,11 @@ pub fn Limits.count(self) -> Int { @high - @low + 1 }
 pub fn Limits.contains(self, other: Limits) -> Bool { @low <= other.low and other.high <= @high }
 pub fn Limits.overlaps(self, other: Limits) -> Bool { @low <= other.high and other.low <= @high }
 
+pub fn Limits.shared_with(self, other: Limits) -> Limits? {
+  if not @overlaps(other) { return none }
+  Limits { low: max(@low, other.low), high: min(@high, other.high) }
+}
+
 // An inside size grows when material is removed, and an outside size shrinks.
 pub type Side = inside | outside
 
