@@ -880,6 +880,166 @@ test "advice that's asked for during a move is from just before it, or just afte
   })
 }
 
+// Starts a game in which those sizes have had those readings, by micrometer. The lot has no drift,
+// so where a reading is beyond its scatter, the gauge errs by the rest.
+fn start_game_reading(player: TestClient, readings: [(Int, Feature, Int)]) -> Text {
+  sizes = readings.map(((part, feature, value)) => {
+    (
+      part,
+      feature,
+      value.clamp(feature.nominal - feature.scatter, feature.nominal + feature.scatter),
+    )
+  })
+
+  game = start_measured_game(player, [], sizes)
+  for at, (part, feature, value) in readings {
+    expect take_reading(player, game, part, feature, error: value - sizes[at].2) == value
+  }
+
+  game
+}
+
+fn take_reading(player: TestClient, game: Str, part: Int, feature: Feature, error: Int = 0) -> Int {
+  _ = player.post("{game}/queue", by_micrometer([(part, feature)]))
+  Luck.plan([error])
+  player.post("{game}/queue/run", "").int_at("readings.0.value")
+}
+
+// Each scrap cost on the bench, after its part's number.
+fn scrap_costs(bench: Reply) -> List<(Int, Int)> {
+  shown = json.parse(bench.body)
+  var costs = List<(Int, Int)>()
+  for part in shown.at("parts").items() {
+    if part.at("scrap_cost").opt_int() is some(cost) { costs.push((part.at("number").int(), cost)) }
+  }
+
+  costs
+}
+
+test "a spacer shows what scrapping it would cost, and the report charges that"
+    with scenarios, Luck = FixedLuck {} {
+  with_loaded_dice(() => {
+    ann = sign_up("ann")
+    game = start_game_reading(ann, [
+      (13, :thickness, 2_000),
+      (14, :thickness, 2_011),
+      (15, :thickness, 1_989),
+      (16, :thickness, 2_020),
+      (17, :thickness, 1_980),
+    ])
+
+    expect scrap_costs(ann.get(game)) == [(13, 10), (14, 10), (15, 10), (16, 0), (17, 0)]
+
+    for part in [13, 16] { _ = ann.post("{game}/parts/{part}/scrap", "") }
+    report = ann.post("{game}/days/1/end", "")
+    expect report.int_at("needlessly_scrapped.0.part") == 13
+    expect report.int_at("rightly_scrapped.0.part") == 16
+    expect (report.int_at("points"), report.int_at("parts_stored")) == (-54, 22)
+
+    for today in 2..=5 {
+      expect scrap_costs(ann.get(game)) == [(14, 10), (15, 10), (17, 0)]
+      _ = ann.post("{game}/days/{today}/end", "")
+    }
+
+    expect not ann.get(game).contains("scrap_cost")
+  })
+}
+
+test "one faulty size makes a part free to scrap, whatever its other is"
+    with scenarios, Luck = FixedLuck {} {
+  with_loaded_dice(() => {
+    ann = sign_up("ann")
+    game = start_game_reading(ann, [
+      (1, :span, 40_000),
+      (1, :bore, 8_032),
+      (2, :span, 40_030),
+      (2, :bore, 8_032),
+      (7, :length, 35_910),
+    ])
+
+    expect scrap_costs(ann.get(game)) == [(1, 10), (2, 0), (7, 0)]
+    expect take_reading(ann, game, 7, :diameter) == 8_000
+    expect scrap_costs(ann.get(game)) == [(1, 10), (2, 0), (7, 0)]
+  })
+}
+
+// Returns the limits and the scrap cost in the reply.
+fn cut_spacer(player: TestClient, game: Str, part: Int, depth: Int) -> (Int, Int, Int?) {
+  reply = player.post("{game}/parts/{part}/rework", cutting("thickness", depth))
+  cost = if reply.contains("scrap_cost") { some(reply.int_at("scrap_cost")) } else { none }
+  (reply.int_at("limits.thickness.low"), reply.int_at("limits.thickness.high"), cost)
+}
+
+test "a faulty part costs 10 to scrap only while it's cut into tolerance"
+    with scenarios, Luck = FixedLuck {} {
+  with_loaded_dice(() => {
+    ann = sign_up("ann")
+    game = start_game_reading(ann, [(16, :thickness, 2_020)])
+    expect cut_spacer(ann, game, 16, 20) == (1_994, 2_004, some(10))
+    expect cut_spacer(ann, game, 16, 30) == (1_962, 1_974, some(0))
+
+    _ = ann.post("{game}/parts/16/scrap", "")
+    expect ann.post("{game}/days/1/end", "").int_at("rightly_scrapped.0.part") == 16
+  })
+}
+
+test "a sound part that's spoiled still costs 10 to scrap, and does after a restart"
+    with scenarios, Luck = FixedLuck {} {
+  with_loaded_dice(() => {
+    ann = sign_up("ann")
+    game = start_game_reading(ann, [(13, :thickness, 2_000)])
+    expect cut_spacer(ann, game, 13, 50) == (1_944, 1_954, some(10))
+
+    before = ann.get(game)
+    Luck.fix(none)
+    kill()
+    start([])
+    expect ann.get(game).body == before.body and scrap_costs(before) == [(13, 10)]
+
+    _ = ann.post("{game}/parts/13/scrap", "")
+    expect ann.post("{game}/days/1/end", "").int_at("needlessly_scrapped.0.part") == 13
+  })
+}
+
+test "a part has no scrap cost while it's in an assembly" with scenarios, Luck = FixedLuck {} {
+  with_loaded_dice(() => {
+    ann = sign_up("ann")
+    game = start_measured_game(ann)
+    all_four: List<(Int, Int)> = [(1, 10), (7, 10), (13, 10), (14, 10)]
+    expect scrap_costs(ann.get(game)) == all_four
+    _ = ann.post("{game}/assemblies", nth_hinge(0))
+    expect not ann.get(game).contains("scrap_cost")
+    _ = ann.delete("{game}/assemblies/1")
+    expect scrap_costs(ann.get(game)) == all_four
+  })
+}
+
+test "a scrap cost is shown only once it can't give away a true size"
+    with scenarios, Luck = FixedLuck {} {
+  with_loaded_dice(() => {
+    ann = sign_up("ann")
+
+    // Spacers 13 to 15 are all sound, or all faulty, but they read the same either way.
+    (size, cost) = each((2_012, 10), (2_018, 0))
+    game = start_measured_game(ann, [], [13, 14, 15].map(part => (part, Feature.thickness, size)))
+    expect not ann.get(game).contains("scrap_cost")
+    for part in [13, 14] {
+      expect take_reading(ann, game, part, :thickness, error: 2_015 - size) == 2_015
+    }
+
+    expect not ann.get(game).contains("scrap_cost")
+
+    // If this one didn't come sound, then it is now.
+    expect cut_spacer(ann, game, 13, 28) == (1_981, 1_991, some(10))
+    expect cut_spacer(ann, game, 14, 50) == (1_959, 1_969, none)
+    expect cut_spacer(ann, game, 15, 50) == (1_923, 1_975, none)
+
+    // A reading after the cut can still settle how a part came.
+    _ = take_reading(ann, game, 15, :thickness, error: if cost == 10 { -4 } else { 4 })
+    expect scrap_costs(ann.get(game)) == [(13, 10), (15, cost)]
+  })
+}
+
 // With `sign` 1 or -1, every size is 12 above or below nominal, and all readings are nominal. The
 // cuts remove different amounts too. Returns the game's path.
 fn play_off_nominal(player: TestClient, sign: Int) -> Text {

@@ -14,12 +14,14 @@ import ./odds { Choice, HingeLimits, Odds }
 import ./overnight { Report }
 import ./promises
 import ./rulebook
+import ./scrap
 
 pub type PartView {
   pub readonly number: Int,
   kind: Kind,
   limits: Map<Text, Limits>,
   assembly: Int?,
+  scrap_cost: Int?,
 }
 
 pub PartView is Json
@@ -40,7 +42,10 @@ pub fn of_part(game: Game, number: Int) -> PartView {
 
   part = game.parts[number - 1]
   limits = Map.of_pairs(part.dimensions.map(it => (Text(it.feature.name), it.limits)))
-  PartView { number, kind: part.kind, limits, assembly: game.assembly_with(number) }
+  assembly = game.assembly_with(number)
+  can_scrap = not game.is_over() and game.is_on_bench(number) and assembly is none
+  scrap_cost = if can_scrap { scrap.cost(part) } else { none }
+  PartView { number, kind: part.kind, limits, assembly, scrap_cost }
 }
 
 pub type AssemblyView {
