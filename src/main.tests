@@ -1308,6 +1308,7 @@ test "an old game keeps its reports, and its sizes count as delivered as they ar
       _ = ann.post("{game}/parts/14/rework", cutting("thickness", 1))
     }
 
+    expect scrap_costs(ann.get(game)) == [(14, 0)]
     _ = ann.post("{game}/parts/14/scrap", "")
     report = ann.post("{game}/days/2/end", "")
     if is_cut_again {
@@ -1352,5 +1353,31 @@ test "an old report stays without odds, and a hinge that shipped before the upgr
     start([])
     expect ann.get("{game}/days/1/report").body == first_report
     expect ann.get("{game}/days/2/report").body == report.body
+  })
+}
+
+// The data folder of the version before scrap costs, from a scene in which Ann read these by
+// micrometer, and then made these cuts:
+//   housing 1: span 40,000 and bore 8,052, span cut by 50
+//   spacers 13 and 16: 2,000 and 2,020, uncut
+//   spacers 14, 15 and 17: 2,000, 2,020 and 2,025, cut by 50, 20 and 1
+const data_before_costs = embed "data_before_costs/"
+
+test "an old game shows each scrap cost that its limits settle" with scenarios {
+  scenarios.run(main, autostart: false, () => {
+    for (name, bytes) in data_before_costs { scenarios.write_file("data/{name}", bytes) }
+    start([])
+    ann = log_in("ann")
+    game = "/games/{ann.get("/games").text_at("games.0.id")}"
+
+    // Nothing says how deep spacer 14 was cut, and so whether it came sound. Spacer 17 is still too
+    // thick, so it came that way, and another cut doesn't lose that.
+    expect scrap_costs(ann.get(game)) == [(1, 0), (13, 10), (15, 10), (16, 0), (17, 0)]
+    expect cut_spacer(ann, game, 17, 50) == (1_966, 1_974, some(0))
+
+    for part in [1, 13, 15, 16, 17] { _ = ann.post("{game}/parts/{part}/scrap", "") }
+    report = ann.post("{game}/days/1/end", "")
+    expect numbers_at(report, "needlessly_scrapped", ["0.part", "1.part"]) == [13, 15]
+    expect numbers_at(report, "rightly_scrapped", ["0.part", "1.part", "2.part"]) == [1, 16, 17]
   })
 }

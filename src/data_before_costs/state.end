@@ -1,0 +1,2 @@
+
+3613008876 13955 13 2 4637
