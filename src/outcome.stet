@@ -1,7 +1,7 @@
 // What a move does to what a player can see, given the readings that it took. This is only for
 // claims. It's written from README.md's rules, and calls none of the game's helpers.
 import ./assembly { Assembly }
-import ./dimension { Depth }
+import ./dimension { Depth, Dimension }
 import ./drawing { Feature, Limits }
 import ./game { Day, Game, Move, last_day, rework_minutes, shift_minutes }
 import ./gauges { Gauge, Measurement, Reading }
@@ -145,10 +145,22 @@ pub spec fn is_cut(was: Part, now: Part, feature: Feature, depth: Depth) -> Bool
       if was.find(feature) == some(at) {
         now.dimensions[at].feature == it.feature
           and is_moved(it.limits, now.dimensions[at].limits, feature, depth)
+          and keeps_past(it, now.dimensions[at], depth)
       } else {
         now.dimensions[at] == it
       }
     }
+}
+
+// What a cut saves of a size's past follows from what the player knew, and the depth they asked
+// for.
+spec fn keeps_past(was: Dimension, now: Dimension, depth: Depth) -> Bool {
+  known = was.past()
+  now.is_cut()
+    and now.saved_past is some(saved)
+    and saved.delivered.low == max(known.delivered.low, was.limits.low - known.change.high)
+    and saved.delivered.high == min(known.delivered.high, was.limits.high - known.change.low)
+    and is_moved(known.change, saved.change, was.feature, depth)
 }
 
 // The limits allow for any overcut, so they don't show how much was really removed.

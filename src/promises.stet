@@ -1,15 +1,19 @@
-// What it means for hints and advice not to mislead. This is only for claims, and it's written in
-// terms of the rulebook and the outcome of a move, and not of the code that gives the advice.
+// What it means for hints, advice and scrap costs not to mislead. This is only for claims, and it's
+// written in terms of the rulebook and the outcome of a move, and not of the code that gives the
+// advice.
 import ./assembly { Pairing }
 import ./combinations
 import ./dimension
 import ./drawing { Feature }
-import ./game { Cut, Game, last_day, rework_minutes }
+import ./game { Cut, Day, Game, last_day, rework_minutes }
 import ./hints { CutHint }
+import ./history
 import ./odds { Place }
 import ./outcome
+import ./overnight
 import ./parts
 import ./rulebook
+import ./truth
 import ./views { AdvisedHinge }
 
 // There's time for the cut, and it's a cut of one of the pairing's sizes that pays as it says.
@@ -93,4 +97,40 @@ pub proof fn rest_can_be_followed(hinges: [AdvisedHinge], game: Game, after: Gam
   claim hinges[0].is_true_of(after) and can_follow(hinges[1..], after)
 
   prove after.parts == game.parts
+}
+
+// The part can be scrapped now, and that's its price.
+pub spec fn is_true_cost(cost: Int, game: Game, part: Int) -> Bool {
+  rulebook.refusal_of(game, :scrap(part)) is none and cost == price(game, part)
+}
+
+spec fn price(game: Game, part: Int) -> Int {
+  if truth.is_truly_needless(game, part) { overnight.needless_scrap_penalty } else { 0 }
+}
+
+spec fn was_scrapped_at(cost: Int, day: Day, game: Game, part: Int) -> Bool {
+  1 <= part <= game.parts.size
+    and game.scrapped_on.get(part) == some(day)
+    and cost == price(game, part)
+}
+
+// These three follow a cost from the bench to the report. Scrapping the part next fixes its price.
+pub proof fn scrapping_fixes_cost(cost: Int, game: Game, part: Int, after: Game) {
+  require is_true_cost(cost, game, part) and outcome.is_outcome(game, :scrap(part), after)
+  claim was_scrapped_at(cost, game.day, after, part)
+}
+
+// No later move changes it.
+pub proof fn cost_stays_fixed(cost: Int, day: Day, game: Game, part: Int, after: Game) {
+  require was_scrapped_at(cost, day, game, part) and history.can_follow(game, after)
+  claim was_scrapped_at(cost, day, after, part)
+}
+
+// That day's report then charges just that much for it.
+pub proof fn cost_is_charged(cost: Int, day: Day, game: Game, part: Int) {
+  require was_scrapped_at(cost, day, game, part)
+  require truth.has_true_reports(game) and day <= game.reports.size
+  claim cost
+    == game.reports[day - 1].needlessly_scrapped.count(it => it.part == part)
+      * overnight.needless_scrap_penalty
 }

@@ -3,10 +3,15 @@ import ./dimension { Dimension, Past, rework_allowance }
 import ./drawing { Feature, Limits }
 import ./overnight { needless_scrap_penalty }
 import ./parts { Part }
+import ./truth
 
 // Returns none if the player's readings and cuts leave it open whether the scrap would be needless.
 // The cost would then tell them something new about a true size.
 pub fn cost(part: Part) -> Int? {
+  claim if result is some(it) {
+    it == if truth.was_delivered_sound(part) or truth.is_sound_now(part) { 10 } else { 0 }
+  }
+
   if not could_be_right(part.dimensions) { return needless_scrap_penalty }
   if could_be_needless(part.dimensions) { none } else { 0 }
 }
@@ -29,7 +34,18 @@ fn could_be_right(sizes: [Dimension]) -> Bool {
 
 type Condition = sound | faulty | either
 
+spec fn is_in(condition: Condition, feature: Feature, size: Int) -> Bool {
+  condition is :either
+    or (condition is :sound) == ((size - feature.nominal).abs() <= feature.tolerance)
+}
+
 fn could_be(size: Dimension, delivered: Condition, now: Condition) -> Bool {
+  // The truth is never ruled out.
+  claim if is_in(delivered, size.feature, size.delivered())
+      and is_in(now, size.feature, size.size()) {
+    result
+  }
+
   (past, befores, afters) =
     (size.past(), ranges(size.feature, delivered), ranges(size.feature, now))
   befores.any(before => afters.any(after => could_go(past, size.limits, before, after)))

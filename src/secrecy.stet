@@ -13,6 +13,7 @@ import ./overnight { Report, TestedHinge, TestedPart }
 import ./parts { Part }
 import ./refusals { Refusal }
 import ./rulebook
+import ./scrap
 import ./truth
 import ./views
 
@@ -52,6 +53,8 @@ spec fn part_looks_alike(one: Part, other: Part) -> Bool {
     and every at in 0..one.dimensions.size {
       one.dimensions[at].feature == other.dimensions[at].feature
         and one.dimensions[at].limits == other.dimensions[at].limits
+        and one.dimensions[at].is_cut() == other.dimensions[at].is_cut()
+        and one.dimensions[at].saved_past == other.dimensions[at].saved_past
     }
 }
 
@@ -59,6 +62,10 @@ pub proof fn part_hides_sizes(one: Game, other: Game, number: Int) {
   require look_alike(one, other)
   claim if views.of_part(one, number) returns first {
     if views.of_part(other, number) returns second { identical(first, second) }
+  }
+
+  if 1 <= number <= one.parts.size {
+    same_scrap_cost(one.parts[number - 1], other.parts[number - 1])
   }
 }
 
@@ -149,6 +156,7 @@ pub fn move_reply_hides_sizes(one: Game, other: Game, move: Move) -> ProofOnly<B
   claim result
 
   proof same_limits(one.parts, other.parts)
+  proof if move is :rework(cut) { part_hides_sizes(one, other, cut.part) }
   (first, second) = (views.of_move(one, move), views.of_move(other, move))
   proof_only(identical(first, second))
 }

@@ -26,7 +26,8 @@ pub type PartView {
 
 pub PartView is Json
 
-// Each of the part's features is shown with its own limits, and nothing else is.
+// Each of the part's features is shown with its own limits, and nothing else is. A scrap cost is
+// the true one.
 pub spec fn PartView.is_true_of(self, game: Game) -> Bool {
   1 <= @number <= game.parts.size
     and every it in game.parts[@number - 1].dimensions { @limits.has(it.feature.name) }
@@ -35,6 +36,7 @@ pub spec fn PartView.is_true_of(self, game: Game) -> Bool {
         name == it.feature.name and limits == it.limits
       }
     }
+    and if @scrap_cost is some(cost) { promises.is_true_cost(cost, game, @number) }
 }
 
 pub fn of_part(game: Game, number: Int) -> PartView {

@@ -9,6 +9,13 @@ proof fn same_limits(ones: [Part], others: [Part]) {
   }
 }
 
+proof fn same_scrap_cost(one: Part, other: Part) {
+  require part_looks_alike(one, other)
+  claim if scrap.cost(one) returns first {
+    if scrap.cost(other) returns second { first == second }
+  }
+}
+
 proof fn same_loose_parts(one: Game, other: Game) {
   require look_alike(one, other)
   claim every kind: Kind { rulebook.loose(one, kind) == rulebook.loose(other, kind) }
