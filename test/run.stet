@@ -7,7 +7,7 @@ import web
 
 data Login is Json { name: Text, password: Text }
 data Joined is Json { token: Text }
-data Part is Json { number: Int, kind: Text, limits: Map<Text, json.RawJson> }
+data Part is Json { number: Int, kind: Text, limits: Map<Text, json.RawJson>, scrap_cost: Int? }
 data Game is Json { id: Text, is_over: Bool, parts: List<Part> }
 data Measurement is Json { part: Int, feature: Text, gauge: Text }
 data Gauges is Json { minutes_free: Int, readings: List<json.RawJson> }
@@ -17,7 +17,14 @@ data Assembly is Json { number: Int, label: Text, odds: Int, worth: Int }
 data Advised is Json { design: Text, parts: Pairing, label: Text, odds: Int, worth: Int }
 data Advice is Json { hinges: List<Advised> }
 
-data Report is Json { good_fits: List<json.RawJson>, escaped_faults: List<json.RawJson> }
+data Scrapped is Json { part: Int }
+
+data Report is Json {
+  points: Int,
+  good_fits: List<json.RawJson>,
+  escaped_faults: List<json.RawJson>,
+  needlessly_scrapped: List<Scrapped>,
+}
 
 const no_body = `{}`
 
@@ -104,6 +111,36 @@ fn follow_longest_advice(api: web.Client, gauge: Str) {
   }
 }
 
+// Measures and keeps all 120 parts, cutting as many as there's time for, and then scraps each that
+// shows a cost.
+fn scrap_fullest_bench(api: web.Client) {
+  id = api.post_json<Game>("/games", no_body).id
+  for day in 1..=5 {
+    measure_new_lot(api, id, day, "micrometer")
+    for n in 0..7 {
+      body = json.object().put("feature", "thickness").put("depth", 7 * n + day).finish()
+      _ = api.post_json<Part>("/games/{id}/parts/{24 * day - n}/rework", body)
+    }
+
+    if day < 5 {
+      _ = api.post_json<Report>("/games/{id}/days/{day}/end", no_body)
+    }
+  }
+
+  priced = api.get_json<Game>("/games/{id}").parts.filter(it => it.scrap_cost is not none)
+  if priced.is_empty() { panic("no part had a scrap cost") }
+  for it in priced {
+    _ = api.request("/games/{id}/parts/{it.number}/scrap", web.Request { method: "POST" })
+  }
+
+  report = api.post_json<Report>("/games/{id}/days/5/end", no_body)
+  costly = priced.filter(it => it.scrap_cost == some(10)).map(it => it.number)
+  if report.needlessly_scrapped.map(it => it.part) != costly
+      or report.points != -10 * costly.size - 2 * (120 - priced.size) {
+    panic("the report and the scrap costs disagree")
+  }
+}
+
 // Plays a whole course with the micrometer, and ships only what's labeled certain to fit.
 fn play_carefully(api: web.Client) -> Text {
   id = api.post_json<Game>("/games", no_body).id
@@ -143,6 +180,7 @@ fn main() {
   api.auth = web.bearer_from_secret(copy token, url)
   play_largest(api)
   for gauge in ["micrometer", "caliper"] { follow_longest_advice(api, gauge) }
+  scrap_fullest_bench(api)
   id = play_carefully(api)
   finished = api.get_json<json.RawJson>("/games/{id}")
 
