@@ -80,6 +80,12 @@ to be off in the same direction.
 - **Scrap.** A part is *needlessly* scrapped, and costs 10, if all its sizes were sound as
   delivered, or all are when it's scrapped. Any other is *rightly* scrapped, and costs nothing. In
   both lists, a size that has been cut also shows `delivered`, its true size on delivery.
+- **Scrap cost.** On the bench and in the reply to a rework, a loose part shows `scrap_cost`. It's
+  what tonight's report would charge if you scrapped the part now, 10 or 0, and doesn't count the
+  storage that you'd save. **It's shown only once your readings and cuts settle it,** since it would
+  otherwise give away something about a true size. So an unmeasured part has none, and nor has an
+  uncut spacer with limits of 2,011 to 2,019, which may or may not be sound. Readings from before a
+  cut still count. It's also left out for a part in an assembly, and in a finished game.
 
 ### Odds, hints and advice
 
@@ -115,6 +121,10 @@ They don't count toward the score.
 ### Games from earlier versions
 
 A report that was saved before there were odds has no `odds` or `expected_points`.
+
+Versions before `scrap_cost` didn't keep a size's limits from before a cut, or the cut's depth. So a
+part that one of them cut shows a cost only where that doesn't depend on them, as when it's sound
+now, or an uncut size is faulty.
 
 The first versions didn't keep delivered sizes. So a size in a game that one of them saved counts as
 delivered at the value that it has on upgrading, and shows no `delivered` unless it's cut again.
@@ -160,10 +170,11 @@ Proved about sizes and labels:
   design. That's `certain_to_fit` exactly when every value within those limits would fit, and
   `cannot_fit` exactly when none would. True sizes never contradict the label, a paired part can't
   be reworked, and no report has a `certain_to_fit` hinge among its escaped faults.
-- True sizes stay hidden, present or as delivered. Two games that differ only in them show the same
-  bench, list entry, trials, advice and replies to moves, with the same odds and hints, and refuse
-  the same moves for the same reasons. That goes on until a gauge gives different readings, or the
-  night tests shipped or scrapped parts whose sizes differ.
+- True sizes stay hidden, present or as delivered. Two games that differ only in them, and not in
+  what their players have read or asked to cut, show the same bench, list entry, trials, advice and
+  replies to moves, with the same odds, hints and scrap costs, and refuse the same moves for the
+  same reasons. That goes on until a gauge gives different readings, or the night tests shipped or
+  scrapped parts whose sizes differ.
 
 Proved about odds, hints and advice:
 - The odds and worth of an assembly, a trial or an advised hinge are just what going through every
@@ -176,6 +187,12 @@ Proved about odds, hints and advice:
 - No proof says that advice or a hint is the *best*, or that one is given whenever it applies.
   That's only tested, as are `min_odds`, the `measure` hint and the time that advice takes. The list
   is compared with a plain version that rates every choice.
+
+Proved about scrap costs:
+- A cost is shown only for a part that can be scrapped now. If it's scrapped next, that night's
+  report charges exactly that cost for it, whatever moves come between.
+- No proof says that a cost is shown *whenever* readings and cuts settle it. That's only tested,
+  against a plain model that lists all that each size could be. So is that it outlasts a restart.
 
 Proved about moves and reports:
 - A move is refused exactly when `src/rulebook.stet` says so, and then changes nothing. Any other
