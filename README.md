@@ -115,8 +115,9 @@ Ties go to the lowest housing, then shaft, left spacer and right spacer. Each ha
 odds, in the list and in its cuts. Advice costs no minutes, and a finished game's list is empty.
 
 A report shows the `odds` that each hinge shipped with. Its `expected_points` are its points with
-each hinge's worth in place of its reward or penalty, so the difference between the two is luck.
-They don't count toward the score.
+each hinge's worth in place of its reward or penalty. They don't count toward the score. The
+difference between the two is partly luck, but you'll tend to beat them, since parts come near
+nominal more often than the odds assume.
 
 ### Games from earlier versions
 
@@ -170,11 +171,10 @@ Proved about sizes and labels:
   design. That's `certain_to_fit` exactly when every value within those limits would fit, and
   `cannot_fit` exactly when none would. True sizes never contradict the label, a paired part can't
   be reworked, and no report has a `certain_to_fit` hinge among its escaped faults.
-- True sizes stay hidden, present or as delivered. Two games that differ only in them, and not in
-  what their players have read or asked to cut, show the same bench, list entry, trials, advice and
-  replies to moves, with the same odds, hints and scrap costs, and refuse the same moves for the
-  same reasons. That goes on until a gauge gives different readings, or the night tests shipped or
-  scrapped parts whose sizes differ.
+- Only a reading or an overnight report tells you anything about a true size, present or as
+  delivered. Take two games with the same moves, readings and reports, but different true sizes.
+  They show the same bench, list entry, trials, advice and replies to moves, down to the odds, hints
+  and scrap costs. They also refuse the same moves for the same reasons.
 
 Proved about odds, hints and advice:
 - The odds and worth of an assembly, a trial or an advised hinge are just what going through every
@@ -184,27 +184,29 @@ Proved about odds, hints and advice:
   that it showed. A finished game's list is empty.
 - Rework accepts any one hinted cut of a loose part, and the pairing then has the odds that the hint
   showed, however much the cut really removes.
-- No proof says that advice or a hint is the *best*, or that one is given whenever it applies.
-  That's only tested, as are `min_odds`, the `measure` hint and the time that advice takes. The list
-  is compared with a plain version that rates every choice.
+- It's only tested that advice or a hint is the *best*, and that one is given whenever it applies.
+  So are `min_odds`, the `measure` hint and the time that advice takes. The tests compare the list
+  with a plain version that rates every choice.
 
 Proved about scrap costs:
-- A cost is shown only for a part that can be scrapped now. If it's scrapped next, that night's
-  report charges exactly that cost for it, whatever moves come between.
-- No proof says that a cost is shown *whenever* readings and cuts settle it. That's only tested,
-  against a plain model that lists all that each size could be. So is that it outlasts a restart.
+- A cost is shown only for a part that can be scrapped now. If scrapping it is your next move, that
+  night's report charges exactly that cost for it, whatever you do afterward.
+- It's only tested that a cost is shown *whenever* readings and cuts settle it, and that it stays
+  the same over a restart.
 
 Proved about moves and reports:
-- A move is refused exactly when `src/rulebook.stet` says so, and then changes nothing. Any other
-  does just what `src/outcome.stet` says to the day, the minutes, the queue, the limits and the
-  assemblies. The queue gives one reading for each measurement.
+- The game refuses a move exactly when its rules say so, and the move then changes nothing. Any
+  other move changes the day, the minutes, the queue, the limits and the assemblies just as the
+  rules say. `src/rulebook.stet` and `src/outcome.stet` spell those rules out.
+- The queue gives one reading for each measurement.
 - No part is in two assemblies, or twice in one, and a scrapped part is in none. Shipping and
   scrapping are never undone.
 - All that's shipped or scrapped is listed once in that day's report, and in no other, and nothing
-  else is listed. Each has its true sizes, and scrap has the delivered value of just the sizes that
-  were cut. A hinge is a good fit exactly when its sizes fit. Scrap is needless exactly when it was
-  all within tolerance as delivered, or all is now. The points follow from those lists and the parts
-  left on the bench.
+  else is listed. Each is shown with its true sizes. Scrap also shows how each cut size was
+  delivered.
+- A hinge is a good fit exactly when its sizes fit. Scrap is needless exactly when the whole part
+  was sound as delivered, or is sound when it's scrapped. The points follow from those verdicts and
+  the parts left on the bench.
 - Each hinge in a new report has the odds that its limits give that night, and the expected points
   follow from those. That they're still the odds that it shipped with is only tested.
 - No report lists a part that was delivered sound as rightly scrapped, whatever was cut from it.
@@ -212,45 +214,54 @@ Proved about moves and reports:
 
 Proved for every route, and also checked on every write:
 - Players change only their own games.
-- A game is first saved on day 1, with no minutes spent and no assemblies, scrap or reports. From
-  then on its parts keep their true sizes, apart from material that a loose part loses when a
-  rework's minutes are spent, and their delivered sizes never change. Nothing takes back a day,
-  spent minutes, a shipment, a scrap or a report. So neither a game with other parts nor an earlier
-  copy that would undo one of those can take its place.
+- A game is first saved on day 1, with no minutes spent and no assemblies, scrap or reports.
+- A saved part's true size changes only by losing material, while the part is loose and at the cost
+  of a rework's minutes. Its delivered size never changes.
+- Nothing takes back a day, spent minutes, a shipment, a scrap or a report. So a saved game can't be
+  swapped for one with other parts, or for an earlier copy that would undo one of those.
 
 Proved about sign-up: `POST /join` makes an account only once the check of the join code has passed,
 and while a code is set, that passes for exactly its bytes. That the check is given the setting and
 the request's `code` is only tested.
 
 Checked by the compiler:
-- Only the overnight test and that last rule may call the functions that return a true size, present
-  or as delivered. Only a move may run a gauge or that test.
+- Only the overnight test (`src/overnight.stet`) and the check on every write (`src/history.stet`)
+  may ask for a true size, present or as delivered.
+- Only the game's own code (`src/game.stet`) may measure a part or run the overnight test. Today it
+  does so only in a move, but the compiler doesn't check that.
 - A saved game can only be read through `src/access.stet`, and only be saved by `src/state.stet`,
   whose methods start a new game or make a move in one. So a route can't save a copy of a game.
-- Only `State.make_move` plays a move, and only `moves.play` calls that. It's proved to do so inside
-  a write to the store, and once each time, so no route can also play a move on an unsaved copy.
-- No other route can use the accounts library to make an account, and only `src/join_code.stet` can
-  read the join code's text.
+- Every move goes through one function, `moves.play`. It's proved to play a move only inside a write
+  to the store, and at most once in each. That the write then saves the move is only tested.
+- Only `POST /join` can use the accounts library to make an account, and only `src/join_code.stet`
+  can read the join code's text.
 
-Checked only at run time: a player keeps at most 100 games. The limits on retries are proved to
-allow a player at most 100 MB of kept replies, but that the server applies them is only tested.
+Checked on every write, but not proved: a player keeps at most 100 games.
+
+The limits on retries are proved to allow a player at most 100 MB of kept replies. That the server
+applies those limits is only tested.
 
 Where the proofs stop:
-- They start from the move or the query that a request was read as, and end at the record that's
-  sent. Reading requests, writing JSON, status codes and which games `GET /games` lists are only
-  tested.
-- On the bench, they cover the parts' limits and the assemblies. That it shows the right day, score,
-  free minutes, queue and readings, and each part's kind and assembly, is only tested.
-- The proof that sizes stay hidden covers today's views. A new route is only covered by a test,
-  which compares every route's replies on two such games. It fails unless it has a working request
-  for each route, or lists it as an exception with its reason, as it does the two that are meant to
-  tell. Neither looks at timing. Nor do they rule out a good guess, such as one from a lot's shared
-  drift.
-- They take the numbers in the tables above from the code, and say nothing of the odds of a draw.
-  Both are tested.
-- They're about calls that return, and assume that the store works as its authors say. A search of
-  generated requests looks for panics.
+- In a game that the first versions saved, "as delivered" means as it was on upgrading. So a sound
+  part that was spoiled before then can cost 0, and be reported as rightly scrapped.
+- Odds are an exact count of combinations, and not the real chance of a fit. An unmeasured
+  `gatewing` shows odds of 51, but fits about 70 times in 100.
+- Reading requests, writing JSON, status codes and what `GET /games` lists are only tested. So is
+  that a good request for a bench, a trial, advice or a report isn't refused.
+- On the bench, the limits, scrap costs and assemblies are proved. That it shows the right day,
+  score, free minutes, queue and readings, and each part's kind and assembly, is only tested.
+- The proof that sizes stay hidden covers today's replies. A new route would only be covered by a
+  test, which compares replies on two games that differ in their true sizes. That test has to try
+  every route but the two that are meant to tell: running the queue and ending the day.
+- Neither that proof nor that test looks at timing, or rules out a good guess at a size, such as one
+  from a lot's shared drift.
+- It's only tested that the code has the numbers in the tables above, and that sizes, readings and
+  cuts vary as they should.
+- The proofs don't rule out a panic, which a search of generated requests looks for. They assume
+  that the store works as its authors say.
 
 Also only tested: whole courses against a plain model, that players can't see each other's games,
 that acknowledged moves survive crashes, disk faults and races, that earlier versions' data still
-opens, that a short join code stops the server, and that the code is in no reply, log or file.
+opens, that a short join code stops the server, and that the code is in no reply, log or file. Keep
+backups all the same: if a data file is cut short after a crash, the server may start without the
+moves that it lost.
