@@ -49,3 +49,42 @@ README.md or NOTES.md names each of these, or the rule that leads to it.
    and a kill alone never lost a move.
 5. **A join code can be guessed at 2,000 tries a second** on one connection. None of 5,000 wrong
    codes was held off, so a code of 16 bytes that's a well-known phrase isn't safe.
+
+## 2027-01-09, at e4d6195
+
+**No bug found.** This review looked where the one above didn't, and adds four gaps to its five.
+
+### What was tried
+All of it was done over HTTP, on the built server.
+- 1,109 games that spent every shift on just one or two parts, with 39,659 cuts, many near the
+  allowance. Limits, refusals, scrap costs and reports matched a list of every possible size.
+- Memory filled with 2,000 games and with 3,800, and writes cut off by a limit on file size. No
+  acknowledged move was lost, no refused one was made, and play went on once there was room.
+- 60 stops by SIGKILL, SIGTERM or SIGINT, during 668,000 moves in 600 games. None was lost.
+- Going back to three earlier versions, and forward again. Each either refused the data or kept it.
+- `DELETE /me` while six clients started games, and half the time a kill just after. No game
+  outlived its player in the files.
+- Retry keys across sessions, games and players, and 4,000 keys of 30 KB each, which took 82 MB.
+- Logging out, 400 logins, `HOSTS`, odd methods and paths, and README.md's first day as written.
+- Luck across cores and restarts. No lot's spacers or readings were repeated in 1,200 games.
+- Advice on 120 parts for 30 callers at once took at most 0.6 s, and for 200 at most 1.3 s. It
+  didn't hold up another player's moves.
+
+### Gaps for the owner to decide
+6. **Copying the data folder while the server runs isn't a safe backup.** README.md says to keep
+   backups, but not how. I took 472 copies with `cp -a`, at about 2,000 moves a second. Three of
+   them started without moves that had been acknowledged before the copy began, and one was refused
+   as damaged. In the two that I looked into, the only sign was a log line about incomplete lines. A
+   copy taken after a stop was whole. The server's log names `stet deploy backup` for a running
+   store, which I didn't try.
+7. **`GET /healthz` says 200 while no move can be saved.** With its files unable to grow, the server
+   answered over 400 of 480 moves with 507 `full`, and still passed its health check. An operator
+   who watches only that won't know. README.md doesn't mention 507.
+8. **`DELETE /me` needs a `password` from ten minutes after logging in, and neither README.md nor
+   NOTES.md says so.** Sent as README.md shows it, it then gets 403 `bad_password`, "the password is
+   wrong". In the first ten minutes, it deletes the account even if the password sent is wrong.
+   Nor do they say that a 21st session ends the least recently used one.
+9. **A retry can show a scrap cost that's out of date.** NOTES.md gives a retry its first reply, and
+   rule 13 makes no exception for that. A spacer read 2,020. I cut it by 20 (cost 10), and by 30
+   (cost 0), and then retried the first cut. That showed 10, and scrapping it next was charged 0.
+   Only the reply's `x-already-done` header tells it from a fresh one.
