@@ -1182,6 +1182,28 @@ test "an old session needs the password to delete the account" with scenarios {
   })
 }
 
+fn leave_with(player: TestClient, password: Str) -> Reply {
+  player.call("DELETE", "/me", json.object().put("password", password).finish())
+}
+
+test "leaving needs the password however new the session is, and says if none was sent"
+    with scenarios {
+  with_server(() => {
+    ann = sign_up("ann")
+    game = start_game(ann)
+    wait(each(0s, 11m))
+    expect refusal_in(leave_with(ann, "not my password")) == "403 bad_password"
+    for reply in [ann.delete("/me"), ann.call("DELETE", "/me", `{}`)] {
+      expect refusal_in(reply) == "403 bad_password"
+      expect reply.text_at("message") == "Your password is needed to delete your account."
+    }
+
+    expect ann.get(game).status() == 200
+    expect leave_with(ann, "ann password").status() == 204
+    expect ann.get(game).status() == 401
+  })
+}
+
 // A shift has time for 147 of these.
 fn calipers(spacer: Int, count: Size) -> Text {
   wanted = Measurement { part: spacer, feature: :thickness, gauge: :caliper }
