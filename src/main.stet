@@ -33,6 +33,10 @@ claim before State.make_move(_, _, _, _) inside saved_state.Database.write { tru
 // ways that server/members has.
 claim never uses members.sign_up_by_name except [accounts.join]
 
+// No route lets a recent login stand in for the password when it deletes an account. package.stet
+// rules out the other ways to delete one.
+claim before members.delete_account(_, _, _, _, password_grace) { password_grace == 0s }
+
 // A course takes about 900 moves if each measurement is queued by itself.
 const store_options = saved_state.Options { max_idempotency_keys_per_caller: 4_000 }
 

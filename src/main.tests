@@ -5,7 +5,7 @@ import server/access_test { Customer }
 import server/request_search
 import server/scenarios {
   Reply, TestClient, anonymous, as_user, checkpoint, count_writes_containing, day, hour, kill,
-  send_sigterm, served_routes, start, stored_rows, wait,
+  move_clock, send_sigterm, served_routes, start, stored_rows, wait,
 }
 import server/two_worlds
 import ./assembly { Pairing }
@@ -1201,6 +1201,49 @@ test "leaving needs the password however new the session is, and says if none wa
     expect ann.get(game).status() == 200
     expect leave_with(ann, "ann password").status() == 204
     expect ann.get(game).status() == 401
+  })
+}
+
+type Minutes = Int where 0 <= it <= 30
+type SessionEvent = passes(Minutes) | clock_set_back(Minutes) | logs_in | restarts
+type Events = List<SessionEvent> where it.size <= 4
+
+// All that a client might send in place of Ann's password.
+type NotHers = no_body | no_field | not_text | bos | empty | other(Text)
+
+fn NotHers.body(self) -> Text {
+  match self {
+    :no_body => ""
+    :no_field => `{"name":"ann"}`
+    :not_text => `{"password":["ann password"]}`
+    :bos => details("bo")
+    :empty => `{"password":""}`
+    :other(text) => json.object().put("password", text).finish()
+  }
+}
+
+test "whatever came before, only Ann's password deletes her account" (events: Events, sent: NotHers)
+    with scenarios {
+  with_server(() => {
+    var ann = sign_up("ann")
+    _ = sign_up("bo")
+    game = start_game(ann)
+    for event in events {
+      match event {
+        :passes(minutes) => wait(1m * minutes, jumps: 2)
+        :clock_set_back(minutes) => move_clock(-1m * minutes)
+        :logs_in => ann = log_in("ann")
+        :restarts => start([])
+      }
+    }
+
+    if sent != :other("ann password") {
+      expect refusal_in(ann.call("DELETE", "/me", sent.body())) == "403 bad_password"
+    }
+
+    expect ann.get(game).status() == 200
+    expect leave_with(ann, "ann password").status() == 204
+    expect stored_rows("games").is_empty()
   })
 }
 
