@@ -31,6 +31,7 @@ estimate in place of an exact cost.
     Making any one hinted cut gives the odds that the hint promised.
 13. A scrap cost that I'm shown is exactly what the report charges, if I scrap that part next. It
     stays the same over a restart.
+14. My account is never deleted without my password.
 
 ## Other rules
 - A day is a turn: the player ends it, and the overnight test runs at once.
@@ -48,6 +49,8 @@ estimate in place of an exact cost.
 - The last night charges for storage too. After it, the game can only be read or deleted.
 - While a join code is set, a sign-up that has no readable name or password still gets 400. Any
   other has its code checked first, and a `code` that isn't text is a wrong one.
+- In `DELETE /me`, a `password` that isn't text counts as missing, and a missing one isn't counted
+  as a guess. A body that can't be read at all gets 400 or 415.
 - A hinted cut's worth doesn't count the 10 minutes that it takes. Each hint is for the bench as it
   is now, so there may be no time to make all the cuts in one list of advice.
 - Odds, hints and advice take no account of measurements that are still queued, apart from their

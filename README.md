@@ -137,7 +137,8 @@ version, an earlier one may refuse the data, so take a backup if you may go back
 | Route | What it does |
 |-|-|
 | `POST /join`, `POST /login` | Take a `name` and `password`, and return a bearer `token`. Joining may need a `code` |
-| `POST /logout`, `DELETE /me` | End the session, or delete the account and its games |
+| `POST /logout` | End the session |
+| `DELETE /me` | Take your `password`, and delete the account and its games for good |
 | `GET /handbook`, `GET /healthz` | The numbers above, and a health check. These need no token |
 | `POST /games`, `GET /games` | Start a game, or list yours with their scores |
 | `GET /games/:id`, `DELETE /games/:id` | Show the bench, or delete the game |
@@ -152,6 +153,15 @@ version, an earlier one may refuse the data, so take a backup if you may go back
 | `POST /games/:id/assemblies/:number/ship` | Ship it |
 | `POST /games/:id/days/:day/end` | End that day, and return its report |
 | `GET /games/:id/days/:day/report` | Show a report again |
+
+A session lasts 30 days from joining or logging in, however much it's used. A player may have 20,
+and a 21st ends the one that was least recently used.
+
+`DELETE /me` always needs your `password`, however recently you logged in. A wrong or missing one
+gets 403 `bad_password`, and deletes nothing. After ten wrong ones, you get one try every 30
+seconds, and a try that comes sooner gets 429.
+
+    api -X DELETE $S/me --json '{"password":"a long password"}'
 
 A refusal is a 4xx such as `{"error":"out_of_time","message":"…"}`. To retry a move safely, give it
 an `idempotency-key` header that's new for that move, and send the same one with each retry. A key
@@ -223,6 +233,10 @@ Proved for every route, and also checked on every write:
 Proved about sign-up: `POST /join` makes an account only once the check of the join code has passed,
 and while a code is set, that passes for exactly its bytes. That the check is given the setting and
 the request's `code` is only tested.
+
+Proved about leaving: no route lets a recent login stand in for the password when it deletes an
+account. The accounts library checks the password. That it refuses a wrong or missing one, and
+limits guesses, is only tested.
 
 Checked by the compiler:
 - Only the overnight test (`src/overnight.stet`) and the check on every write (`src/history.stet`)

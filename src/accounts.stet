@@ -47,8 +47,11 @@ fn log_out(caller: SignedIn<Text>, request: Request) -> Response {
   members.log_out(request, caller, database)
 }
 
-// Ten minutes after logging in, a member has to send their password to do this.
+// server/members checks the password, and limits guesses at it.
 fn leave(caller: SignedIn<Text>, request: Request) -> Response {
-  password = account.password_if_sent(request)
-  members.delete_account(request, caller, password, database, password_grace: 600s)
+  password = account.password_if_sent(request) else fail error.forbidden(
+    "Your password is needed to delete your account.",
+    code: "bad_password",
+  )
+  members.delete_account(request, caller, password, database, password_grace: 0s)
 }

@@ -453,6 +453,8 @@ fn numbers_at(reply: Reply, path: Str, fields: [Str]) -> List<Int> {
 }
 
 fn set_up_customer(name: Str) -> Customer {
+  // The searches copy this request, since they can't make up a password.
+  expect leave_with(sign_up(name), "{name} password").status() == 204
   (owner, spare) = (sign_up(name), log_in(name))
 
   // Each customer is advised to pair the same parts. If only one were shown some part's number, the
@@ -1110,7 +1112,7 @@ fn probes() -> List<Probe> {
     Probe { route: "POST /join", body: details("cy") },
     Probe { route: "POST /login", body: details("spare") },
     Probe { route: "POST /logout" },
-    Probe { route: "DELETE /me" },
+    Probe { route: "DELETE /me", body: `{"password":"spare password"}` },
   ]
 }
 
@@ -1182,6 +1184,27 @@ test "an old session needs the password to delete the account" with scenarios {
   })
 }
 
+test "a session lasts 30 days, and a 21st ends the least recently used" with scenarios {
+  with_server(() => {
+    var sessions: List<TestClient> = [sign_up("ann")]
+    for _ in 1..20 {
+      wait(1s)
+      sessions.push(log_in("ann"))
+    }
+
+    wait(1s)
+    expect sessions[0].get("/games").status() == 200
+    newest = log_in("ann")
+    expect sessions.map(it => it.get("/games").status())
+      == List.filled_by(20, at => if at == 1 { 401 } else { 200 })
+
+    wait(day * 30 - 1m)
+    expect newest.get("/games").status() == 200
+    wait(1m)
+    expect newest.get("/games").status() == 401
+  })
+}
+
 fn leave_with(player: TestClient, password: Str) -> Reply {
   player.call("DELETE", "/me", json.object().put("password", password).finish())
 }
@@ -1201,6 +1224,23 @@ test "leaving needs the password however new the session is, and says if none wa
     expect ann.get(game).status() == 200
     expect leave_with(ann, "ann password").status() == 204
     expect ann.get(game).status() == 401
+  })
+}
+
+test "a stolen session gets ten guesses at the password, and then one every 30 seconds"
+    with scenarios {
+  with_server(() => {
+    ann = sign_up("ann")
+    for n in 0..10 {
+      expect refusal_in(leave_with(ann, "guess number {n}")) == "403 bad_password"
+    }
+
+    expect leave_with(ann, "ann password").status() == 429
+    wait(30s)
+    expect leave_with(ann, "another guess").status() == 403
+    expect leave_with(ann, "ann password").status() == 429
+    wait(30s)
+    expect leave_with(ann, "ann password").status() == 204
   })
 }
 
