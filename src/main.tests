@@ -113,6 +113,67 @@ test "when several join at once under one name, it goes to one who has the code"
   })
 }
 
+// Each client says which address it's at, as a proxy would.
+fn with_code_and_addresses(scenario: fn()) {
+  scenarios.run(main, settings: ["JOIN_CODE={spring_code}", "STET_BEHIND_PROXY=http"], scenario)
+}
+
+const school = "203.0.113.1"
+const library = "203.0.113.2"
+
+fn client_at(address: Str) -> TestClient { anonymous().with_header("x-forwarded-for", address) }
+
+fn join_from(address: Str, name: Str, code: Str) -> Reply {
+  client_at(address).post("/join", "name={name}&password={name}+password&code={code}", :form)
+}
+
+fn guess_from(address: Str) -> Reply { join_from(address, "bo", "a-wrong-guess") }
+
+test "an address gets 60 wrong codes, and then one every 10 seconds" with scenarios {
+  with_code_and_addresses(() => {
+    ann = client_at(school).with_login(join_from(school, "ann", spring_code))
+    for _ in 0..60 { expect refusal_in(guess_from(school)) == "403 bad_code" }
+    for reply in [guess_from(school), join_from(school, "bo", spring_code)] {
+      expect (refusal_in(reply), reply.header("retry-after")) == ("429 too_many", "10")
+    }
+
+    expect client_at(school).post("/login", details("bo")).status() == 401
+    expect client_at(school).post("/login", details("ann")).status() == 200
+    expect ann.post("{start_game(ann)}/parts/1/scrap", "").status() == 204
+    expect join_from(library, "cy", spring_code).status() == 200
+
+    wait(10s)
+    expect [guess_from(school).status(), guess_from(school).status()] == [403, 429]
+    wait(10s)
+    expect join_from(school, "bo", spring_code).status() == 200
+  })
+}
+
+test "wrong codes that are sent together can't exceed the allowance" with scenarios {
+  with_code_and_addresses(() => {
+    statuses = tasks.map_index(100, _ => guess_from(school).status())
+    expect (statuses.count(it => it == 403), statuses.count(it => it == 429)) == (60, 40)
+  })
+}
+
+test "a class can join together on an address's last wrong code, and doesn't use it up"
+    with scenarios {
+  with_code_and_addresses(() => {
+    for _ in 0..59 { expect guess_from(school).status() == 403 }
+    statuses = tasks.map_index(30, n => join_from(school, "trainee{n}", spring_code).status())
+    expect statuses == List.filled(30, 200)
+    expect [guess_from(school).status(), guess_from(school).status()] == [403, 429]
+  })
+}
+
+test "without a join code, no sign-up counts as a wrong guess" with scenarios {
+  with_server(() => {
+    for n in 0..70 {
+      expect join_with("trainee{n}", `"a-wrong-guess"`).status() == 200
+    }
+  })
+}
+
 test "the join code is in no reply, log line or file" with scenarios {
   scenarios.run(main, autostart: false, () => {
     since = checkpoint()
