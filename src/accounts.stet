@@ -4,6 +4,7 @@ import settings
 import server/account
 import server/http { Anyone, NoLimit, Request, Response, SignedIn }
 import server/members
+import server/rate
 import server/verbs { Verbs }
 import ./join_code { JoinCode }
 import ./state { database, State }
@@ -24,6 +25,16 @@ pub fn add_routes(edit router: http.Router<Text>) {
 // server/members limits the rate of sign-ups and logins itself.
 fn join(_: Anyone<NoLimit>, request: Request) -> Response {
   claim before members.sign_up_by_name(_, _) { last JoinCode.admits returned true }
+
+  // A code is only looked at while there's an allowance of wrong ones, and each wrong one is
+  // charged.
+  claim before JoinCode.admits(_, _) { last rate.remaining returned left and left.n > 0 }
+  claim after JoinCode.admits(_, _) returned false { rate.enforce called }
+
+  // A right code doesn't get in if wrong ones used up the allowance while it was being read.
+  claim before members.sign_up_by_name(_, _) {
+    after JoinCode.admits(_, _) returned _ { last rate.remaining returned left and left.n > 0 }
+  }
 
   // The code is checked before the name is looked up, so a stranger can't tell if it's taken.
   if not settings.Given<JoinCode>.get().admits(code_in(request)) {

@@ -14,7 +14,7 @@ import ./accounts
 import ./game { Game }
 import ./games
 import ./handbook
-import ./join_code
+import ./join_code { JoinCode }
 import ./moves
 import ./secrecy
 import ./state { database, State }
@@ -32,6 +32,9 @@ claim before State.make_move(_, _, _, _) inside saved_state.Database.write { tru
 // Only the route that checks the join code can make an account. package.stet rules out the other
 // ways that server/members has.
 claim never uses members.sign_up_by_name except [accounts.join]
+
+// That route limits guesses at the code, so no other may look at it.
+claim never uses JoinCode.admits except [accounts.join]
 
 // No route lets a recent login stand in for the password when it deletes an account. package.stet
 // rules out the other ways to delete one.

@@ -166,6 +166,80 @@ test "a class can join together on an address's last wrong code, and doesn't use
   })
 }
 
+test "whatever order they run in, only one guess gets an address's last wrong code" with scenarios {
+  with_code_and_addresses(() => {
+    for _ in 0..59 { _ = guess_from(school) }
+    statuses = simulate(only: [], () => tasks.map_index(3, _ => guess_from(school).status()))
+    expect statuses.sorted() == [403, 429, 429]
+  })
+}
+
+type Tries = Int where 1 <= it <= 61
+type Ticks = Int where 1 <= it <= 130  // of five seconds
+
+// Each kind of sign-up, with its status if the code is right. Only one that can be read is a guess.
+table Applicant | with_code: Int | is_readable: Bool {
+  newcomer      | 200            | true
+  taken_name    | 409            | true
+  weak          | 400            | true
+  no_password   | 400            | false
+  no_name       | 400            | false
+}
+
+fn Applicant.apply(self, address: Str, new_name: Str, code: Str) -> Reply {
+  fields = match self {
+    :newcomer => "name={new_name}&password=a+long+password"
+    :taken_name => "name=ann&password=a+long+password"
+    :weak => "name={new_name}&password=short"
+    :no_password => "name={new_name}"
+    :no_name => "password=a+long+password"
+  }
+
+  client_at(address).post("/join", "{fields}&code={code}", :form)
+}
+
+type Knock = passes(Ticks) | guesses(Tries) | applies(Applicant)
+type Knocks = List<(Bool, Knock)> where it.size <= 8
+
+test "each address learns about just the codes that its allowance covers" (knocks: Knocks)
+    with scenarios {
+  with_code_and_addresses(() => {
+    _ = join_from(library, "ann", spring_code)
+    for _ in 0..59 { _ = guess_from(school) }
+
+    // Each address's allowance, as the seconds that it took to earn.
+    var earned = [600, 10]
+
+    // Every run ends by using up what's left, and then trying each kind of sign-up.
+    ending = [Knock.guesses(61)] + Applicant.all.map(it => Knock.applies(it))
+    for n, (is_at_school, knock) in knocks + ending.flat_map(it => [(true, it), (false, it)]) {
+      (at, address) = if is_at_school { (1, school) } else { (0, library) }
+      match knock {
+        :passes(ticks) => {
+          wait(5s * ticks, jumps: 2)
+          for edit seconds in earned { seconds = min(seconds + 5 * ticks, 600) }
+        }
+        :guesses(tries) => for _ in 0..tries {
+          expect guess_from(address).status() == if earned[at] >= 10 { 403 } else { 429 }
+          if earned[at] >= 10 { earned[at] -= 10 }
+        }
+        :applies(applicant) => {
+          right = applicant.apply(address, "trainee{n}", spring_code)
+          wrong = applicant.apply(address, "trainee{n}", "a-wrong-guess")
+          if earned[at] >= 10 and applicant.is_readable {
+            expect (right.status(), wrong.status()) == (applicant.with_code, 403)
+            earned[at] -= 10
+          } else {
+            // Neither was charged, so nothing may tell them apart.
+            expect right.status() == if earned[at] >= 10 { 400 } else { 429 }
+            expect (wrong.status(), wrong.body) == (right.status(), right.body)
+          }
+        }
+      }
+    }
+  })
+}
+
 test "without a join code, no sign-up counts as a wrong guess" with scenarios {
   with_server(() => {
     for n in 0..70 {
