@@ -32,6 +32,7 @@ estimate in place of an exact cost.
 13. A scrap cost that I'm shown is exactly what the report charges, if I scrap that part next. It
     stays the same over a restart.
 14. My account is never deleted without my password.
+15. An address that has used up its wrong codes learns nothing about any code that it sends.
 
 ## Other rules
 - A day is a turn: the player ends it, and the overnight test runs at once.
@@ -47,8 +48,9 @@ estimate in place of an exact cost.
 - A report lists hinges in the order that they were paired, and parts in the order of scrapping.
 - A retry gets its first reply even if the game has since moved on or been deleted.
 - The last night charges for storage too. After it, the game can only be read or deleted.
-- While a join code is set, a sign-up that has no readable name or password still gets 400. Any
-  other has its code checked first, and a `code` that isn't text is a wrong one.
+- While a join code is set, a sign-up that has no readable name or password gets 400 whatever its
+  code, or 429 if its address has no wrong codes left. Any other has its code checked first, and a
+  `code` that's missing or isn't text is a wrong one.
 - In `DELETE /me`, a `password` that isn't text counts as missing, and a missing one isn't counted
   as a guess. A body that can't be read at all gets 400 or 415.
 - A hinted cut's worth doesn't count the 10 minutes that it takes. Each hint is for the bench as it

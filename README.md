@@ -14,9 +14,17 @@ It listens on `HOST`:`PORT` (127.0.0.1:8080), and keeps its data in the folder `
 
 Anyone may join, unless you set `JOIN_CODE`. `POST /join` then needs exactly that as its `code`, and
 otherwise gets 403 `bad_code`, whether or not the name is taken. Logging in needs no code, so you
-can change it without locking anyone out. Wrong codes aren't rate-limited, so choose one that's hard
-to guess. If it's shorter than 16 bytes, even empty, the server says so and exits before it opens
-its data.
+can change it without locking anyone out. If it's shorter than 16 bytes, even empty, the server says
+so and exits before it opens its data.
+
+Each client address has an allowance of 60 wrong codes, and regains one every 10 seconds, up to 60.
+Each 403 `bad_code` uses one, and nothing else does. While none is left, every sign-up from that
+address gets 429 with `Retry-After`, even with the right code. Logging in and playing still work,
+and a restart refills every allowance. That's still 8,640 guesses a day, so avoid an obvious code.
+
+**People behind one address or proxy share an allowance,** and so does a whole IPv6 /48. If the
+proxy is your own and adds `X-Forwarded-For`, set `STET_BEHIND_PROXY` to `https` or `http`, and the
+server will go by the addresses that it reports.
 
 A first day, with no join code, in another shell:
 
@@ -233,6 +241,11 @@ Proved for every route, and also checked on every write:
 Proved about sign-up: `POST /join` makes an account only once the check of the join code has passed,
 and while a code is set, that passes for exactly its bytes. That the check is given the setting and
 the request's `code` is only tested.
+
+Proved about guesses: only `POST /join` checks a code, and only after finding that some allowance is
+left. It asks the rate limiter to charge every wrong one, and lets a right one in only if some is
+still left after the check. It's only tested that the allowance is the caller's own, that it has the
+numbers above, that nothing else uses it, and that the 429 is the same for any code.
 
 Proved about leaving: no route lets a recent login stand in for the password when it deletes an
 account. The accounts library checks the password. That it refuses a wrong or missing one, and

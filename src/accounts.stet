@@ -9,6 +9,9 @@ import server/verbs { Verbs }
 import ./join_code { JoinCode }
 import ./state { database, State }
 
+// Each client address has an allowance of its own.
+const wrong_codes = rate.Rate { name: "wrong_codes", n: 1, per: 10s, burst: 60 }
+
 pub fn add_routes(edit router: http.Router<Text>) {
   router.write("POST /logout", log_out)
 
@@ -22,7 +25,7 @@ pub fn add_routes(edit router: http.Router<Text>) {
   members.on_removed(edit router, database, State.remove_member)
 }
 
-// server/members limits the rate of sign-ups and logins itself.
+// server/members limits the rate of sign-ups and logins itself, but never sees a wrong code.
 fn join(_: Anyone<NoLimit>, request: Request) -> Response {
   claim before members.sign_up_by_name(_, _) { last JoinCode.admits returned true }
 
@@ -36,13 +39,28 @@ fn join(_: Anyone<NoLimit>, request: Request) -> Response {
     after JoinCode.admits(_, _) returned _ { last rate.remaining returned left and left.n > 0 }
   }
 
+  address = "{request.source()}"
+  check_allowance(address)
+
+  // A malformed request gets its 400 before the code is looked at, since it isn't charged.
+  _ = members.login_in(request, "name")
+
   // The code is checked before the name is looked up, so a stranger can't tell if it's taken.
   if not settings.Given<JoinCode>.get().admits(code_in(request)) {
-    _ = members.login_in(request, "name")  // A malformed request gets 400, with or without a code.
+    rate.enforce(wrong_codes, address)
     fail error.forbidden("Joining takes this course's code.", code: "bad_code")
   }
 
+  // Charging first and refunding a right code would turn away a class that joins together.
+  check_allowance(address)
   members.sign_up_by_name(request, database)
+}
+
+// Fails just as `rate.enforce` would, but uses nothing up.
+fn check_allowance(address: Str) {
+  if rate.remaining(wrong_codes, address).n <= 0 {
+    fail rate.over_limit_error(wrong_codes, address)
+  }
 }
 
 // A `code` that can't be read as text is as good as none.
