@@ -1,0 +1,103 @@
+// Backs up and restores the built server's data, by the very commands that README.md gives.
+import exec
+import io
+import json { Json }
+import settings
+import tasks
+import web
+
+const readme: [u8] = embed "../README.md"
+
+data Joined is Json { token: Text }
+data Part is Json { number: Int }
+data Game is Json { id: Text, parts: List<Part> }
+
+// Runs the indented lines that come first after those words in README.md.
+fn follow_readme(words: Str) {
+  rest = readme.utf8_lossy().cut_text(words).1 else panic("README.md doesn't say {words}")
+  block =
+    rest.split_text("\n\n").first_where(it => it.starts_with("    ")) else panic("no commands")
+  _ = exec.output(exec.any_shell("sh", block), timeout: 60s)
+}
+
+// Starts the server, and waits until it says that it's ready.
+fn start() -> exec.Child {
+  program = settings.program("PROGRAM") else panic("PROGRAM isn't set")
+  options = exec.Start { output: :pipe, overrides: exec.any_environment() }
+  :started(server) = exec.start(program, options) else panic("the server didn't start")
+  if Exec.stream(server, :output)?.next() is none { panic("the server didn't start") }
+  server
+}
+
+fn back_up(edit server: exec.Child) {
+  _ = exec.stop(server, :term, 30s)
+  follow_readme("**To back up,**")
+  server = start()
+}
+
+fn restore(edit server: exec.Child) {
+  _ = exec.stop(server, :term, 30s)
+  follow_readme("**To restore,**")
+  server = start()
+}
+
+fn new_game(api: web.Client) -> Text { api.post_json<Game>("/games", `{}`).id }
+
+fn scrap(api: web.Client, game: Str, part: Int) {
+  _ = api.request("/games/{game}/parts/{part}/scrap", web.Request { method: "POST" })
+}
+
+fn bench(api: web.Client, game: Str) -> List<Int> {
+  api.get_json<Game>("/games/{game}").parts.map(it => it.number)
+}
+
+fn check_later_moves_are_undone(api: web.Client, edit server: exec.Child) {
+  game = new_game(api)
+  for part in 1..=20 { scrap(api, game, part) }
+  back_up(edit server)
+  scrap(api, game, 21)
+  restore(edit server)
+  if bench(api, game) != [21, 22, 23, 24] { panic("the backup has the wrong moves") }
+
+  // The same steps work once the data folder is gone.
+  _ = exec.stop(server, :kill, 0s)
+  io.rename("data", "lost")
+  restore(edit server)
+  if bench(api, game) != [21, 22, 23, 24] { panic("lost data wasn't restored") }
+}
+
+// Scraps parts in order until the server goes away, and returns how many were acknowledged.
+fn scrap_until_stopped(api: web.Client, game: Str) -> Int {
+  for part in 1..=24 {
+    scrap(api, game, part) catch _ { return part - 1 }
+  }
+
+  24
+}
+
+fn check_backup_during_play(api: web.Client, edit server: exec.Child, after: Duration) {
+  games = List.filled_by(6, _ => new_game(api))
+  (scrapped, _) = tasks.all(
+    () => tasks.map(games, game => scrap_until_stopped(api, game)),
+    () => {
+      _ = tasks.sleep(after)
+      exec.stop(server, :term, 30s)
+    },
+  )
+
+  back_up(edit server)
+  restore(edit server)
+  for at, game in games {
+    if bench(api, game).any(part => part <= scrapped[at]) { panic("a backup lost a move") }
+  }
+}
+
+fn main() {
+  url = settings.url("URL") else panic("URL isn't set")
+  var api = web.Client { site: web.site(url) }, server = start()
+  token = api.post_json<Joined>("/join", `{"name":"ann","password":"a long password"}`).token
+  api.auth = web.bearer_from_secret(copy token, url)
+  check_later_moves_are_undone(api, edit server)
+  for n in 1..=10 { check_backup_during_play(api, edit server, 2ms * n) }
+  _ = exec.stop(server, :term, 30s)
+}
