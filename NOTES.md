@@ -33,6 +33,7 @@ estimate in place of an exact cost.
     stays the same over a restart.
 14. My account is never deleted without my password.
 15. An address that has used up its wrong codes learns nothing about any code that it sends.
+16. A backup made as README.md says has every move that was acknowledged before it began.
 
 ## Other rules
 - A day is a turn: the player ends it, and the overnight test runs at once.

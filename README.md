@@ -44,6 +44,43 @@ A first day, with no join code, in another shell:
     api -X POST $G/parts/24/scrap
     api -X POST $G/days/1/end
 
+### Backups
+
+**Don't copy the data folder while the server runs.** Such a copy can start normally, and yet lack
+moves that were acknowledged before the copying began.
+
+**To back up,** stop the server with Ctrl-C or SIGTERM, and wait until it has exited. Then run this
+in the folder that you start it from, with `DATA` set as it is for the server:
+
+    (umask 077 && tar -czf backup.tgz.part -C "${DATA:-data}" .) && sync &&
+      mv backup.tgz.part backup.tgz && echo "backed up"
+
+Once it says `backed up`, start the server again. `backup.tgz` has every move that was acknowledged.
+The next backup replaces it, so keep a dated copy on another machine. Keep that private, since it
+has the password hashes and the true sizes. The server isn't told of these backups, so its log says
+that it knows of none, unless you set `BACKUP_SENT=none`.
+
+**To restore,** stop the server and wait in the same way. Then run this in the same place, with the
+backup there as `backup.tgz`:
+
+    D=$(realpath "${DATA:-data}") && NEW=$(mktemp -d "$D.new-XXXXXX") &&
+      tar -xzf backup.tgz -C "$NEW" && mkdir -p "$D" &&
+      mv "$D" "$(mktemp -d "$D.old-XXXXXX")" && mv "$NEW" "$D" && sync && echo "restored"
+
+Once it says `restored`, start the server. All that happened after the backup is undone, even a
+logout or a deleted account. What was in the data folder is kept beside it, as in `data.old-k3Qx7b`.
+
+**If a data file was cut short,** the server may start anyway, without the moves that it lost. So
+read its log, on standard error, after each start:
+
+- `The 569 bytes after them weren't complete lines, so they're being removed` means that it has
+  started without the end of a file, however few bytes it names. A crash during a write can leave
+  this line with nothing acknowledged lost. In any other case, or if moves are missing, restore.
+- `the journal state in data is cut short` or `the journal is damaged` means that it has refused to
+  start, with exit code 4. Restore a backup.
+- Data that wasn't stopped cleanly, such as a copy of a running server's, logs nothing if it was cut
+  at just the end of a line. So a quiet log doesn't show that such data is whole.
+
 ## The game
 
     |<---------------------- housing's span ---------------------->|
@@ -289,6 +326,5 @@ Where the proofs stop:
 
 Also only tested: whole courses against a plain model, that players can't see each other's games,
 that acknowledged moves survive crashes, disk faults and races, that earlier versions' data still
-opens, that a short join code stops the server, and that the code is in no reply, log or file. Keep
-backups all the same: if a data file is cut short after a crash, the server may start without the
-moves that it lost.
+opens, that a short join code stops the server, and that the code is in no reply, log or file. The
+commands for backups are tested as they're written here.

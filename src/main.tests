@@ -1525,6 +1525,33 @@ test "every move of the longest course can be retried, and so can the largest re
   })
 }
 
+test "the log shows a data file that was cut short, in the words that README.md gives"
+    with scenarios {
+  with_server(() => {
+    ann = sign_up("ann")
+    game = start_game(ann)
+    for part in 1..=20 { _ = ann.post("{game}/parts/{part}/scrap", "") }
+    was_killed = each(true, false)
+    if was_killed { kill() } else { send_sigterm() }
+
+    // The file is padded at its end, so keep half of what comes before that.
+    journal = scenarios.read_file_bytes("data/state.1") else panic("there's no journal")
+    end = journal.find_last_where(byte => byte != 0) else panic("it's empty")
+    scenarios.write_file("data/state.1", journal[..end / 2])
+
+    since = checkpoint()
+    if was_killed {
+      start([])
+      expect since.was_logged("bytes after them weren't complete lines, so they're being removed")
+      expect ann.get(game).int_at("parts.size") > 4
+    } else {
+      refused = scenarios.run_command("")
+      expect refused.exit_code == 4
+      expect refused.stderr.contains("the journal state in data is cut short")
+    }
+  })
+}
+
 // The data folder of the version before `delivered`, from a scene in which Ann's spacers 13 and 14
 // came at 2,000 and were each cut by 50. She then scrapped spacer 13, and ended day 1.
 const old_data = embed "old_data/"
