@@ -44,6 +44,14 @@ A first day, with no join code, in another shell:
     api -X POST $G/parts/24/scrap
     api -X POST $G/days/1/end
 
+### What to watch
+
+**`GET /healthz` doesn't show whether moves can be saved.** With the disk or memory full, it still
+says `ok`, since players can still read their games. So alert on replies with status 507, or on
+`http: 507` in the log, which goes to standard error. To act before that, watch the free space on
+the data folder's disk, and the log's `store: WARNING` lines about memory. Logging in needs a write,
+so it can fail too. Once the disk has room, play goes on without a restart.
+
 ### Backups
 
 **Don't copy the data folder while the server runs.** Such a copy can start normally, and yet lack
@@ -71,7 +79,7 @@ Once it says `restored`, start the server. All that happened after the backup is
 logout or a deleted account. What was in the data folder is kept beside it, as in `data.old-k3Qx7b`.
 
 **If a data file was cut short,** the server may start anyway, without the moves that it lost. So
-read its log, on standard error, after each start:
+read its log after each start:
 
 - `The 569 bytes after them weren't complete lines, so they're being removed` means that it has
   started without the end of a file, however few bytes it names. A crash during a write can leave
@@ -213,6 +221,9 @@ an `idempotency-key` header that's new for that move, and send the same one with
 lasts a day. A player may have 4,000 at once, and after that a move with a new key gets 429. If the
 server is short of memory, a retry may get 409 `already_done`. The move was then made, and the game
 shows it.
+
+A move gets 507 `full` if the data files can't grow, or 507 `memory` if memory is full. **That move
+wasn't made,** and you can send it again, with the same key, once there's room.
 
 ## What's proved, and what's tested
 

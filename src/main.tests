@@ -5,7 +5,7 @@ import server/access_test { Customer }
 import server/request_search
 import server/scenarios {
   Reply, TestClient, anonymous, as_user, checkpoint, count_writes_containing, day, hour, kill,
-  move_clock, send_sigterm, served_routes, start, stored_rows, wait,
+  move_clock, send_sigterm, served_routes, set_disk_fault, start, stored_rows, wait,
 }
 import server/two_worlds
 import ./assembly { Pairing }
@@ -1522,6 +1522,38 @@ test "every move of the longest course can be retried, and so can the largest re
 
     post_twice(ann, "scrapped", "{wasted}/days/5/end")
     expect ann.get("{wasted}/days/5/report").body.count("delivered") == 150
+  })
+}
+
+fn cut_with_key(player: TestClient, key: Str, game: Str, part: Int, depth: Int) -> Reply {
+  player.with_header("idempotency-key", key)
+    .post("{game}/parts/{part}/rework", cutting("thickness", depth))
+}
+
+fn is_repeat(reply: Reply) -> Bool { reply.contains("x-already-done") }
+
+test "a move that gets 507 is logged but not made, and can be sent again with its key"
+    with scenarios {
+  with_server(() => {
+    ann = sign_up("ann")
+    game = start_game(ann)
+    since = checkpoint()
+    set_disk_fault(:full)
+    expect refusal_in(cut_with_key(ann, "b", game, 13, 5)) == "507 full"
+    expect since.was_logged("http: 507")
+    expect ann.get(game).int_at("minutes_free") == 300
+    expect anonymous().get("/healthz").status() == 200
+
+    is_restarted = each(false, true)
+    if is_restarted { kill() }
+    set_disk_fault(:ok)
+    if is_restarted { start([]) }
+
+    (made, repeated) = (cut_with_key(ann, "b", game, 13, 5), cut_with_key(ann, "b", game, 13, 5))
+    expect made.status() == 200 and not is_repeat(made)
+    expect made.json_at("limits.thickness") == `{"low":1968,"high":2020}`
+    expect (repeated.status(), repeated.body) == (200, made.body) and is_repeat(repeated)
+    expect ann.get(game).int_at("minutes_free") == 290
   })
 }
 
