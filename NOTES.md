@@ -1,14 +1,9 @@
 # Notes
 
-## Open question
-**Should `scrap_cost` be shown for a part whose readings don't settle it?** The ticket asked for it
-on every loose part, and for it to be exact. On such a part, an exact cost would be a free gauge: it
-would sort a new lot into sound and faulty without a reading, and with small cuts it would find a
-size. That breaks rule 5, which the ticket doesn't name, so the field is left out on just those
-parts. To show it there, the owner would have to give up rule 5, or else accept a range or an
-estimate in place of an exact cost.
-
 ## What must always hold
+A reply with the header `x-already-done` is a retry's, and shows the game as it was when the move
+was made. The rules below about what I'm shown held of it then.
+
 1. A part's true dimensions are whole numbers that change only when I rework it, and rework only
    removes material.
 2. The limits that I'm shown always contain the true dimension.
@@ -29,8 +24,9 @@ estimate in place of an exact cost.
 11. Odds are 100 exactly when the label is `certain_to_fit`, and 0 exactly when it's `cannot_fit`.
 12. Advice never misleads me. I can pair its whole list as given, and get the odds that it showed.
     Making any one hinted cut gives the odds that the hint promised.
-13. A scrap cost that I'm shown is exactly what the report charges, if I scrap that part next. It
-    stays the same over a restart.
+13. A scrap cost on the bench, or in a reply without `x-already-done`, is exactly what the report
+    charges, if I scrap that part next. It stays the same over a restart. A retry's may be out of
+    date, and the bench has the current one.
 14. My account is never deleted without my password.
 15. An address that has used up its wrong codes learns nothing about any code that it sends.
 16. A backup made as README.md says has every move that was acknowledged before it began.

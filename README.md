@@ -138,7 +138,9 @@ to be off in the same direction.
   storage that you'd save. **It's shown only once your readings and cuts settle it,** since it would
   otherwise give away something about a true size. So an unmeasured part has none, and nor has an
   uncut spacer with limits of 2,011 to 2,019, which may or may not be sound. Readings from before a
-  cut still count. It's also left out for a part in an assembly, and in a finished game.
+  cut still count. It's also left out for a part in an assembly, and in a finished game. A
+  retried rework gets its first reply, marked `x-already-done`, whose cost may be out of date. The
+  bench always has the current one.
 
 ### Odds, hints and advice
 
@@ -222,6 +224,10 @@ lasts a day. A player may have 4,000 at once, and after that a move with a new k
 server is short of memory, a retry may get 409 `already_done`. The move was then made, and the game
 shows it.
 
+**A retry of a move that was made gets the first reply,** with the header `x-already-done`. That
+shows the game as it was then, so its limits, labels, odds and `scrap_cost` may have changed since.
+Read the bench for the current ones.
+
 A move gets 507 `full` if the data files can't grow, or 507 `memory` if memory is full. **That move
 wasn't made,** and you can send it again, with the same key, once there's room.
 
@@ -256,7 +262,8 @@ Proved about odds, hints and advice:
 
 Proved about scrap costs:
 - A cost is shown only for a part that can be scrapped now. If scrapping it is your next move, that
-  night's report charges exactly that cost for it, whatever you do afterward.
+  night's report charges exactly that cost for it, whatever you do afterward. That's for the bench
+  and for a fresh reply, and not for a retry's.
 - It's only tested that a cost is shown *whenever* readings and cuts settle it, and that it stays
   the same over a restart.
 
@@ -317,6 +324,8 @@ The limits on retries are proved to allow a player at most 100 MB of kept replie
 applies those limits is only tested.
 
 Where the proofs stop:
+- What's proved of a reply is about the game when that reply was first made, and a retry repeats it
+  unchanged. That a retry has `x-already-done`, and a fresh reply doesn't, is only tested.
 - In a game that the first versions saved, "as delivered" means as it was on upgrading. So a sound
   part that was spoiled before then can cost 0, and be reported as rightly scrapped.
 - Odds are an exact count of combinations, and not the real chance of a fit. An unmeasured
@@ -336,6 +345,7 @@ Where the proofs stop:
   that the store works as its authors say.
 
 Also only tested: whole courses against a plain model, that players can't see each other's games,
-that acknowledged moves survive crashes, disk faults and races, that earlier versions' data still
-opens, that a short join code stops the server, and that the code is in no reply, log or file. The
-commands for backups are tested as they're written here.
+that acknowledged moves survive crashes, disk faults and races, that a move that gets 507 `full`
+isn't made, the limits on sessions, that earlier versions' data still opens, that a short join code
+stops the server, and that the code is in no reply, log or file. The commands for backups are tested
+as they're written here.

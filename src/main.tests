@@ -1532,6 +1532,27 @@ fn cut_with_key(player: TestClient, key: Str, game: Str, part: Int, depth: Int) 
 
 fn is_repeat(reply: Reply) -> Bool { reply.contains("x-already-done") }
 
+test "a retried cut shows the scrap cost as it was, and the bench has the current one"
+    with scenarios, Luck = FixedLuck {} {
+  with_loaded_dice(() => {
+    ann = sign_up("ann")
+    game = start_game_reading(ann, [(16, :thickness, 2_020)])
+    (first, second) = (cut_with_key(ann, "a", game, 16, 20), cut_with_key(ann, "b", game, 16, 30))
+    shown = ["limits.thickness.low", "limits.thickness.high", "scrap_cost"]
+    expect shown.map(it => first.int_at(it)) == [1_994, 2_004, 10]
+    expect shown.map(it => second.int_at(it)) == [1_962, 1_974, 0]
+
+    retried = cut_with_key(ann, "a", game, 16, 20)
+    expect (retried.status(), retried.body) == (200, first.body)
+    expect [first, second, retried].map(it => is_repeat(it)) == [false, false, true]
+    expect numbers_at(ann.get(game), "parts.15", shown) == [1_962, 1_974, 0]
+
+    _ = ann.post("{game}/parts/16/scrap", "")
+    report = ann.post("{game}/days/1/end", "")
+    expect (report.int_at("rightly_scrapped.0.part"), report.int_at("points")) == (16, -2 * 23)
+  })
+}
+
 test "a move that gets 507 is logged but not made, and can be sent again with its key"
     with scenarios {
   with_server(() => {
