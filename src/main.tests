@@ -4,8 +4,8 @@ import tasks
 import server/access_test { Customer }
 import server/request_search
 import server/scenarios {
-  Reply, TestClient, anonymous, as_user, checkpoint, count_writes_containing, day, hour, kill,
-  move_clock, send_sigterm, served_routes, set_disk_fault, start, stored_rows, wait,
+  Reply, TestClient, anonymous, as_user, becomes_true, checkpoint, count_writes_containing, day,
+  hour, kill, move_clock, send_sigterm, served_routes, set_disk_fault, start, stored_rows, wait,
 }
 import server/two_worlds
 import ./assembly { Pairing }
@@ -1418,7 +1418,9 @@ test "whatever came before, only Ann's password deletes her account" (events: Ev
 
     expect ann.get(game).status() == 200
     expect leave_with(ann, "ann password").status() == 204
-    expect stored_rows("games").is_empty()
+
+    // A background task deletes a removed member's games.
+    expect becomes_true(2s, () => stored_rows("games").is_empty())
   })
 }
 
