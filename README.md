@@ -103,8 +103,8 @@ Sizes are whole micrometers. A hinge has two gaps, and fits if both are in its d
 | `larkspur` | 38 to 82 | 20 to 44 | +40 | −80 |
 | `stargazer` | 50 to 70 | 26 to 38 | +80 | −120 |
 
-Each morning brings 6 housings, 6 shafts, 12 spacers and a shift of 300 minutes. A day's parts tend
-to be off in the same direction.
+Each morning brings 6 housings, 6 shafts, 12 spacers and a shift of 300 minutes. Parts are numbered
+in order of delivery, and a day's parts tend to be off in the same direction.
 
 | Part | Feature | Nominal | Sound within | Delivered within |
 |-|-|-|-|-|
@@ -126,10 +126,11 @@ to be off in the same direction.
 - **Rework.** A cut takes 10 minutes, and removes the `depth` that you ask for (1 to 50) and up to 2
   more. Spans and bores grow, and the rest shrink, so it can loosen a hinge but never tighten one.
 - **Pair.** An assembly is labeled `certain_to_fit`, `may_fit` or `cannot_fit`, from its parts'
-  limits alone. You may ship it whatever its label says. Pairing and taking apart take no time.
-- **End the day.** The report adds up the true sizes of all that you shipped, and lists good fits,
-  escaped faults and scrap. Each part that's still on the bench costs 2 for the night, even in an
-  assembly.
+  limits alone. You may ship it whatever its label says. Until then, you can take it apart and pair
+  its parts again. Pairing and taking apart take no time.
+- **End the day.** A day lasts until you end it, and the overnight test then runs at once. Its
+  report adds up the true sizes of all that you shipped, and lists good fits, escaped faults and
+  scrap. Each part that's still on the bench costs 2 for the night, even in an assembly.
 - **Scrap.** A part is *needlessly* scrapped, and costs 10, if all its sizes were sound as
   delivered, or all are when it's scrapped. Any other is *rightly* scrapped, and costs nothing. In
   both lists, a size that has been cut also shows `delivered`, its true size on delivery.
