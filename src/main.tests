@@ -1,11 +1,12 @@
 // These tests run the real server on a simulated network, disk and clock.
-import json
+import json { Json }
 import tasks
 import server/access_test { Customer }
 import server/request_search
 import server/scenarios {
-  Reply, TestClient, anonymous, as_user, becomes_true, checkpoint, count_writes_containing, day,
-  hour, kill, move_clock, send_sigterm, served_routes, set_disk_fault, start, stored_rows, wait,
+  BodyType, Reply, TestClient, anonymous, as_user, becomes_true, checkpoint,
+  count_writes_containing, day, hour, kill, move_clock, send_sigterm, served_routes, set_disk_fault,
+  start, stored_rows, wait,
 }
 import server/two_worlds
 import ./assembly { Pairing }
@@ -14,13 +15,31 @@ import ./gauges { Measurement }
 
 fn with_server(scenario: fn()) { scenarios.run(main, scenario) }
 
-fn sign_up(name: Str) -> TestClient {
-  as_user(name).with_login(anonymous().post("/join", "name={name}&password={name}+password", :form))
+// What someone sends to join or to log in. A field that's none is left out. The code is any JSON,
+// so that a test can send one that isn't text.
+data Details { name: Text?, password: Text?, code: json.RawJson? = none }
+Details is Json
+
+fn password_of(name: Str) -> Text { "{name} password" }
+
+fn details(name: Str, code: Str? = none) -> Details {
+  Details { name, password: password_of(name), code: code.map(it => json.encode_raw(Text(it))) }
 }
 
+fn Details.as_form(self) -> Text {
+  code = @code.map(it => json.try_decode<Text>(it.text()) else panic("a form only has text"))
+  fields = [("name", @name), ("password", @password), ("code", code)]
+  fields.filter_map(((field, value)) => value.map(it => "{field}={it.replace(" ", "+")}")).join("&")
+}
+
+fn join(sent: Details, body_type: BodyType = :form, from: TestClient = anonymous()) -> Reply {
+  from.post("/join", if body_type is :form { sent.as_form() } else { json.encode(sent) }, body_type)
+}
+
+fn sign_up(name: Str) -> TestClient { as_user(name).with_login(join(details(name))) }
+
 fn log_in(name: Str) -> TestClient {
-  as_user(name)
-    .with_login(anonymous().post("/login", "name={name}&password={name}+password", :form))
+  as_user(name).with_login(anonymous().post("/login", details(name).as_form(), :form))
 }
 
 test "a game is started once for each idempotency key, and survives a crash" with scenarios {
@@ -37,31 +56,20 @@ test "a game is started once for each idempotency key, and survives a crash" wit
 }
 
 const spring_code = "spring-course-2027"
+const wrong_code = "a-wrong-guess"
 
 fn with_join_code(scenario: fn()) {
   scenarios.run(main, settings: ["JOIN_CODE={spring_code}"], scenario)
 }
 
-fn details(name: Str) -> Text {
-  json.object().put("name", name).put("password", "{name} password").finish()
-}
-
-// `code` is any JSON.
-fn join_with(name: Str, code: Str) -> Reply {
-  anonymous().post("/join", "{details(name).trim_suffix("}")},\"code\":{code}\}")
-}
-
 test "while a join code is set, only that code makes an account" with scenarios {
   with_join_code(() => {
-    expect as_user("ann")
-        .with_login(join_with("ann", json.quote(spring_code)))
-        .get("/games")
-        .status()
-      == 200
+    ann = as_user("ann").with_login(join(details("ann", spring_code), :json))
+    expect ann.get("/games").status() == 200
 
     // Ann's name is taken, and Bo's isn't.
     for name in ["ann", "bo"] {
-      expect refusal_in(anonymous().post("/join", details(name))) == "403 bad_code"
+      expect refusal_in(join(details(name), :json)) == "403 bad_code"
       for wrong in [
         `"Spring-course-2027"`,
         `"spring-course-202"`,
@@ -75,30 +83,31 @@ test "while a join code is set, only that code makes an account" with scenarios 
         "true",
         "0",
       ] {
-        expect refusal_in(join_with(name, wrong)) == "403 bad_code"
+        sent = Details { ..details(name), code: json.decode<json.RawJson>(wrong) }
+        expect refusal_in(join(sent, :json)) == "403 bad_code"
       }
     }
 
-    expect anonymous().post("/login", details("bo")).status() == 401
-    expect refusal_in(join_with("ann", json.quote(spring_code))) == "409 taken"
+    expect anonymous().post("/login", json.encode(details("bo"))).status() == 401
+    expect refusal_in(join(details("ann", spring_code), :json)) == "409 taken"
     expect anonymous().post("/join", each("\{", `{"name":"bo"}`)).status() == 400
 
-    form = "name=bo&password=bo+password&code="
-    expect refusal_in(anonymous().post("/join", form, :form)) == "403 bad_code"
-    expect anonymous().post("/join", form + spring_code, :form).contains("token")
+    expect refusal_in(join(details("bo", code: ""), :form)) == "403 bad_code"
+    expect join(details("bo", spring_code), :form).contains("token")
   })
 }
 
 test "changing the join code locks out no player, and without one anyone may join" with scenarios {
   with_join_code(() => {
-    _ = join_with("ann", json.quote(spring_code))
+    _ = join(details("ann", spring_code), :json)
     start(["JOIN_CODE=autumn-course-2027"])
     expect log_in("ann").get("/games").status() == 200
-    expect refusal_in(join_with("bo", json.quote(spring_code))) == "403 bad_code"
+    expect refusal_in(join(details("bo", spring_code), :json)) == "403 bad_code"
 
     start(["JOIN_CODE="])  // In a scene, this unsets it. test/join_code.stet tries an empty one.
     expect sign_up("bo").get("/games").status() == 200
-    expect join_with("cy", each(`"wrong"`, "7", `"\u0000"`)).contains("token")
+    code = json.decode<json.RawJson>(each(`"wrong"`, "7", `"\u0000"`))
+    expect join(Details { ..details("cy"), code }, :json).contains("token")
   })
 }
 
@@ -106,7 +115,7 @@ test "when several join at once under one name, it goes to one who has the code"
   with_join_code(() => {
     codes = ["wrong", spring_code, spring_code]
     statuses = simulate(only: [], () => {
-      tasks.map_index(3, at => join_with("ann", json.quote(codes[at])).status())
+      tasks.map_index(3, at => join(details("ann", codes[at]), :json).status())
     })
 
     expect statuses[0] == 403 and statuses[1..].sorted() == [200, 409]
@@ -123,29 +132,25 @@ const library = "203.0.113.2"
 
 fn client_at(address: Str) -> TestClient { anonymous().with_header("x-forwarded-for", address) }
 
-fn join_from(address: Str, name: Str, code: Str) -> Reply {
-  client_at(address).post("/join", "name={name}&password={name}+password&code={code}", :form)
-}
-
-fn guess_from(address: Str) -> Reply { join_from(address, "bo", "a-wrong-guess") }
+fn guess_from(address: Str) -> Reply { join(details("bo", wrong_code), from: client_at(address)) }
 
 test "an address gets 60 wrong codes, and then one every 10 seconds" with scenarios {
   with_code_and_addresses(() => {
-    ann = client_at(school).with_login(join_from(school, "ann", spring_code))
+    ann = client_at(school).with_login(join(details("ann", spring_code), from: client_at(school)))
     for _ in 0..60 { expect refusal_in(guess_from(school)) == "403 bad_code" }
-    for reply in [guess_from(school), join_from(school, "bo", spring_code)] {
+    for reply in [guess_from(school), join(details("bo", spring_code), from: client_at(school))] {
       expect (refusal_in(reply), reply.header("retry-after")) == ("429 too_many", "10")
     }
 
-    expect client_at(school).post("/login", details("bo")).status() == 401
-    expect client_at(school).post("/login", details("ann")).status() == 200
+    expect client_at(school).post("/login", json.encode(details("bo"))).status() == 401
+    expect client_at(school).post("/login", json.encode(details("ann"))).status() == 200
     expect ann.post("{start_game(ann)}/parts/1/scrap", "").status() == 204
-    expect join_from(library, "cy", spring_code).status() == 200
+    expect join(details("cy", spring_code), from: client_at(library)).status() == 200
 
     wait(10s)
     expect [guess_from(school).status(), guess_from(school).status()] == [403, 429]
     wait(10s)
-    expect join_from(school, "bo", spring_code).status() == 200
+    expect join(details("bo", spring_code), from: client_at(school)).status() == 200
   })
 }
 
@@ -160,7 +165,10 @@ test "a class can join together on an address's last wrong code, and doesn't use
     with scenarios {
   with_code_and_addresses(() => {
     for _ in 0..59 { expect guess_from(school).status() == 403 }
-    statuses = tasks.map_index(30, n => join_from(school, "trainee{n}", spring_code).status())
+    statuses = tasks.map_index(
+      30,
+      n => join(details("trainee{n}", spring_code), from: client_at(school)).status(),
+    )
     expect statuses == List.filled(30, 200)
     expect [guess_from(school).status(), guess_from(school).status()] == [403, 429]
   })
@@ -186,16 +194,15 @@ table Applicant | with_code: Int | is_readable: Bool {
   no_name       | 400            | false
 }
 
-fn Applicant.apply(self, address: Str, new_name: Str, code: Str) -> Reply {
-  fields = match self {
-    :newcomer => "name={new_name}&password=a+long+password"
-    :taken_name => "name=ann&password=a+long+password"
-    :weak => "name={new_name}&password=short"
-    :no_password => "name={new_name}"
-    :no_name => "password=a+long+password"
+fn Applicant.sends(self, new_name: Str, code: Str) -> Details {
+  usual = details(new_name, code)
+  match self {
+    :newcomer => usual
+    :taken_name => Details { ..usual, name: "ann" }
+    :weak => Details { ..usual, password: "short" }
+    :no_password => Details { ..usual, password: none }
+    :no_name => Details { ..usual, name: none }
   }
-
-  client_at(address).post("/join", "{fields}&code={code}", :form)
 }
 
 type Knock = passes(Ticks) | guesses(Tries) | applies(Applicant)
@@ -204,7 +211,7 @@ type Knocks = List<(Bool, Knock)> where it.size <= 8
 test "each address learns about just the codes that its allowance covers" (knocks: Knocks)
     with scenarios {
   with_code_and_addresses(() => {
-    _ = join_from(library, "ann", spring_code)
+    _ = join(details("ann", spring_code), from: client_at(library))
     for _ in 0..59 { _ = guess_from(school) }
 
     // Each address's allowance, as the seconds that it took to earn.
@@ -224,8 +231,8 @@ test "each address learns about just the codes that its allowance covers" (knock
           if earned[at] >= 10 { earned[at] -= 10 }
         }
         :applies(applicant) => {
-          right = applicant.apply(address, "trainee{n}", spring_code)
-          wrong = applicant.apply(address, "trainee{n}", "a-wrong-guess")
+          right = join(applicant.sends("trainee{n}", spring_code), from: client_at(address))
+          wrong = join(applicant.sends("trainee{n}", wrong_code), from: client_at(address))
           if earned[at] >= 10 and applicant.is_readable {
             expect (right.status(), wrong.status()) == (applicant.with_code, 403)
             earned[at] -= 10
@@ -243,7 +250,7 @@ test "each address learns about just the codes that its allowance covers" (knock
 test "without a join code, no sign-up counts as a wrong guess" with scenarios {
   with_server(() => {
     for n in 0..70 {
-      expect join_with("trainee{n}", `"a-wrong-guess"`).status() == 200
+      expect join(details("trainee{n}", wrong_code), :json).status() == 200
     }
   })
 }
@@ -252,15 +259,15 @@ test "the join code is in no reply, log line or file" with scenarios {
   scenarios.run(main, autostart: false, () => {
     since = checkpoint()
     start(["JOIN_CODE={spring_code}"])
-    form = "password=a+long+password&code={spring_code}"
-    for at, body in [
-      "name=ann&{form}",
-      "name=ann&{form}",
-      "name=bo&{form}!",
-      "name=&{form}",
-      form,
+    ann = details("ann", spring_code)
+    for at, sent in [
+      ann,
+      ann,
+      details("bo", "{spring_code}!"),
+      Details { ..ann, name: "" },
+      Details { ..ann, name: none },
     ] {
-      reply = anonymous().with_header("idempotency-key", "key-{at}").post("/join", body, :form)
+      reply = join(sent, from: anonymous().with_header("idempotency-key", "key-{at}"))
       expect not reply.contains(spring_code)
     }
 
@@ -589,7 +596,7 @@ fn numbers_at(reply: Reply, path: Str, fields: [Str]) -> List<Int> {
 
 fn set_up_customer(name: Str) -> Customer {
   // The searches copy this request, since they can't make up a password.
-  expect leave_with(sign_up(name), "{name} password").status() == 204
+  expect leave_with(sign_up(name), password_of(name)).status() == 204
   (owner, spare) = (sign_up(name), log_in(name))
 
   // Each customer is advised to pair the same parts. If only one were shown some part's number, the
@@ -1244,8 +1251,8 @@ fn probes() -> List<Probe> {
     Probe { route: "GET /healthz" },
     Probe { route: "POST /games" },
     Probe { route: "DELETE /games/:id" },
-    Probe { route: "POST /join", body: details("cy") },
-    Probe { route: "POST /login", body: details("spare") },
+    Probe { route: "POST /join", body: json.encode(details("cy")) },
+    Probe { route: "POST /login", body: json.encode(details("spare")) },
     Probe { route: "POST /logout" },
     Probe { route: "DELETE /me", body: `{"password":"spare password"}` },
   ]
@@ -1259,7 +1266,7 @@ const not_compared: List<(Text, Text)> = [
 
 // Ann sends these from a spare account, since the last of them deletes it.
 fn log_in_to_spare() -> TestClient {
-  as_user("ann").with_login(anonymous().post("/login", details("spare")))
+  as_user("ann").with_login(anonymous().post("/login", json.encode(details("spare"))))
 }
 
 // two_worlds makes up requests for every route too, but only leaves a note if none of them works.
@@ -1391,7 +1398,7 @@ fn NotHers.body(self) -> Text {
     :no_body => ""
     :no_field => `{"name":"ann"}`
     :not_text => `{"password":["ann password"]}`
-    :bos => details("bo")
+    :bos => json.encode(details("bo"))
     :empty => `{"password":""}`
     :other(text) => json.object().put("password", text).finish()
   }
