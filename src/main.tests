@@ -10,8 +10,9 @@ import server/scenarios {
 }
 import server/two_worlds
 import ./assembly { Pairing }
-import ./drawing { Feature, Limits }
-import ./gauges { Measurement }
+import ./drawing { Feature, Kind, Limits }
+import ./designs { Design }
+import ./gauges { Gauge, Measurement }
 
 fn with_server(scenario: fn()) { scenarios.run(main, scenario) }
 
@@ -305,22 +306,63 @@ test "a new game shows its parts' limits, and not their true sizes" with scenari
   })
 }
 
-const one_measurement = `{"measurements":[{"part":1,"feature":"span","gauge":"micrometer"}]}`
+// The sizes of those parts of the first lot, in the order that they're drawn.
+fn sizes_of(parts: [Int]) -> List<(Int, Feature)> {
+  parts.flat_map(part => {
+    kind: Kind = if part <= 6 { :housing } else if part <= 12 { :shaft } else { :spacer }
+    drawing.features_of(kind).map(feature => (part, feature))
+  })
+}
+
+// The body that queues each of those sizes that many times.
+fn measuring(gauge: Gauge, sizes: [(Int, Feature)], times: Size = 1) -> Text {
+  wanted =
+    sizes.flat_map(((part, feature)) => List.filled(times, Measurement { part, feature, gauge }))
+  json.object().put("measurements", wanted).finish()
+}
+
+fn cutting(feature: Feature, depth: Int) -> Text {
+  json.object().put("feature", feature).put("depth", depth).finish()
+}
+
+// A lot's nth housing, shaft and two spacers, counting from 0.
+fn nth_parts(n: Int, lot: Int = 1) -> Pairing {
+  earlier = 24 * (lot - 1)
+  Pairing {
+    housing: earlier + 1 + n,
+    shaft: earlier + 7 + n,
+    left_spacer: earlier + 13 + 2 * n,
+    right_spacer: earlier + 14 + 2 * n,
+  }
+}
+
+fn pairing(parts: Pairing, design: Design = :gatewing) -> Text {
+  json.object().put("design", design).put("parts", parts).finish()
+}
+
+// A trial's path within a game.
+fn trial_of(parts: Pairing) -> Text {
+  Pairing { housing, shaft, left_spacer: left, right_spacer: right } = parts
+  "trial?housing={housing}&shaft={shaft}&left_spacer={left}&right_spacer={right}"
+}
+
+const first_trial = trial_of(nth_parts(0))
 
 test "a queued measurement narrows a part's limits once the queue has run" with scenarios {
   with_server(() => {
     ann = sign_up("ann")
     game = start_game(ann)
-    expect ann.post("{game}/queue", one_measurement).int_at("minutes_free") == 284
+    one_span = measuring(:micrometer, [(1, :span)])
+    expect ann.post("{game}/queue", one_span).int_at("minutes_free") == 284
     expect ann.delete("{game}/queue").int_at("minutes_free") == 300
-    expect ann.post("{game}/queue", one_measurement).int_at("queue.size") == 1
+    expect ann.post("{game}/queue", one_span).int_at("queue.size") == 1
 
     value = ann.post("{game}/queue/run", "").int_at("readings.0.value")
     bench = ann.get(game)
     expect bench.int_at("parts.0.limits.span.low") == max(value - 4, 39_960)
     expect bench.int_at("parts.0.limits.span.high") == min(value + 4, 40_040)
 
-    refused = ann.post("{game}/queue", one_measurement.replace("span", "length"))
+    refused = ann.post("{game}/queue", measuring(:micrometer, [(1, :length)]))
     expect (refused.status(), refused.text_at("error")) == (400, "no_such_feature")
   })
 }
@@ -333,33 +375,16 @@ test "a cut has to remove something" with scenarios {
       expect ann.post(path, `{"feature":"thickness","depth":N}`.replace("N", depth)).status() == 400
     }
 
-    spacer = ann.post(path, `{"feature":"thickness","depth":5}`)
+    spacer = ann.post(path, cutting(:thickness, 5))
     expect spacer.json_at("limits.thickness") == `{"low":1968,"high":2020}`
   })
-}
-
-fn cutting(feature: Str, depth: Int) -> Text {
-  json.object().put("feature", feature).put("depth", depth).finish()
-}
-
-// Pairs a day's nth housing, shaft and two spacers, counting from 0.
-fn nth_hinge(n: Int, lot: Int = 1) -> Text {
-  earlier = 24 * (lot - 1)
-  parts = Pairing {
-    housing: earlier + 1 + n,
-    shaft: earlier + 7 + n,
-    left_spacer: earlier + 13 + 2 * n,
-    right_spacer: earlier + 14 + 2 * n,
-  }
-
-  json.object().put("design", "gatewing").put("parts", parts).finish()
 }
 
 test "an assembly shows its gaps' limits, and its parts leave when it ships" with scenarios {
   with_server(() => {
     ann = sign_up("ann")
     game = start_game(ann)
-    paired = ann.post("{game}/assemblies", nth_hinge(0))
+    paired = ann.post("{game}/assemblies", pairing(nth_parts(0)))
     expect (paired.status(), paired.text_at("label")) == (201, "may_fit")
     expect paired.json_at("end_play") == `{"low":-70,"high":190}`
     expect paired.json_at("clearance") == `{"low":-8,"high":72}`
@@ -376,7 +401,7 @@ test "an assembly that's taken apart leaves its parts loose on the bench" with s
     ann = sign_up("ann")
     game = start_game(ann)
     before = ann.get(game).body
-    _ = ann.post("{game}/assemblies", nth_hinge(0))
+    _ = ann.post("{game}/assemblies", pairing(nth_parts(0)))
     expect ann.delete("{game}/assemblies/1").status() == 204
     expect ann.get(game).body == before
   })
@@ -386,9 +411,9 @@ test "the bench shows the queue, the latest readings and the minutes that are fr
   with_server(() => {
     ann = sign_up("ann")
     game = start_game(ann)
-    _ = ann.post("{game}/queue", one_measurement)
+    _ = ann.post("{game}/queue", measuring(:micrometer, [(1, :span)]))
     ran = ann.post("{game}/queue/run", "")
-    _ = ann.post("{game}/queue", calipers(13, 1))
+    _ = ann.post("{game}/queue", measuring(:caliper, [(13, :thickness)]))
 
     bench = ann.get(game)
     expect bench.json_at("readings") == ran.json_at("readings")
@@ -426,17 +451,17 @@ test "each refusal has its own status and code" with scenarios {
   with_server(() => {
     ann = sign_up("ann")
     game = start_game(ann)
-    deep_cut = `{"feature":"thickness","depth":50}`
+    deep_cut = cutting(:thickness, 50)
     for _ in 0..3 { _ = ann.post("{game}/parts/24/rework", deep_cut) }
-    for n in 0..2 { _ = ann.post("{game}/assemblies", nth_hinge(n)) }
+    for n in 0..2 { _ = ann.post("{game}/assemblies", pairing(nth_parts(n))) }
     _ = ann.post("{game}/assemblies/2/ship", "")
 
     refused: List<(Text, Text, Text)> = [
       ("parts/25/scrap", "", "404 no_such_part"),
       ("assemblies/3/ship", "", "404 no_such_assembly"),
       ("parts/3/rework", deep_cut, "400 no_such_feature"),
-      ("assemblies", nth_hinge(2).replace("18", "17"), "400 wrong_parts"),
-      ("queue", calipers(24, 147), "409 out_of_time"),
+      ("assemblies", pairing(Pairing { ..nth_parts(2), right_spacer: 17 }), "400 wrong_parts"),
+      ("queue", measuring(:caliper, [(24, :thickness)], times: 147), "409 out_of_time"),
       ("parts/24/rework", deep_cut, "409 too_deep"),
       ("parts/1/scrap", "", "409 part_in_use"),
       ("assemblies/2/ship", "", "409 already_shipped"),
@@ -469,18 +494,18 @@ test "each route shows an assembly with the limits and the label of its own part
 
     // Each of the second hinge's parts has limits of its own, and only a stargazer is ruled out.
     for (part, feature, depth) in [
-      (2, "bore", 50),
-      (8, "length", 3),
-      (15, "thickness", 7),
-      (16, "thickness", 19),
+      (2, Feature.bore, 50),
+      (8, :length, 3),
+      (15, :thickness, 7),
+      (16, :thickness, 19),
     ] {
       expect ann.post("{game}/parts/{part}/rework", cutting(feature, depth)).int_at("number")
         == part
     }
 
-    _ = ann.post("{game}/assemblies", nth_hinge(0))
-    paired = ann.post("{game}/assemblies", nth_hinge(1).replace("gatewing", "stargazer"))
-    _ = ann.post("{game}/assemblies", nth_hinge(2))
+    _ = ann.post("{game}/assemblies", pairing(nth_parts(0)))
+    paired = ann.post("{game}/assemblies", pairing(nth_parts(1), :stargazer))
+    _ = ann.post("{game}/assemblies", pairing(nth_parts(2)))
     bench = ann.get(game)
     expect bench.json_at("assemblies.1") == paired.body
     expect List.filled_by(3, at => bench.text_at("assemblies.{at}.label"))
@@ -488,7 +513,7 @@ test "each route shows an assembly with the limits and the label of its own part
 
     end_play = gap_on(bench, [(2, "span"), (8, "length"), (15, "thickness"), (16, "thickness")])
     clearance = gap_on(bench, [(2, "bore"), (8, "diameter")])
-    tried = ann.get("{game}/trial?housing=2&shaft=8&left_spacer=15&right_spacer=16")
+    tried = ann.get("{game}/{trial_of(nth_parts(1))}")
     shipped = ann.post("{game}/assemblies/2/ship", "")
     for reply in [paired, tried, shipped] {
       expect reply.json_at("end_play") == json.encode(end_play)
@@ -499,8 +524,6 @@ test "each route shows an assembly with the limits and the label of its own part
   })
 }
 
-const first_trial = "trial?housing=1&shaft=7&left_spacer=13&right_spacer=14"
-
 test "a trial labels parts for every design, and pairs nothing" with scenarios {
   with_server(() => {
     ann = sign_up("ann")
@@ -508,11 +531,13 @@ test "a trial labels parts for every design, and pairs nothing" with scenarios {
     expect ann.get("{game}/{first_trial}").text_at("labels.gatewing") == "may_fit"
 
     // The clearance is then at least 42, which is too loose for a stargazer alone.
-    _ = ann.post("{game}/parts/1/rework", `{"feature":"bore","depth":50}`)
+    _ = ann.post("{game}/parts/1/rework", cutting(:bore, 50))
     expect ann.get("{game}/{first_trial}").json_at("labels")
       == `{"gatewing":"may_fit","larkspur":"may_fit","stargazer":"cannot_fit"}`
     expect ann.get(game).int_at("assemblies.size") == 0
-    expect ann.get("{game}/{first_trial.replace("14", "13")}").text_at("error") == "wrong_parts"
+
+    one_spacer_twice = Pairing { ..nth_parts(0), right_spacer: 13 }
+    expect ann.get("{game}/{trial_of(one_spacer_twice)}").text_at("error") == "wrong_parts"
   })
 }
 
@@ -521,7 +546,7 @@ test "when three requests pair the same parts, only one succeeds" with scenarios
     ann = sign_up("ann")
     game = start_game(ann)
     statuses = simulate(only: [], () => {
-      tasks.map_index(3, _ => ann.post("{game}/assemblies", nth_hinge(0)).status())
+      tasks.map_index(3, _ => ann.post("{game}/assemblies", pairing(nth_parts(0))).status())
     })
 
     expect statuses.sorted() == [201, 409, 409]
@@ -533,7 +558,7 @@ test "whatever fails, an acknowledged night is kept, and a retry doesn't end ano
   with_server(() => {
     ann = sign_up("ann")
     game = start_game(ann)
-    _ = ann.post("{game}/assemblies", nth_hinge(0))
+    _ = ann.post("{game}/assemblies", pairing(nth_parts(0)))
     _ = ann.post("{game}/assemblies/1/ship", "")
     expect ann.get("{game}/days/1/report").status() == 404
 
@@ -604,22 +629,13 @@ fn set_up_customer(name: Str) -> Customer {
   // reports.
   game = start_measured_game(owner, [6, 12, 21, 22], [(24, :thickness, 2_000 + name.size)])
   Luck.fix(none)
-  for (part, feature) in [
-    (1, "span"),
-    (1, "bore"),
-    (7, "length"),
-    (7, "diameter"),
-    (13, "thickness"),
-  ] {
-    wanted = `{"part":PART,"feature":"FEATURE","gauge":"caliper"}`
-      .replace("PART", "{part}")
-      .replace("FEATURE", feature)
-    expect owner.post("{game}/queue", "\{\"measurements\":[{wanted}]\}").status() == 200
+  for (part, feature) in sizes_of([1, 7, 13]) {
+    expect owner.post("{game}/queue", measuring(:caliper, [(part, feature)])).status() == 200
     expect owner.post("{game}/parts/{part}/rework", cutting(feature, 1)).status() == 200
   }
 
   for n in 0..2 {
-    expect owner.post("{game}/assemblies", nth_hinge(n)).status() == 201
+    expect owner.post("{game}/assemblies", pairing(nth_parts(n))).status() == 201
   }
 
   expect owner.get("{game}/{first_trial}").status() == 200
@@ -627,7 +643,7 @@ fn set_up_customer(name: Str) -> Customer {
   expect owner.post("{game}/days/1/end", "").status() == 200
 
   // The parts that were cut above are now paired. This one stays loose, so its cut works again.
-  expect owner.post("{game}/parts/23/rework", cutting("thickness", 1)).status() == 200
+  expect owner.post("{game}/parts/23/rework", cutting(:thickness, 1)).status() == 200
   Customer { people: [owner], leavers: [(spare, spare.new_request("POST", "/logout", ""))] }
 }
 
@@ -698,12 +714,12 @@ test "both lists of scrap show a cut size as delivered, and hinges don't"
     Luck.fix(7)
     game = start_game(ann)
     for part in [13, 24] {
-      _ = ann.post("{game}/parts/{part}/rework", cutting("thickness", 50))
+      _ = ann.post("{game}/parts/{part}/rework", cutting(:thickness, 50))
     }
 
-    _ = ann.post("{game}/parts/6/rework", cutting("span", 1))
+    _ = ann.post("{game}/parts/6/rework", cutting(:span, 1))
     for part in [6, 24] { _ = ann.post("{game}/parts/{part}/scrap", "") }
-    _ = ann.post("{game}/assemblies", nth_hinge(0))
+    _ = ann.post("{game}/assemblies", pairing(nth_parts(0)))
     _ = ann.post("{game}/assemblies/1/ship", "")
 
     report = ann.post("{game}/days/1/end", "")
@@ -718,20 +734,6 @@ test "both lists of scrap show a cut size as delivered, and hinges don't"
   })
 }
 
-// The 36 sizes of a day's lot, in the order that they're drawn.
-fn sizes_in_lot(lot: Int) -> List<(Int, Feature)> {
-  List.filled_by(24, at => at).flat_map(at => {
-    features =
-      drawing.features_of(if at < 6 { :housing } else if at < 12 { :shaft } else { :spacer })
-    features.map(feature => (24 * (lot - 1) + at + 1, feature))
-  })
-}
-
-fn by_micrometer(sizes: [(Int, Feature)]) -> Text {
-  wanted = sizes.map(((part, feature)) => Measurement { part, feature, gauge: :micrometer })
-  json.object().put("measurements", wanted).finish()
-}
-
 // Starts a game whose sizes are all nominal, apart from those in `given`, and reads each size of
 // the `measured` parts by micrometer, without error. Returns the game's path.
 fn start_measured_game(
@@ -741,14 +743,14 @@ fn start_measured_game(
 ) -> Text {
   Luck.fix(0)
   Luck.plan(
-    Feature.all.map(_ => 0) + sizes_in_lot(1).map(((part, feature)) => {
+    Feature.all.map(_ => 0) + sizes_of(List.filled_by(24, at => at + 1)).map(((part, feature)) => {
       (given.first_where(it => (it.0, it.1) == (part, feature))?.2 else feature.nominal)
         - feature.nominal
     })
   )
 
   game = start_game(player)
-  _ = player.post("{game}/queue", by_micrometer(sizes_in_lot(1).filter(it => measured.has(it.0))))
+  _ = player.post("{game}/queue", measuring(:micrometer, sizes_of(measured)))
   expect player.post("{game}/queue/run", "").status() == 200
   game
 }
@@ -814,7 +816,7 @@ test "a trial hints at a cut only if it pays" with scenarios, Luck = FixedLuck {
 
     game = start_measured_game(ann, given: [(7, :diameter, 8_012)])
     expect hint(ann.get("{game}/{first_trial}").body, "cut") == bore_by_11
-    expect ann.post("{game}/parts/1/rework", cutting("bore", 11)).status() == 200
+    expect ann.post("{game}/parts/1/rework", cutting(:bore, 11)).status() == 200
     expect ann.get("{game}/{first_trial}").int_at("odds.stargazer") == 84
   })
 }
@@ -824,14 +826,14 @@ test "a trial hints at a cut of paired parts too, but only while there's time fo
   with_loaded_dice(() => {
     ann = sign_up("ann")
     game = start_measured_game(ann, given: [(7, :diameter, 8_012)])
-    _ = ann.post("{game}/assemblies", nth_hinge(0))
-    expect ann.post("{game}/queue", by_micrometer(List.filled(39, (24, :thickness))))
-        .int_at("minutes_free")
-      == 10
+    _ = ann.post("{game}/assemblies", pairing(nth_parts(0)))
+    all_but_a_cut = measuring(:micrometer, [(24, :thickness)], times: 39)
+    expect ann.post("{game}/queue", all_but_a_cut).int_at("minutes_free") == 10
     expect hint(ann.get("{game}/{first_trial}").body, "cut") == bore_by_11
 
     _ = ann.delete("{game}/queue")
-    expect ann.post("{game}/queue", calipers(24, 120)).int_at("minutes_free") == 9
+    most_of_the_day = measuring(:caliper, [(24, :thickness)], times: 120)
+    expect ann.post("{game}/queue", most_of_the_day).int_at("minutes_free") == 9
     expect hint(ann.get("{game}/{first_trial}").body, "cut") == ""
 
     for today in 1..=5 {
@@ -848,9 +850,9 @@ test "each route shows an assembly's odds and worth" with scenarios, Luck = Fixe
   with_loaded_dice(() => {
     ann = sign_up("ann")
     game = start_measured_game(ann)
-    paired = ann.post("{game}/assemblies", nth_hinge(0).replace("gatewing", "stargazer"))
+    paired = ann.post("{game}/assemblies", pairing(nth_parts(0), :stargazer))
     expect odds_and_worth(paired) == (89, 58)
-    expect odds_and_worth(ann.post("{game}/assemblies", nth_hinge(1))) == (51, -20)
+    expect odds_and_worth(ann.post("{game}/assemblies", pairing(nth_parts(1)))) == (51, -20)
     expect ann.get(game).json_at("assemblies.0") == paired.body
     expect odds_and_worth(ann.post("{game}/assemblies/1/ship", "")) == (89, 58)
   })
@@ -866,14 +868,14 @@ test "a report shows the odds that a hinge shipped with, and the points to expec
     Luck.fix(0)
     Luck.plan([0, off, 0, -off, 0])
     game = start_game(ann)
-    six_sizes = by_micrometer(sizes_in_lot(1).filter(it => [1, 7, 13, 14].has(it.0)))
-    _ = ann.post("{game}/queue", six_sizes)
+    six_sizes = sizes_of([1, 7, 13, 14])
+    _ = ann.post("{game}/queue", measuring(:micrometer, six_sizes))
     Luck.plan([0, -off, 0, off])
     _ = ann.post("{game}/queue/run", "")
 
     // Shipping cancels these, so they can't change the odds overnight.
-    _ = ann.post("{game}/queue", six_sizes.replace("micrometer", "comparator"))
-    _ = ann.post("{game}/assemblies", nth_hinge(0).replace("gatewing", "stargazer"))
+    _ = ann.post("{game}/queue", measuring(:comparator, six_sizes))
+    _ = ann.post("{game}/assemblies", pairing(nth_parts(0), :stargazer))
     _ = ann.post("{game}/assemblies/1/ship", "")
     report = ann.post("{game}/days/1/end", "")
     expect report.int_at("{list}.0.odds") == 89
@@ -956,11 +958,12 @@ test "advice hints at a cut that meets min_odds, while there's time for it"
     expect ann.get("{game}/advice?min_odds=100").json_at("hinges.0.cut")
       == `{"part":1,"feature":"bore","depth":8,"design":"larkspur","odds":100,"worth":40}`
 
-    expect ann.post("{game}/queue", calipers(24, 120)).int_at("minutes_free") == 9
+    most_of_the_day = measuring(:caliper, [(24, :thickness)], times: 120)
+    expect ann.post("{game}/queue", most_of_the_day).int_at("minutes_free") == 9
     expect ann.get("{game}/advice").body == only_first_parts("gatewing", certain)
 
     _ = ann.delete("{game}/queue")
-    expect ann.post("{game}/parts/1/rework", cutting("bore", 11)).status() == 200
+    expect ann.post("{game}/parts/1/rework", cutting(:bore, 11)).status() == 200
     expect ann.get("{game}/{first_trial}").int_at("odds.stargazer") == 84
   })
 }
@@ -1014,7 +1017,11 @@ test "advice that's asked for during a move is from just before it, or just afte
     before = ann.get("{game}/advice").body
     Luck.fix(none)
     replies = simulate(only: [], () => tasks.map_index(3, at => {
-      if at == 1 { ann.post("{game}/assemblies", nth_hinge(0)) } else { ann.get("{game}/advice") }
+      if at == 1 {
+        ann.post("{game}/assemblies", pairing(nth_parts(0)))
+      } else {
+        ann.get("{game}/advice")
+      }
     }))
 
     expect replies[1].status() == 201
@@ -1044,7 +1051,7 @@ fn start_game_reading(player: TestClient, readings: [(Int, Feature, Int)]) -> Te
 }
 
 fn take_reading(player: TestClient, game: Str, part: Int, feature: Feature, error: Int = 0) -> Int {
-  _ = player.post("{game}/queue", by_micrometer([(part, feature)]))
+  _ = player.post("{game}/queue", measuring(:micrometer, [(part, feature)]))
   Luck.plan([error])
   player.post("{game}/queue/run", "").int_at("readings.0.value")
 }
@@ -1109,7 +1116,7 @@ test "one faulty size makes a part free to scrap, whatever its other is"
 
 // Returns the limits and the scrap cost in the reply.
 fn cut_spacer(player: TestClient, game: Str, part: Int, depth: Int) -> (Int, Int, Int?) {
-  reply = player.post("{game}/parts/{part}/rework", cutting("thickness", depth))
+  reply = player.post("{game}/parts/{part}/rework", cutting(:thickness, depth))
   cost = if reply.contains("scrap_cost") { some(reply.int_at("scrap_cost")) } else { none }
   (reply.int_at("limits.thickness.low"), reply.int_at("limits.thickness.high"), cost)
 }
@@ -1151,7 +1158,7 @@ test "a part has no scrap cost while it's in an assembly" with scenarios, Luck =
     game = start_measured_game(ann)
     all_four: List<(Int, Int)> = [(1, 10), (7, 10), (13, 10), (14, 10)]
     expect scrap_costs(ann.get(game)) == all_four
-    _ = ann.post("{game}/assemblies", nth_hinge(0))
+    _ = ann.post("{game}/assemblies", pairing(nth_parts(0)))
     expect not ann.get(game).contains("scrap_cost")
     _ = ann.delete("{game}/assemblies/1")
     expect scrap_costs(ann.get(game)) == all_four
@@ -1190,22 +1197,21 @@ fn play_off_nominal(player: TestClient, sign: Int) -> Text {
   Luck.fix(6 * sign)
   game = start_game(player)
   Luck.fix(-12 * sign)
-  _ = player.post("{game}/queue", one_measurement.replace("micrometer", "caliper"))
+  _ = player.post("{game}/queue", measuring(:caliper, [(1, :span)]))
 
   // These are enough for a hinge to be advised.
-  advisable = sizes_in_lot(1).filter(it => [6, 12, 22, 23].has(it.0))
-  _ = player.post("{game}/queue", by_micrometer(advisable).replace("micrometer", "caliper"))
+  _ = player.post("{game}/queue", measuring(:caliper, sizes_of([6, 12, 22, 23])))
   expect player.post("{game}/queue/run", "").int_at("readings.0.value") == 40_000
 
   // Only the limits rule out a fourth cut. Had the true size decided, one game would allow it.
   statuses = [50, 50, 50, 35].map(depth => {
-    player.post("{game}/parts/13/rework", cutting("thickness", depth)).status()
+    player.post("{game}/parts/13/rework", cutting(:thickness, depth)).status()
   })
 
   expect statuses == [200, 200, 200, 409]
   Luck.fix(none)
   for n in 0..2 {
-    expect player.post("{game}/assemblies", nth_hinge(n)).status() == 201
+    expect player.post("{game}/assemblies", pairing(nth_parts(n))).status() == 201
   }
 
   game
@@ -1233,11 +1239,11 @@ data Probe { route: Text, number: Int = 0, query: Text = "", body: Text = "" }
 fn probes() -> List<Probe> {
   [
     Probe { route: "DELETE /games/:id/queue" },
-    Probe { route: "POST /games/:id/queue", body: calipers(14, 1) },
+    Probe { route: "POST /games/:id/queue", body: measuring(:caliper, [(14, :thickness)]) },
     Probe { route: "DELETE /games/:id/assemblies/:number", number: 1 },
-    Probe { route: "POST /games/:id/parts/:part/rework", number: 1, body: cutting("bore", 1) },
+    Probe { route: "POST /games/:id/parts/:part/rework", number: 1, body: cutting(:bore, 1) },
     Probe { route: "POST /games/:id/parts/:part/scrap", number: 13 },
-    Probe { route: "POST /games/:id/assemblies", body: nth_hinge(2) },
+    Probe { route: "POST /games/:id/assemblies", body: pairing(nth_parts(2)) },
     Probe { route: "POST /games/:id/assemblies/:number/ship", number: 2 },
     Probe { route: "GET /games" },
     Probe { route: "GET /games/:id" },
@@ -1431,20 +1437,15 @@ test "whatever came before, only Ann's password deletes her account" (events: Ev
   })
 }
 
-// A shift has time for 147 of these.
-fn calipers(spacer: Int, count: Size) -> Text {
-  wanted = Measurement { part: spacer, feature: :thickness, gauge: :caliper }
-  json.object().put("measurements", List.filled(count, wanted)).finish()
-}
-
 test "one player's retry keys can't fill the server" with scenarios {
   set_time_limit(5m)
   with_server(() => {
     (ann, bo) = (sign_up("ann"), sign_up("bo"))
     game = start_game(ann)
-    _ = ann.post("{game}/queue", calipers(24, 147))
+    longest_queue = measuring(:caliper, [(24, :thickness)], times: 147)
+    _ = ann.post("{game}/queue", longest_queue)
     _ = ann.post("{game}/days/1/end", "")
-    _ = ann.post("{game}/queue", calipers(24, 147))
+    _ = ann.post("{game}/queue", longest_queue)
 
     // This move costs no minutes, and its reply has the whole queue and all the readings.
     var kept_bytes = 0
@@ -1480,8 +1481,10 @@ test "every move of the longest course can be retried, and so can the largest re
     ann = sign_up("ann")
     game = start_game(ann)
     for today in 1..=5 {
+      // A shift has time for 147 caliper readings.
+      one_spacer = measuring(:caliper, [(24 * today, :thickness)])
       for n in 0..147 {
-        post_twice(ann, "queue-{today}-{n}", "{game}/queue", calipers(24 * today, 1))
+        post_twice(ann, "queue-{today}-{n}", "{game}/queue", one_spacer)
       }
 
       post_twice(ann, "run-{today}", "{game}/queue/run")
@@ -1490,7 +1493,7 @@ test "every move of the longest course can be retried, and so can the largest re
           ann,
           "pair-{today}-{n}",
           "{game}/assemblies",
-          nth_hinge(n, lot: today).replace("gatewing", "stargazer"),
+          pairing(nth_parts(n, lot: today), :stargazer),
         )
       }
 
@@ -1509,13 +1512,7 @@ test "every move of the longest course can be retried, and so can the largest re
     // sizes.
     wasted = start_game(ann)
     for today in 1..=5 {
-      for (first, feature) in [
-        (1, "span"),
-        (7, "length"),
-        (1, "bore"),
-        (7, "diameter"),
-        (13, "thickness"),
-      ] {
+      for (first, feature) in sizes_of([1, 7, 13]) {
         for n in 0..6 {
           path = "{wasted}/parts/{24 * (today - 1) + first + n}/rework"
           expect ann.post(path, cutting(feature, 1)).status() == 200
@@ -1536,7 +1533,7 @@ test "every move of the longest course can be retried, and so can the largest re
 
 fn cut_with_key(player: TestClient, key: Str, game: Str, part: Int, depth: Int) -> Reply {
   player.with_header("idempotency-key", key)
-    .post("{game}/parts/{part}/rework", cutting("thickness", depth))
+    .post("{game}/parts/{part}/rework", cutting(:thickness, depth))
 }
 
 fn is_repeat(reply: Reply) -> Bool { reply.contains("x-already-done") }
@@ -1634,7 +1631,7 @@ test "an old game keeps its reports, and its sizes count as delivered as they ar
 
     is_cut_again = each(false, true)
     if is_cut_again {
-      _ = ann.post("{game}/parts/14/rework", cutting("thickness", 1))
+      _ = ann.post("{game}/parts/14/rework", cutting(:thickness, 1))
     }
 
     expect scrap_costs(ann.get(game)) == [(14, 0)]
