@@ -14,7 +14,9 @@ import ./drawing { Feature, Kind, Limits }
 import ./designs { Design }
 import ./gauges { Gauge, Measurement }
 
-fn with_server(scenario: fn()) { scenarios.run(main, scenario) }
+fn with_server(settings: [Str] = [], autostart: Bool = true, scenario: fn()) {
+  scenarios.run(main, autostart, settings, scenario)
+}
 
 // What someone sends to join or to log in. A field that's none is left out. The code is any JSON,
 // so that a test can send one that isn't text.
@@ -59,9 +61,7 @@ test "a game is started once for each idempotency key, and survives a crash" wit
 const spring_code = "spring-course-2027"
 const wrong_code = "a-wrong-guess"
 
-fn with_join_code(scenario: fn()) {
-  scenarios.run(main, settings: ["JOIN_CODE={spring_code}"], scenario)
-}
+fn with_join_code(scenario: fn()) { with_server(settings: ["JOIN_CODE={spring_code}"], scenario) }
 
 test "while a join code is set, only that code makes an account" with scenarios {
   with_join_code(() => {
@@ -125,7 +125,7 @@ test "when several join at once under one name, it goes to one who has the code"
 
 // Each client says which address it's at, as a proxy would.
 fn with_code_and_addresses(scenario: fn()) {
-  scenarios.run(main, settings: ["JOIN_CODE={spring_code}", "STET_BEHIND_PROXY=http"], scenario)
+  with_server(settings: ["JOIN_CODE={spring_code}", "STET_BEHIND_PROXY=http"], scenario)
 }
 
 const school = "203.0.113.1"
@@ -257,7 +257,7 @@ test "without a join code, no sign-up counts as a wrong guess" with scenarios {
 }
 
 test "the join code is in no reply, log line or file" with scenarios {
-  scenarios.run(main, autostart: false, () => {
+  with_server(autostart: false, () => {
     since = checkpoint()
     start(["JOIN_CODE={spring_code}"])
     ann = details("ann", spring_code)
@@ -280,6 +280,8 @@ test "the join code is in no reply, log line or file" with scenarios {
 
 // Returns the new game's path.
 fn start_game(player: TestClient) -> Text { "/games/{player.post("/games", "").text_at("id")}" }
+
+fn first_game(player: TestClient) -> Text { "/games/{player.get("/games").text_at("games.0.id")}" }
 
 test "only its player can see, play or delete a game" with scenarios {
   with_server(() => {
@@ -1317,7 +1319,7 @@ test "no route tells apart two games that differ only in their true sizes"
     )
 
     probe_every_route()
-    game = "/games/{ann.get("/games").text_at("games.0.id")}"
+    game = first_game(ann)
     expect ann.get("{game}/advice").int_at("hinges.size") == 1
     worlds.also_get(["{game}/{first_trial}", "{game}/advice", "{game}/days/1/report"])
   }, except: revealing)
@@ -1611,17 +1613,24 @@ test "the log shows a data file that was cut short, in the words that README.md 
   })
 }
 
+// Starts the server on a data folder that an earlier version wrote, and gives the scene Ann and the
+// path of her game.
+fn after_upgrading(folder: [(Str, [u8])], scene: fn(TestClient, Str)) {
+  with_server(autostart: false, () => {
+    for (name, bytes) in folder { scenarios.write_file("data/{name}", bytes) }
+    start([])
+    ann = log_in("ann")
+    scene(ann, first_game(ann))
+  })
+}
+
 // The data folder of the version before `delivered`, from a scene in which Ann's spacers 13 and 14
 // came at 2,000 and were each cut by 50. She then scrapped spacer 13, and ended day 1.
-const old_data = embed "old_data/"
+const data_before_delivered = embed "data_before_delivered/"
 
 test "an old game keeps its reports, and its sizes count as delivered as they are on upgrading"
     with scenarios {
-  scenarios.run(main, autostart: false, () => {
-    for (name, bytes) in old_data { scenarios.write_file("data/{name}", bytes) }
-    start([])
-    ann = log_in("ann")
-    game = "/games/{ann.get("/games").text_at("games.0.id")}"
+  after_upgrading(data_before_delivered, (ann, game) => {
     spoiled = `{"part":13,"kind":"spacer","sizes":[{"feature":"thickness","size":1949,"sound":{"low":1985,"high":2015}}]}`
     first_report =
       `{"day":1,"points":-46,"good_fits":[],"escaped_faults":[],"needlessly_scrapped":[],`
@@ -1653,11 +1662,7 @@ const data_before_odds = embed "data_before_odds/"
 
 test "an old report stays without odds, and a hinge that shipped before the upgrade gains them"
     with scenarios {
-  scenarios.run(main, autostart: false, () => {
-    for (name, bytes) in data_before_odds { scenarios.write_file("data/{name}", bytes) }
-    start([])
-    ann = log_in("ann")
-    game = "/games/{ann.get("/games").text_at("games.0.id")}"
+  after_upgrading(data_before_odds, (ann, game) => {
     first_report = `{"day":1,"points":-20,"good_fits":[`
       + `{"assembly":1,"design":"gatewing","label":"may_fit","gaps":[`
       + `{"gap":"end_play","opening":{"part":1,"feature":"span","size":39985},"stack":[`
@@ -1690,12 +1695,7 @@ test "an old report stays without odds, and a hinge that shipped before the upgr
 const data_before_costs = embed "data_before_costs/"
 
 test "an old game shows each scrap cost that its limits settle" with scenarios {
-  scenarios.run(main, autostart: false, () => {
-    for (name, bytes) in data_before_costs { scenarios.write_file("data/{name}", bytes) }
-    start([])
-    ann = log_in("ann")
-    game = "/games/{ann.get("/games").text_at("games.0.id")}"
-
+  after_upgrading(data_before_costs, (ann, game) => {
     // Nothing says how deep spacer 14 was cut, and so whether it came sound. Spacer 17 is still too
     // thick, so it came that way, and another cut doesn't lose that.
     expect scrap_costs(ann.get(game)) == [(1, 0), (13, 10), (15, 10), (16, 0), (17, 0)]
