@@ -1,49 +1,33 @@
 // These tests run the real server on a simulated network, disk and clock.
-import json { Json }
+import json
 import tasks
 import server/access_test { Customer }
 import server/request_search
 import server/scenarios {
-  BodyType, Reply, TestClient, anonymous, as_user, becomes_true, checkpoint,
-  count_writes_containing, day, hour, kill, move_clock, send_sigterm, served_routes, set_disk_fault,
-  start, stored_rows, wait,
+  Reply, TestClient, anonymous, as_user, becomes_true, checkpoint, count_writes_containing, day,
+  hour, kill, move_clock, send_sigterm, served_routes, set_disk_fault, start, stored_rows, wait,
 }
 import server/two_worlds
 import ./assembly { Pairing }
-import ./drawing { Feature, Kind, Limits }
-import ./designs { Design }
-import ./gauges { Gauge, Measurement }
+import ./drawing { Feature, Limits }
+import ./scenes/dice {
+  FixedLuck, LoadedDice, Luck, start_game_reading, start_measured_game, take_reading,
+}
+import ./scenes/helpers {
+  Details, cut_spacer, cutting, details, first_game, first_trial, join, leave_with, log_in,
+  measuring, nth_parts, numbers_at, pairing, password_of, refusal_in, scrap_costs, sign_up,
+  sizes_of, start_game, trial_of,
+}
 
-fn with_server(settings: [Str] = [], autostart: Bool = true, scenario: fn()) {
+pub fn with_server(settings: [Str] = [], autostart: Bool = true, scenario: fn()) {
   scenarios.run(main, autostart, settings, scenario)
 }
 
-// What someone sends to join or to log in. A field that's none is left out. The code is any JSON,
-// so that a test can send one that isn't text.
-data Details { name: Text?, password: Text?, code: json.RawJson? = none }
-Details is Json
-
-fn password_of(name: Str) -> Text { "{name} password" }
-
-fn details(name: Str, code: Str? = none) -> Details {
-  Details { name, password: password_of(name), code: code.map(it => json.encode_raw(Text(it))) }
+fn main_with_loaded_dice() -> u8 {
+  with Random = LoadedDice {} { main() }
 }
 
-fn Details.as_form(self) -> Text {
-  code = @code.map(it => json.try_decode<Text>(it.text()) else panic("a form only has text"))
-  fields = [("name", @name), ("password", @password), ("code", code)]
-  fields.filter_map(((field, value)) => value.map(it => "{field}={it.replace(" ", "+")}")).join("&")
-}
-
-fn join(sent: Details, body_type: BodyType = :form, from: TestClient = anonymous()) -> Reply {
-  from.post("/join", if body_type is :form { sent.as_form() } else { json.encode(sent) }, body_type)
-}
-
-fn sign_up(name: Str) -> TestClient { as_user(name).with_login(join(details(name))) }
-
-fn log_in(name: Str) -> TestClient {
-  as_user(name).with_login(anonymous().post("/login", details(name).as_form(), :form))
-}
+pub fn with_loaded_dice(scenario: fn()) { scenarios.run(main_with_loaded_dice, scenario) }
 
 test "a game is started once for each idempotency key, and survives a crash" with scenarios {
   with_server(() => {
@@ -278,11 +262,6 @@ test "the join code is in no reply, log line or file" with scenarios {
   })
 }
 
-// Returns the new game's path.
-fn start_game(player: TestClient) -> Text { "/games/{player.post("/games", "").text_at("id")}" }
-
-fn first_game(player: TestClient) -> Text { "/games/{player.get("/games").text_at("games.0.id")}" }
-
 test "only its player can see, play or delete a game" with scenarios {
   with_server(() => {
     (ann, bo) = (sign_up("ann"), sign_up("bo"))
@@ -307,48 +286,6 @@ test "a new game shows its parts' limits, and not their true sizes" with scenari
       == `{"number":24,"kind":"spacer","limits":{"thickness":{"low":1975,"high":2025}}}`
   })
 }
-
-// The sizes of those parts of the first lot, in the order that they're drawn.
-fn sizes_of(parts: [Int]) -> List<(Int, Feature)> {
-  parts.flat_map(part => {
-    kind: Kind = if part <= 6 { :housing } else if part <= 12 { :shaft } else { :spacer }
-    drawing.features_of(kind).map(feature => (part, feature))
-  })
-}
-
-// The body that queues each of those sizes that many times.
-fn measuring(gauge: Gauge, sizes: [(Int, Feature)], times: Size = 1) -> Text {
-  wanted =
-    sizes.flat_map(((part, feature)) => List.filled(times, Measurement { part, feature, gauge }))
-  json.object().put("measurements", wanted).finish()
-}
-
-fn cutting(feature: Feature, depth: Int) -> Text {
-  json.object().put("feature", feature).put("depth", depth).finish()
-}
-
-// A lot's nth housing, shaft and two spacers, counting from 0.
-fn nth_parts(n: Int, lot: Int = 1) -> Pairing {
-  earlier = 24 * (lot - 1)
-  Pairing {
-    housing: earlier + 1 + n,
-    shaft: earlier + 7 + n,
-    left_spacer: earlier + 13 + 2 * n,
-    right_spacer: earlier + 14 + 2 * n,
-  }
-}
-
-fn pairing(parts: Pairing, design: Design = :gatewing) -> Text {
-  json.object().put("design", design).put("parts", parts).finish()
-}
-
-// A trial's path within a game.
-fn trial_of(parts: Pairing) -> Text {
-  Pairing { housing, shaft, left_spacer: left, right_spacer: right } = parts
-  "trial?housing={housing}&shaft={shaft}&left_spacer={left}&right_spacer={right}"
-}
-
-const first_trial = trial_of(nth_parts(0))
 
 test "a queued measurement narrows a part's limits once the queue has run" with scenarios {
   with_server(() => {
@@ -446,8 +383,6 @@ test "the bench and the list of games show the day, the score and whether it's o
     expect numbers_at(ann.get("/games"), "games.1", ["day", "score"]) == [1, 0]
   })
 }
-
-fn refusal_in(reply: Reply) -> Text { "{reply.status()} {reply.text_at("error")}" }
 
 test "each refusal has its own status and code" with scenarios {
   with_server(() => {
@@ -617,10 +552,6 @@ test "the windows, prices, gauges and tolerances are those in README.md" with sc
   })
 }
 
-fn numbers_at(reply: Reply, path: Str, fields: [Str]) -> List<Int> {
-  fields.map(field => reply.int_at("{path}.{field}"))
-}
-
 fn set_up_customer(name: Str) -> Customer {
   // The searches copy this request, since they can't make up a password.
   expect leave_with(sign_up(name), password_of(name)).status() == 204
@@ -674,39 +605,6 @@ test "nobody else can tell that Ann has a game" with scenarios {
   })
 }
 
-// A scene can fix the game's luck, so that each draw is `offset` from the middle of its range. It
-// can also plan the next few draws one by one.
-port Luck {
-  fix(offset: Int?)
-  plan(offsets: [Int])
-  offset() -> Int?
-}
-
-shared type FixedLuck { fixed: Int? = none, planned: List<Int> = [] }
-
-FixedLuck is Luck {
-  fn fix(edit self, offset: Int?) { @fixed = offset }
-  fn plan(edit self, offsets: [Int]) { @planned = offsets.reversed() }
-  fn offset(edit self) -> Int? { @planned.pop() else @fixed }
-}
-
-data LoadedDice {}
-
-LoadedDice is Random {
-  fn below(self, n: Int) -> Int {
-    offset = Luck.offset() else return Random.below(n)
-    (n / 2 + offset).clamp(0, max(n - 1, 0))
-  }
-
-  forward bytes
-}
-
-fn main_with_loaded_dice() -> u8 {
-  with Random = LoadedDice {} { main() }
-}
-
-fn with_loaded_dice(scenario: fn()) { scenarios.run(main_with_loaded_dice, scenario) }
-
 test "both lists of scrap show a cut size as delivered, and hinges don't"
     with scenarios, Luck = FixedLuck {} {
   with_loaded_dice(() => {
@@ -734,27 +632,6 @@ test "both lists of scrap show a cut size as delivered, and hinges don't"
     expect report.json_at("good_fits.0.gaps.0.stack.0")
       == `{"part":13,"feature":"thickness","size":1962}`
   })
-}
-
-// Starts a game whose sizes are all nominal, apart from those in `given`, and reads each size of
-// the `measured` parts by micrometer, without error. Returns the game's path.
-fn start_measured_game(
-  player: TestClient,
-  measured: [Int] = [1, 7, 13, 14],
-  given: [(Int, Feature, Int)] = [],
-) -> Text {
-  Luck.fix(0)
-  Luck.plan(
-    Feature.all.map(_ => 0) + sizes_of(List.filled_by(24, at => at + 1)).map(((part, feature)) => {
-      (given.first_where(it => (it.0, it.1) == (part, feature))?.2 else feature.nominal)
-        - feature.nominal
-    })
-  )
-
-  game = start_game(player)
-  _ = player.post("{game}/queue", measuring(:micrometer, sizes_of(measured)))
-  expect player.post("{game}/queue/run", "").status() == 200
-  game
 }
 
 fn by_design(reply: Reply, field: Str) -> List<Int> {
@@ -1033,42 +910,6 @@ test "advice that's asked for during a move is from just before it, or just afte
   })
 }
 
-// Starts a game in which those sizes have had those readings, by micrometer. The lot has no drift,
-// so where a reading is beyond its scatter, the gauge errs by the rest.
-fn start_game_reading(player: TestClient, readings: [(Int, Feature, Int)]) -> Text {
-  sizes = readings.map(((part, feature, value)) => {
-    (
-      part,
-      feature,
-      value.clamp(feature.nominal - feature.scatter, feature.nominal + feature.scatter),
-    )
-  })
-
-  game = start_measured_game(player, [], sizes)
-  for at, (part, feature, value) in readings {
-    expect take_reading(player, game, part, feature, error: value - sizes[at].2) == value
-  }
-
-  game
-}
-
-fn take_reading(player: TestClient, game: Str, part: Int, feature: Feature, error: Int = 0) -> Int {
-  _ = player.post("{game}/queue", measuring(:micrometer, [(part, feature)]))
-  Luck.plan([error])
-  player.post("{game}/queue/run", "").int_at("readings.0.value")
-}
-
-// Each scrap cost on the bench, after its part's number.
-fn scrap_costs(bench: Reply) -> List<(Int, Int)> {
-  shown = json.parse(bench.body)
-  var costs = List<(Int, Int)>()
-  for part in shown.at("parts").items() {
-    if part.at("scrap_cost").opt_int() is some(cost) { costs.push((part.at("number").int(), cost)) }
-  }
-
-  costs
-}
-
 test "a spacer shows what scrapping it would cost, and the report charges that"
     with scenarios, Luck = FixedLuck {} {
   with_loaded_dice(() => {
@@ -1114,13 +955,6 @@ test "one faulty size makes a part free to scrap, whatever its other is"
     expect take_reading(ann, game, 7, :diameter) == 8_000
     expect scrap_costs(ann.get(game)) == [(1, 10), (2, 0), (7, 0)]
   })
-}
-
-// Returns the limits and the scrap cost in the reply.
-fn cut_spacer(player: TestClient, game: Str, part: Int, depth: Int) -> (Int, Int, Int?) {
-  reply = player.post("{game}/parts/{part}/rework", cutting(:thickness, depth))
-  cost = if reply.contains("scrap_cost") { some(reply.int_at("scrap_cost")) } else { none }
-  (reply.int_at("limits.thickness.low"), reply.int_at("limits.thickness.high"), cost)
 }
 
 test "a faulty part costs 10 to scrap only while it's cut into tolerance"
@@ -1353,10 +1187,6 @@ test "a session lasts 30 days, and a 21st ends the least recently used" with sce
     wait(1m)
     expect newest.get("/games").status() == 401
   })
-}
-
-fn leave_with(player: TestClient, password: Str) -> Reply {
-  player.call("DELETE", "/me", json.object().put("password", password).finish())
 }
 
 test "leaving needs the password however new the session is, and says if none was sent"
