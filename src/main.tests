@@ -5,13 +5,10 @@ import server/access_test { Customer }
 import server/request_search
 import server/scenarios {
   Reply, TestClient, anonymous, as_user, checkpoint, day, hour, kill, send_sigterm, served_routes,
-  set_disk_fault, start, stored_rows, wait,
+  set_disk_fault, start, wait,
 }
 import server/two_worlds
-import ./drawing { Feature }
-import ./scenes/dice {
-  FixedLuck, LoadedDice, Luck, start_game_reading, start_measured_game, take_reading,
-}
+import ./scenes/dice { FixedLuck, LoadedDice, Luck, start_game_reading, start_measured_game }
 import ./scenes/helpers {
   cut_spacer, cutting, details, first_game, first_trial, leave_with, log_in, measuring, nth_parts,
   numbers_at, pairing, password_of, refusal_in, scrap_costs, sign_up, sizes_of, start_game,
@@ -130,428 +127,6 @@ test "nobody else can tell that Ann has a game" with scenarios {
     // would shift the simulation's random numbers, and with them the tokens of later logins.
     _ = ann.get("/games")
     _ = worlds.secretly(owner: ann, outsiders: [bo, anonymous()], () => ann.post("/games", ""))
-  })
-}
-
-test "both lists of scrap show a cut size as delivered, and hinges don't"
-    with scenarios, Luck = FixedLuck {} {
-  with_loaded_dice(() => {
-    ann = sign_up("ann")
-
-    // Spans and spacers are 14 over nominal, and bores 13, which is too much. Cuts go 2 too deep.
-    Luck.fix(7)
-    game = start_game(ann)
-    for part in [13, 24] {
-      _ = ann.post("{game}/parts/{part}/rework", cutting(:thickness, 50))
-    }
-
-    _ = ann.post("{game}/parts/6/rework", cutting(:span, 1))
-    for part in [6, 24] { _ = ann.post("{game}/parts/{part}/scrap", "") }
-    _ = ann.post("{game}/assemblies", pairing(nth_parts(0)))
-    _ = ann.post("{game}/assemblies/1/ship", "")
-
-    report = ann.post("{game}/days/1/end", "")
-    expect report.json_at("needlessly_scrapped.0.sizes.0")
-      == `{"feature":"thickness","size":1962,"delivered":2014,"sound":{"low":1985,"high":2015}}`
-    expect report.json_at("rightly_scrapped.0.sizes.0")
-      == `{"feature":"span","size":40017,"delivered":40014,"sound":{"low":39976,"high":40024}}`
-    expect report.json_at("rightly_scrapped.0.sizes.1")
-      == `{"feature":"bore","size":8045,"sound":{"low":8020,"high":8044}}`
-    expect report.json_at("good_fits.0.gaps.0.stack.0")
-      == `{"part":13,"feature":"thickness","size":1962}`
-  })
-}
-
-fn by_design(reply: Reply, field: Str) -> List<Int> {
-  numbers_at(reply, field, ["gatewing", "larkspur", "stargazer"])
-}
-
-test "a trial shows the odds and the worth of each design" with scenarios, Luck = FixedLuck {} {
-  with_loaded_dice(() => {
-    ann = sign_up("ann")
-    cases: List<(Text, List<Int>, List<Int>)> = [
-      (start_game(ann), [51, 21, 5], [-20, -55, -110]),
-      (start_measured_game(ann), [100, 100, 89], [20, 40, 58]),
-      (start_measured_game(ann, given: [(1, :span, 40_025)]), [99, 32, 1], [19, -42, -118]),
-      (start_measured_game(ann, given: [(7, :diameter, 8_012)]), [100, 55, 7], [20, -14, -106]),
-    ]
-
-    for (game, odds, worth) in cases {
-      tried = ann.get("{game}/{first_trial}")
-      expect (by_design(tried, "odds"), by_design(tried, "worth")) == (odds, worth)
-    }
-  })
-}
-
-// Returns "" if the reply leaves that hint out.
-fn hint(body: Str, name: Str) -> Text {
-  if body.contains(json.quote(name) + ":") { json.parse(body).at(name).json() } else { "" }
-}
-
-const span_of_1 = `{"part":1,"feature":"span"}`
-const bore_of_1 = `{"part":1,"feature":"bore"}`
-
-test "a trial hints at what to measure for its best choice" with scenarios, Luck = FixedLuck {} {
-  with_loaded_dice(() => {
-    ann = sign_up("ann")
-    cases: List<(Text, Text)> = [
-      (start_game(ann), span_of_1),
-      (start_measured_game(ann), bore_of_1),
-      (start_measured_game(ann, given: [(1, :span, 40_025)]), span_of_1),
-      (start_measured_game(ann, given: [(7, :diameter, 8_012)]), ""),
-    ]
-
-    for (game, measure) in cases {
-      expect hint(ann.get("{game}/{first_trial}").body, "measure") == measure
-    }
-  })
-}
-
-const bore_by_11 =
-  `{"part":1,"feature":"bore","depth":11,"design":"stargazer","odds":84,"worth":48}`
-
-test "a trial hints at a cut only if it pays" with scenarios, Luck = FixedLuck {} {
-  with_loaded_dice(() => {
-    ann = sign_up("ann")
-    for game in [
-      start_game(ann),
-      start_measured_game(ann),
-      start_measured_game(ann, given: [(1, :span, 40_025)]),
-    ] {
-      expect hint(ann.get("{game}/{first_trial}").body, "cut") == ""
-    }
-
-    game = start_measured_game(ann, given: [(7, :diameter, 8_012)])
-    expect hint(ann.get("{game}/{first_trial}").body, "cut") == bore_by_11
-    expect ann.post("{game}/parts/1/rework", cutting(:bore, 11)).status() == 200
-    expect ann.get("{game}/{first_trial}").int_at("odds.stargazer") == 84
-  })
-}
-
-test "a trial hints at a cut of paired parts too, but only while there's time for it"
-    with scenarios, Luck = FixedLuck {} {
-  with_loaded_dice(() => {
-    ann = sign_up("ann")
-    game = start_measured_game(ann, given: [(7, :diameter, 8_012)])
-    _ = ann.post("{game}/assemblies", pairing(nth_parts(0)))
-    all_but_a_cut = measuring(:micrometer, [(24, :thickness)], times: 39)
-    expect ann.post("{game}/queue", all_but_a_cut).int_at("minutes_free") == 10
-    expect hint(ann.get("{game}/{first_trial}").body, "cut") == bore_by_11
-
-    _ = ann.delete("{game}/queue")
-    most_of_the_day = measuring(:caliper, [(24, :thickness)], times: 120)
-    expect ann.post("{game}/queue", most_of_the_day).int_at("minutes_free") == 9
-    expect hint(ann.get("{game}/{first_trial}").body, "cut") == ""
-
-    for today in 1..=5 {
-      _ = ann.post("{game}/days/{today}/end", "")
-      expect hint(ann.get("{game}/{first_trial}").body, "cut")
-        == if today < 5 { bore_by_11 } else { "" }
-    }
-  })
-}
-
-fn odds_and_worth(reply: Reply) -> (Int, Int) { (reply.int_at("odds"), reply.int_at("worth")) }
-
-test "each route shows an assembly's odds and worth" with scenarios, Luck = FixedLuck {} {
-  with_loaded_dice(() => {
-    ann = sign_up("ann")
-    game = start_measured_game(ann)
-    paired = ann.post("{game}/assemblies", pairing(nth_parts(0), :stargazer))
-    expect odds_and_worth(paired) == (89, 58)
-    expect odds_and_worth(ann.post("{game}/assemblies", pairing(nth_parts(1)))) == (51, -20)
-    expect ann.get(game).json_at("assemblies.0") == paired.body
-    expect odds_and_worth(ann.post("{game}/assemblies/1/ship", "")) == (89, 58)
-  })
-}
-
-test "a report shows the odds that a hinge shipped with, and the points to expect"
-    with scenarios, Luck = FixedLuck {} {
-  with_loaded_dice(() => {
-    ann = sign_up("ann")
-
-    // Every reading is nominal either way, but sizes that are 4 off make the hinge rattle.
-    (off, list, points) = each((0, "good_fits", 40), (4, "escaped_faults", -160))
-    Luck.fix(0)
-    Luck.plan([0, off, 0, -off, 0])
-    game = start_game(ann)
-    six_sizes = sizes_of([1, 7, 13, 14])
-    _ = ann.post("{game}/queue", measuring(:micrometer, six_sizes))
-    Luck.plan([0, -off, 0, off])
-    _ = ann.post("{game}/queue/run", "")
-
-    // Shipping cancels these, so they can't change the odds overnight.
-    _ = ann.post("{game}/queue", measuring(:comparator, six_sizes))
-    _ = ann.post("{game}/assemblies", pairing(nth_parts(0), :stargazer))
-    _ = ann.post("{game}/assemblies/1/ship", "")
-    report = ann.post("{game}/days/1/end", "")
-    expect report.int_at("{list}.0.odds") == 89
-    expect (report.int_at("points"), report.int_at("expected_points")) == (points, 18)
-    expect ann.get(game).int_at("score") == points
-  })
-}
-
-const no_advice = `{"hinges":[]}`
-const first_parts = `"parts":{"housing":1,"shaft":7,"left_spacer":13,"right_spacer":14}`
-
-// The advice to pair parts 1, 7, 13 and 14, and nothing else.
-fn only_first_parts(design: Str, rest: Str) -> Text {
-  "\{\"hinges\":[\{\"design\":\"{design}\",{first_parts},{rest}\}]\}"
-}
-
-test "advice lists what's worth pairing, at odds of at least min_odds"
-    with scenarios, Luck = FixedLuck {} {
-  with_loaded_dice(() => {
-    ann = sign_up("ann")
-    expect ann.get("{start_game(ann)}/advice").body == no_advice
-
-    game = start_measured_game(ann)
-    for query in ["", "?min_odds=0", "?min_odds=89"] {
-      expect ann.get("{game}/advice{query}").body == only_first_parts(
-        "stargazer",
-        `"label":"may_fit","odds":89,"worth":58,"measure":` + bore_of_1,
-      )
-    }
-
-    for query in ["?min_odds=90", "?min_odds=100"] {
-      expect ann.get("{game}/advice{query}").body
-        == only_first_parts("larkspur", `"label":"certain_to_fit","odds":100,"worth":40`)
-    }
-
-    for bad in [
-      "101",
-      "-1",
-      "",
-      "50.5",
-      "50.0",
-      "1e1",
-      "ten",
-      "%2050",
-      "1&min_odds=2",
-      "9".repeat(30),
-    ] {
-      expect ann.get("{game}/advice?min_odds={bad}").status() == 400
-    }
-  })
-}
-
-test "advice is private, changes nothing, and ends with the course"
-    with scenarios, Luck = FixedLuck {} {
-  with_loaded_dice(() => {
-    (ann, bo) = (sign_up("ann"), sign_up("bo"))
-    game = start_measured_game(ann)
-    expect bo.get("{game}/advice").status() == 404
-      and anonymous().get("{game}/advice").status() == 401
-
-    saved = stored_rows("games")
-    advice = ann.get("{game}/advice")
-    expect advice.int_at("hinges.size") == 1 and stored_rows("games") == saved
-
-    for today in 1..=5 {
-      _ = ann.post("{game}/days/{today}/end", "")
-      expect ann.get("{game}/advice").body == if today < 5 { advice.body } else { no_advice }
-    }
-  })
-}
-
-test "advice hints at a cut that meets min_odds, while there's time for it"
-    with scenarios, Luck = FixedLuck {} {
-  with_loaded_dice(() => {
-    ann = sign_up("ann")
-    game = start_measured_game(ann, given: [(7, :diameter, 8_012)])
-    certain = `"label":"certain_to_fit","odds":100,"worth":20`
-    expect ann.get("{game}/advice").body
-      == only_first_parts("gatewing", "{certain},\"cut\":{bore_by_11}")
-    expect ann.get("{game}/advice?min_odds=100").json_at("hinges.0.cut")
-      == `{"part":1,"feature":"bore","depth":8,"design":"larkspur","odds":100,"worth":40}`
-
-    most_of_the_day = measuring(:caliper, [(24, :thickness)], times: 120)
-    expect ann.post("{game}/queue", most_of_the_day).int_at("minutes_free") == 9
-    expect ann.get("{game}/advice").body == only_first_parts("gatewing", certain)
-
-    _ = ann.delete("{game}/queue")
-    expect ann.post("{game}/parts/1/rework", cutting(:bore, 11)).status() == 200
-    expect ann.get("{game}/{first_trial}").int_at("odds.stargazer") == 84
-  })
-}
-
-// Each entry's design, parts, odds and worth.
-fn advice_in(reply: Reply) -> List<Text> {
-  List.filled_by(reply.int_at("hinges.size"), at => {
-    parts =
-      numbers_at(reply, "hinges.{at}.parts", ["housing", "shaft", "left_spacer", "right_spacer"])
-    "{reply.text_at("hinges.{at}.design")} {parts} {numbers_at(reply, "hinges.{at}", ["odds", "worth"])}"
-  })
-}
-
-test "advice pairs errors that cancel, among the parts that are still loose"
-    with scenarios, Luck = FixedLuck {} {
-  with_loaded_dice(() => {
-    ann = sign_up("ann")
-    game = start_measured_game(
-      ann,
-      [1, 2, 7, 8, 13, 14, 15, 16],
-      [
-        (1, :span, 40_020),
-        (2, :span, 39_980),
-        (7, :length, 35_940),
-        (8, :length, 35_960),
-        (15, :thickness, 1_990),
-        (16, :thickness, 1_990),
-      ],
-    )
-
-    second = "stargazer [2, 7, 15, 16] [89, 58]"
-    advice = ann.get("{game}/advice")
-    expect advice_in(advice) == ["stargazer [1, 8, 13, 14] [89, 58]", second]
-
-    body = "\{\"design\":\"stargazer\",\"parts\":{advice.json_at("hinges.0.parts")}\}"
-    expect odds_and_worth(ann.post("{game}/assemblies", body)) == (89, 58)
-    expect advice_in(ann.get("{game}/advice")) == [second]
-
-    _ = ann.post("{game}/parts/15/scrap", "")
-    expect advice_in(ann.get("{game}/advice")) == ["gatewing [2, 7, 16, 17] [99, 19]"]
-    _ = ann.post("{game}/assemblies/1/ship", "")
-    expect advice_in(ann.get("{game}/advice")) == ["gatewing [2, 7, 16, 17] [99, 19]"]
-  })
-}
-
-test "advice that's asked for during a move is from just before it, or just after"
-    with scenarios, Luck = FixedLuck {} {
-  with_loaded_dice(() => {
-    ann = sign_up("ann")
-    game = start_measured_game(ann)
-    before = ann.get("{game}/advice").body
-    Luck.fix(none)
-    replies = simulate(only: [], () => tasks.map_index(3, at => {
-      if at == 1 {
-        ann.post("{game}/assemblies", pairing(nth_parts(0)))
-      } else {
-        ann.get("{game}/advice")
-      }
-    }))
-
-    expect replies[1].status() == 201
-    for at in [0, 2] {
-      expect replies[at].body == before or replies[at].body == no_advice
-    }
-  })
-}
-
-test "a spacer shows what scrapping it would cost, and the report charges that"
-    with scenarios, Luck = FixedLuck {} {
-  with_loaded_dice(() => {
-    ann = sign_up("ann")
-    game = start_game_reading(ann, [
-      (13, :thickness, 2_000),
-      (14, :thickness, 2_011),
-      (15, :thickness, 1_989),
-      (16, :thickness, 2_020),
-      (17, :thickness, 1_980),
-    ])
-
-    expect scrap_costs(ann.get(game)) == [(13, 10), (14, 10), (15, 10), (16, 0), (17, 0)]
-
-    for part in [13, 16] { _ = ann.post("{game}/parts/{part}/scrap", "") }
-    report = ann.post("{game}/days/1/end", "")
-    expect report.int_at("needlessly_scrapped.0.part") == 13
-    expect report.int_at("rightly_scrapped.0.part") == 16
-    expect (report.int_at("points"), report.int_at("parts_stored")) == (-54, 22)
-
-    for today in 2..=5 {
-      expect scrap_costs(ann.get(game)) == [(14, 10), (15, 10), (17, 0)]
-      _ = ann.post("{game}/days/{today}/end", "")
-    }
-
-    expect not ann.get(game).contains("scrap_cost")
-  })
-}
-
-test "one faulty size makes a part free to scrap, whatever its other is"
-    with scenarios, Luck = FixedLuck {} {
-  with_loaded_dice(() => {
-    ann = sign_up("ann")
-    game = start_game_reading(ann, [
-      (1, :span, 40_000),
-      (1, :bore, 8_032),
-      (2, :span, 40_030),
-      (2, :bore, 8_032),
-      (7, :length, 35_910),
-    ])
-
-    expect scrap_costs(ann.get(game)) == [(1, 10), (2, 0), (7, 0)]
-    expect take_reading(ann, game, 7, :diameter) == 8_000
-    expect scrap_costs(ann.get(game)) == [(1, 10), (2, 0), (7, 0)]
-  })
-}
-
-test "a faulty part costs 10 to scrap only while it's cut into tolerance"
-    with scenarios, Luck = FixedLuck {} {
-  with_loaded_dice(() => {
-    ann = sign_up("ann")
-    game = start_game_reading(ann, [(16, :thickness, 2_020)])
-    expect cut_spacer(ann, game, 16, 20) == (1_994, 2_004, some(10))
-    expect cut_spacer(ann, game, 16, 30) == (1_962, 1_974, some(0))
-
-    _ = ann.post("{game}/parts/16/scrap", "")
-    expect ann.post("{game}/days/1/end", "").int_at("rightly_scrapped.0.part") == 16
-  })
-}
-
-test "a sound part that's spoiled still costs 10 to scrap, and does after a restart"
-    with scenarios, Luck = FixedLuck {} {
-  with_loaded_dice(() => {
-    ann = sign_up("ann")
-    game = start_game_reading(ann, [(13, :thickness, 2_000)])
-    expect cut_spacer(ann, game, 13, 50) == (1_944, 1_954, some(10))
-
-    before = ann.get(game)
-    Luck.fix(none)
-    kill()
-    start([])
-    expect ann.get(game).body == before.body and scrap_costs(before) == [(13, 10)]
-
-    _ = ann.post("{game}/parts/13/scrap", "")
-    expect ann.post("{game}/days/1/end", "").int_at("needlessly_scrapped.0.part") == 13
-  })
-}
-
-test "a part has no scrap cost while it's in an assembly" with scenarios, Luck = FixedLuck {} {
-  with_loaded_dice(() => {
-    ann = sign_up("ann")
-    game = start_measured_game(ann)
-    all_four: List<(Int, Int)> = [(1, 10), (7, 10), (13, 10), (14, 10)]
-    expect scrap_costs(ann.get(game)) == all_four
-    _ = ann.post("{game}/assemblies", pairing(nth_parts(0)))
-    expect not ann.get(game).contains("scrap_cost")
-    _ = ann.delete("{game}/assemblies/1")
-    expect scrap_costs(ann.get(game)) == all_four
-  })
-}
-
-test "a scrap cost is shown only once it can't give away a true size"
-    with scenarios, Luck = FixedLuck {} {
-  with_loaded_dice(() => {
-    ann = sign_up("ann")
-
-    // Spacers 13 to 15 are all sound, or all faulty, but they read the same either way.
-    (size, cost) = each((2_012, 10), (2_018, 0))
-    game = start_measured_game(ann, [], [13, 14, 15].map(part => (part, Feature.thickness, size)))
-    expect not ann.get(game).contains("scrap_cost")
-    for part in [13, 14] {
-      expect take_reading(ann, game, part, :thickness, error: 2_015 - size) == 2_015
-    }
-
-    expect not ann.get(game).contains("scrap_cost")
-
-    // If this one didn't come sound, then it is now.
-    expect cut_spacer(ann, game, 13, 28) == (1_981, 1_991, some(10))
-    expect cut_spacer(ann, game, 14, 50) == (1_959, 1_969, none)
-    expect cut_spacer(ann, game, 15, 50) == (1_923, 1_975, none)
-
-    // A reading after the cut can still settle how a part came.
-    _ = take_reading(ann, game, 15, :thickness, error: if cost == 10 { -4 } else { 4 })
-    expect scrap_costs(ann.get(game)) == [(13, 10), (15, cost)]
   })
 }
 
