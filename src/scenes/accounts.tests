@@ -27,20 +27,11 @@ test "a session lasts 30 days, and a 21st ends the least recently used" {
   })
 }
 
-test "an old session needs the password to delete the account" {
-  with_server(() => {
-    ann = sign_up("ann")
-    wait(day)
-    expect ann.delete("/me").status() == 403
-    expect ann.call("DELETE", "/me", `{"password":"ann password"}`).status() == 204
-  })
-}
-
-test "leaving needs the password however new the session is, and says if none was sent" {
+test "leaving needs the password however new or old the session is, and says if none was sent" {
   with_server(() => {
     ann = sign_up("ann")
     game = start_game(ann)
-    wait(each(0s, 11m))
+    wait(each(0s, 11m, day))
     expect refusal_in(leave_with(ann, "not my password")) == "403 bad_password"
     for reply in [ann.delete("/me"), ann.call("DELETE", "/me", `{}`)] {
       expect refusal_in(reply) == "403 bad_password"
