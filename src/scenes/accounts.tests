@@ -1,10 +1,22 @@
 // Sessions, and deleting an account.
 import json
-import server/scenarios { TestClient, becomes_true, day, move_clock, start, stored_rows, wait }
+import server/scenarios {
+  TestClient, as_user, becomes_true, day, move_clock, start, stored_rows, wait,
+}
 import ../main { with_server }
-import ./helpers { details, leave_with, log_in, refusal_in, sign_up, start_game }
+import ./helpers { Details, details, join, leave_with, log_in, refusal_in, sign_up, start_game }
 
 with scenarios
+
+test "logging out ends just that session" {
+  with_server(() => {
+    first = sign_up("ann")
+    game = start_game(first)
+    second = log_in("ann")
+    expect first.post("/logout", "").status() == 204
+    expect (first.get(game).status(), second.get(game).status()) == (401, 200)
+  })
+}
 
 test "a session lasts 30 days, and a 21st ends the least recently used" {
   with_server(() => {
@@ -57,6 +69,22 @@ test "a stolen session gets ten guesses at the password, and then one every 30 s
     expect leave_with(ann, "ann password").status() == 429
     wait(30s)
     expect leave_with(ann, "ann password").status() == 204
+  })
+}
+
+test "a missing password isn't a guess, and whoever takes a leaver's name gets nothing of theirs" {
+  with_server(() => {
+    ann = as_user("ann").with_login(join(Details { name: "ann", password: "a long password" }))
+    game = start_game(ann)
+    for _ in 0..12 {
+      expect refusal_in(ann.call("DELETE", "/me", `{}`)) == "403 bad_password"
+    }
+
+    expect leave_with(ann, "a long password").status() == 204
+
+    namesake = sign_up("ann")
+    expect namesake.get("/games").int_at("games.size") == 0
+    expect (namesake.get(game).status(), ann.get(game).status()) == (404, 401)
   })
 }
 

@@ -2,10 +2,12 @@
 import json
 import tasks
 import server/scenarios { Reply, anonymous, stored_rows }
-import ../main { with_loaded_dice }
+import ../assembly { Pairing }
+import ../main { with_loaded_dice, with_server }
 import ./dice { FixedLuck, Luck, start_measured_game }
 import ./helpers {
-  cutting, first_trial, measuring, nth_parts, numbers_at, pairing, sign_up, sizes_of, start_game,
+  cutting, first_trial, measuring, nth_parts, numbers_at, pairing, refusal_in, sign_up, sizes_of,
+  start_game, trial_of,
 }
 
 with scenarios, Luck = FixedLuck {}
@@ -137,6 +139,21 @@ test "a trial hints at a cut of paired parts too, but only while there's time fo
   })
 }
 
+test "a finished game can still be tried, with a hint to measure but none to cut" {
+  with_server(() => {
+    ann = sign_up("ann")
+    game = start_game(ann)
+    for today in 1..=5 { _ = ann.post("{game}/days/{today}/end", "") }
+
+    parts = Pairing { housing: 97, shaft: 7, left_spacer: 120, right_spacer: 13 }
+    tried = ann.get("{game}/{trial_of(parts)}")
+    expect tried.status() == 200 and by_design(tried, "odds") == [51, 21, 5]
+    expect hint(tried.body, "measure") == `{"part":7,"feature":"length"}`
+    expect hint(tried.body, "cut") == ""
+    expect refusal_in(ann.post("{game}/assemblies", pairing(parts))) == "409 game_over"
+  })
+}
+
 const no_advice = `{"hinges":[]}`
 const first_parts = `"parts":{"housing":1,"shaft":7,"left_spacer":13,"right_spacer":14}`
 
@@ -177,6 +194,15 @@ test "advice lists what's worth pairing, at odds of at least min_odds" {
     ] {
       expect ann.get("{game}/advice?min_odds={bad}").status() == 400
     }
+  })
+}
+
+test "a bad min_odds is refused before anyone learns whose game it is" {
+  with_server(() => {
+    (ann, bo) = (sign_up("ann"), sign_up("bo"))
+    advice = "{start_game(ann)}/advice"
+    expect [ann, bo].map(it => it.get("{advice}?min_odds=101").status()) == [400, 400]
+    expect [ann, bo].map(it => it.get("{advice}?min_odds=100").status()) == [200, 404]
   })
 }
 

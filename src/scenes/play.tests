@@ -44,6 +44,22 @@ test "the bench and the list of games show the day, the score and whether it's o
   })
 }
 
+test "a player with 100 games can play on, but has to delete one to start another" {
+  with_server(() => {
+    (ann, bo) = (sign_up("ann"), sign_up("bo"))
+    games = List.filled_by(100, _ => start_game(ann))
+    refused = ann.post("/games", "")
+    expect refused.status() == 409
+    expect refused.text_at("message") == "You have too many games. Delete one first."
+    expect ann.get("/games").int_at("games.size") == 100
+
+    expect ann.post("{games[0]}/parts/13/scrap", "").status() == 204
+    expect bo.post("/games", "").status() == 201
+    expect ann.delete(games[1]).status() == 204
+    expect ann.post("/games", "").status() == 201
+  })
+}
+
 test "a queued measurement narrows a part's limits once the queue has run" {
   with_server(() => {
     ann = sign_up("ann")
@@ -75,6 +91,27 @@ test "the bench shows the queue, the latest readings and the minutes that are fr
     expect bench.json_at("readings") == ran.json_at("readings")
     expect bench.json_at("queue") == `[{"part":13,"feature":"thickness","gauge":"caliper"}]`
     expect bench.int_at("minutes_free") == 300 - 16 - 7
+  })
+}
+
+test "a batch that doesn't fit is refused whole, and scrapping a part gives its minutes back" {
+  with_server(() => {
+    ann = sign_up("ann")
+    game = start_game(ann)
+    first = ann.post("{game}/queue", measuring(:caliper, [(13, :thickness)], times: 100))
+    expect first.int_at("minutes_free") == 95
+
+    too_long = ann.post("{game}/queue", measuring(:caliper, [(14, :thickness)], times: 48))
+    expect refusal_in(too_long) == "409 out_of_time"
+    bench = ann.get(game)
+    expect (bench.int_at("queue.size"), bench.int_at("minutes_free")) == (100, 95)
+
+    just_fits = ann.post("{game}/queue", measuring(:caliper, [(14, :thickness)], times: 47))
+    expect just_fits.int_at("minutes_free") == 1
+    for (spacer, minutes_free) in [(13, 201), (14, 300)] {
+      expect ann.post("{game}/parts/{spacer}/scrap", "").status() == 204
+      expect ann.get(game).int_at("minutes_free") == minutes_free
+    }
   })
 }
 

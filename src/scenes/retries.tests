@@ -30,6 +30,21 @@ fn cut_with_key(player: TestClient, key: Str, game: Str, part: Int, depth: Int) 
 
 fn is_repeat(reply: Reply) -> Bool { reply.contains("x-already-done") }
 
+test "a retry gets its first reply even once the game is deleted, and doesn't bring it back" {
+  with_server(() => {
+    ann = sign_up("ann")
+    game = start_game(ann)
+    first = cut_with_key(ann, "a", game, 13, 5)
+    expect (first.status(), first.json_at("limits.thickness")) == (200, `{"low":1968,"high":2020}`)
+    expect ann.delete(game).status() == 204
+
+    retried = cut_with_key(ann, "a", game, 13, 5)
+    expect (retried.status(), retried.body) == (200, first.body)
+    expect cut_with_key(ann, "b", game, 13, 5).status() == 404
+    expect ann.get("/games").int_at("games.size") == 0
+  })
+}
+
 test "a retried cut shows the scrap cost as it was, and the bench has the current one" {
   with_loaded_dice(() => {
     ann = sign_up("ann")
