@@ -2,13 +2,12 @@
 import exec
 import io
 import json { Json }
-import settings
 import tasks
 import web
+import ./built_server
 
 const readme: [u8] = embed "../README.md"
 
-data Joined is Json { token: Text }
 data Part is Json { number: Int }
 data Game is Json { id: Text, parts: List<Part> }
 
@@ -20,25 +19,16 @@ fn follow_readme(words: Str) {
   _ = exec.output(exec.any_shell("sh", block), timeout: 60s)
 }
 
-// Starts the server, and waits until it says that it's ready.
-fn start() -> exec.Child {
-  program = settings.program("PROGRAM") else panic("PROGRAM isn't set")
-  options = exec.Start { output: :pipe, overrides: exec.any_environment() }
-  :started(server) = exec.start(program, options) else panic("the server didn't start")
-  if Exec.stream(server, :output)?.next() is none { panic("the server didn't start") }
-  server
-}
-
 fn back_up(edit server: exec.Child) {
   _ = exec.stop(server, :term, 30s)
   follow_readme("**To back up,**")
-  server = start()
+  server = built_server.start()
 }
 
 fn restore(edit server: exec.Child) {
   _ = exec.stop(server, :term, 30s)
   follow_readme("**To restore,**")
-  server = start()
+  server = built_server.start()
 }
 
 fn new_game(api: web.Client) -> Text { api.post_json<Game>("/games", `{}`).id }
@@ -93,10 +83,8 @@ fn check_backup_during_play(api: web.Client, edit server: exec.Child, after: Dur
 }
 
 fn main() {
-  url = settings.url("URL") else panic("URL isn't set")
-  var api = web.Client { site: web.site(url) }, server = start()
-  token = api.post_json<Joined>("/join", `{"name":"ann","password":"a long password"}`).token
-  api.auth = web.bearer_from_secret(copy token, url)
+  var server = built_server.start()
+  api = built_server.join()
   check_later_moves_are_undone(api, edit server)
   for n in 1..=10 { check_backup_during_play(api, edit server, 2ms * n) }
   _ = exec.stop(server, :term, 30s)

@@ -1,18 +1,15 @@
 // Starts the built server with join codes of several lengths. A scene can't set an empty one.
 import exec
 import io
-import settings
 import system { Setting }
+import ./built_server
 
-fn program() -> exec.Command { settings.program("PROGRAM") else panic("PROGRAM isn't set") }
-
-fn with_code(code: Setting) -> exec.Start {
-  variable = exec.EnvVar { name: "JOIN_CODE", value: code }
-  exec.Start { output: :pipe, settings: [variable], overrides: exec.any_environment() }
+fn with_code(code: Setting) -> List<exec.EnvVar> {
+  [exec.EnvVar { name: "JOIN_CODE", value: code }]
 }
 
 fn check_refused(code: Setting) {
-  ran = exec.run(program(), with_code(code), timeout: 30s)
+  ran = exec.run(built_server.program(), built_server.options(with_code(code)), timeout: 30s)
   said = ran.error.utf8_lossy()
   if ran.status is not :exited(2) { panic("a short code didn't stop the server") }
   if not said.contains("JOIN_CODE: must be at least 16 bytes") { panic("it didn't say why") }
@@ -21,8 +18,7 @@ fn check_refused(code: Setting) {
 }
 
 fn check_accepted(code: Setting) {
-  :started(server) = exec.start(program(), with_code(code)) else panic("the server didn't start")
-  if Exec.stream(server, :output)?.next() is none { panic("a long enough code was refused") }
+  server = built_server.start(with_code(code))
   if not io.exists("data") { panic("the data is somewhere else") }
   _ = exec.stop(server, :term, 10s)
 }

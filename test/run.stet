@@ -1,12 +1,10 @@
-// Runs the built server on real sockets and files. Its path is in PROGRAM, and its address in URL.
+// Runs the built server on real sockets and files.
 import exec
 import json { Json }
-import settings
 import unix
 import web
+import ./built_server
 
-data Login is Json { name: Text, password: Text }
-data Joined is Json { token: Text }
 data Part is Json { number: Int, kind: Text, limits: Map<Text, json.RawJson>, scrap_cost: Int? }
 data Game is Json { id: Text, is_over: Bool, parts: List<Part> }
 data Measurement is Json { part: Int, feature: Text, gauge: Text }
@@ -27,15 +25,6 @@ data Report is Json {
 }
 
 const no_body = `{}`
-
-// Starts the server, and waits until it says that it's ready.
-fn start() -> exec.Child {
-  program = settings.program("PROGRAM") else panic("PROGRAM isn't set")
-  options = exec.Start { output: :pipe, error: :inherit, overrides: exec.any_environment() }
-  :started(server) = exec.start(program, options) else panic("the server didn't start")
-  if Exec.stream(server, :output)?.next() is none { panic("the server didn't start") }
-  server
-}
 
 fn measure(api: web.Client, id: Str, measurements: List<Measurement>) -> Gauges {
   body = json.object().put("measurements", measurements).finish()
@@ -173,11 +162,8 @@ fn play_largest(api: web.Client) {
 }
 
 fn main() {
-  url = settings.url("URL") else panic("URL isn't set")
-  var api = web.Client { site: web.site(url) }, server = start()
-  login = Login { name: "ann", password: "a long password" }
-  token = api.post_json<Joined>("/join", json.encode(login)).token
-  api.auth = web.bearer_from_secret(copy token, url)
+  var server = built_server.start()
+  api = built_server.join()
   play_largest(api)
   for gauge in ["micrometer", "caliper"] { follow_longest_advice(api, gauge) }
   scrap_fullest_bench(api)
@@ -186,7 +172,7 @@ fn main() {
 
   // The game is really on the disk.
   _ = exec.stop(server, :kill, 0s)
-  server = start()
+  server = built_server.start()
   if api.get_json<json.RawJson>("/games/{id}") != finished { panic("the game changed") }
   if not api.get_json<Game>("/games/{id}").is_over { panic("the course didn't end") }
 
