@@ -49,7 +49,7 @@ pub Dimension is Equal
 pub fn Dimension.new(feature: Feature, deviation: Int) -> Dimension {
   require -(feature.drift + feature.scatter) <= deviation <= feature.drift + feature.scatter
   claim result.feature == feature and result.size() == feature.nominal + deviation
-  claim not result.is_cut()
+  claim not result.was_ever_cut()
 
   // The limits give nothing away.
   claim result.limits == feature.as_delivered()
@@ -65,7 +65,7 @@ pub fn Dimension.size_before_cuts(self) -> Int? { @before_cuts }
 pub spec fn Dimension.size(self) -> Int { @actual }
 pub spec fn Dimension.delivered(self) -> Int { @before_cuts else @actual }
 
-pub spec fn Dimension.is_cut(self) -> Bool { @before_cuts is not none }
+pub spec fn Dimension.was_ever_cut(self) -> Bool { @before_cuts is not none }
 
 pub spec fn Dimension.has_size_of(self, earlier: Dimension) -> Bool {
   @feature == earlier.feature
@@ -133,7 +133,7 @@ pub spec fn Dimension.removed_since(self, earlier: Dimension) -> Int {
 pub spec fn Dimension.is_cut_from(self, earlier: Dimension, depth: Depth) -> Bool {
   @feature == earlier.feature
     and depth <= @removed_since(earlier) <= depth + max_overcut
-    and @is_cut()
+    and @was_ever_cut()
     and @delivered() == earlier.delivered()
 }
 

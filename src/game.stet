@@ -210,7 +210,7 @@ pub fn Game.assembly_with(self, part: Int) -> Int? {
 pub fn Game.loose_parts(self) -> LooseParts {
   claim advice.are_in_order(result.spacers)
   claim every pairing: Pairing {
-    if result.can_make(pairing) { rulebook.of_pair(self, pairing) is none }
+    if result.can_make(pairing) { rulebook.refusal_of_pair(self, pairing) is none }
   }
 
   claim result.housings.map(it => it.number) == rulebook.loose(self, :housing)
@@ -267,9 +267,9 @@ fn Game.limits(self, number: Int, feature: Feature) -> Limits {
 
 fn Game.check_loose(self, part: Int) {
   claim if fails why {
-    rulebook.of_loose_part(self, part) == some(why)
+    rulebook.refusal_of_loose_part(self, part) == some(why)
   } else {
-    rulebook.of_loose_part(self, part) is none
+    rulebook.refusal_of_loose_part(self, part) is none
   }
 
   _ = @part_on_bench(part)
@@ -278,9 +278,9 @@ fn Game.check_loose(self, part: Int) {
 
 fn Game.enqueue(edit self, measurements: [Measurement]) {
   claim if fails why {
-    rulebook.of_enqueue(old self, measurements) == some(why)
+    rulebook.refusal_of_enqueue(old self, measurements) == some(why)
   } else {
-    rulebook.of_enqueue(old self, measurements) is none
+    rulebook.refusal_of_enqueue(old self, measurements) is none
   }
 
   claim if succeeds { @queue == old @queue + measurements } else { identical(self, old self) }
@@ -321,9 +321,9 @@ fn Game.run_queue(edit self) {
 
 fn Game.rework(edit self, cut: Cut) {
   claim if fails why {
-    rulebook.of_rework(old self, cut) == some(why)
+    rulebook.refusal_of_rework(old self, cut) == some(why)
   } else {
-    rulebook.of_rework(old self, cut) is none
+    rulebook.refusal_of_rework(old self, cut) is none
   }
 
   @check_loose(cut.part)
@@ -335,9 +335,9 @@ fn Game.rework(edit self, cut: Cut) {
 // Fails unless the parts are on the bench and would make a hinge.
 pub fn Game.check_pairing(self, pairing: Pairing) {
   claim if fails why {
-    rulebook.of_trial(self, pairing) == some(why)
+    rulebook.refusal_of_trial(self, pairing) == some(why)
   } else {
-    rulebook.of_trial(self, pairing) is none
+    rulebook.refusal_of_trial(self, pairing) is none
   }
 
   kinds = pairing.numbers().map(number => @part_on_bench(number).kind)
@@ -348,9 +348,9 @@ pub fn Game.check_pairing(self, pairing: Pairing) {
 
 fn Game.pair(edit self, design: Design, pairing: Pairing) {
   claim if fails why {
-    rulebook.of_pair(old self, pairing) == some(why)
+    rulebook.refusal_of_pair(old self, pairing) == some(why)
   } else {
-    rulebook.of_pair(old self, pairing) is none
+    rulebook.refusal_of_pair(old self, pairing) is none
   }
 
   @check_pairing(pairing)

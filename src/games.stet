@@ -99,7 +99,7 @@ fn advise(caller: SignedIn<Text>, request: Request, id: Str, wanted: AdviceQuery
     any access.find_game(_, _, asked) returned game {
       asked == id
         and identical(result, views.of_advice(game, wanted.min_odds))
-        and promises.can_follow(result.hinges, game)
+        and promises.is_true_advice(result.hinges, game)
     }
   }
 

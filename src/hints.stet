@@ -12,7 +12,7 @@ pub data MeasureHint { part: Int, feature: Feature }
 pub MeasureHint is Json
 
 // Names the least certain size of the gap that's less likely to fit.
-pub fn measure(pairing: Pairing, limits: HingeLimits, choice: Choice) -> MeasureHint? {
+pub fn what_to_measure(pairing: Pairing, limits: HingeLimits, choice: Choice) -> MeasureHint? {
   if choice.odds == 0 or choice.odds == 100 { return none }
   (end_play, clearance) =
     (limits.share(choice.design, :end_play), limits.share(choice.design, :clearance))
@@ -50,7 +50,12 @@ pub spec fn CutHint.is_true_of(self, pairing: Pairing, limits: HingeLimits) -> B
 
 // Finds the single cut that leads to the best choice, if that's worth more than 0 and than `uncut`.
 // The caller checks that there's time for it.
-pub fn cut(pairing: Pairing, limits: HingeLimits, uncut: Choice, min_odds: Odds) -> CutHint? {
+pub fn what_to_cut(
+  pairing: Pairing,
+  limits: HingeLimits,
+  uncut: Choice,
+  min_odds: Odds,
+) -> CutHint? {
   claim if result is some(it) { it.is_true_of(pairing, limits) }
   claim if result is some(it) {
     it.odds >= min_odds and it.worth > 0 and it.worth > combinations.worth(uncut.design, uncut.odds)

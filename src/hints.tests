@@ -5,7 +5,7 @@ import ./samples { all_within, around }
 const mixed = Pairing { housing: 49, shaft: 31, left_spacer: 14, right_spacer: 13 }
 
 fn to_measure(limits: HingeLimits) -> (Int, Feature)? {
-  measure(mixed, limits, limits.best_choice()).map(it => (it.part, it.feature))
+  what_to_measure(mixed, limits, limits.best_choice()).map(it => (it.part, it.feature))
 }
 
 test "the size to measure is the widest of its gap, and on a tie the lowest part's" {
@@ -45,7 +45,8 @@ test "nothing needs measuring once the choice is certain either way" {
 }
 
 fn to_cut(limits: HingeLimits, pairing: Pairing = mixed) -> (Int, Feature, Int)? {
-  cut(pairing, limits, limits.best_choice(), 0).map(it => (it.part, it.feature, Int(it.depth)))
+  what_to_cut(pairing, limits, limits.best_choice(), 0)
+    .map(it => (it.part, it.feature, Int(it.depth)))
 }
 
 test "of equally good cuts, the hint is the shallowest, and then the lowest part's" {

@@ -91,7 +91,7 @@ spec fn has_parts_after(before: Game, move: Move, after: Game) -> Bool {
       if takes_readings(before, move) {
         is_narrowed(part, now[at], at + 1, after.readings)
       } else if move is :rework(cut) and cut.part == at + 1 {
-        is_cut(part, now[at], cut.feature, cut.depth)
+        is_changed_by_cut(part, now[at], cut.feature, cut.depth)
       } else {
         now[at] == part
       }
@@ -138,7 +138,7 @@ pub spec fn is_measured(was: Part, now: Part, feature: Feature, gauge: Gauge, va
   }
 }
 
-pub spec fn is_cut(was: Part, now: Part, feature: Feature, depth: Depth) -> Bool {
+pub spec fn is_changed_by_cut(was: Part, now: Part, feature: Feature, depth: Depth) -> Bool {
   now.kind == was.kind
     and now.dimensions.size == was.dimensions.size
     and every at, it in was.dimensions {
@@ -156,7 +156,7 @@ pub spec fn is_cut(was: Part, now: Part, feature: Feature, depth: Depth) -> Bool
 // for.
 spec fn keeps_past(was: Dimension, now: Dimension, depth: Depth) -> Bool {
   known = was.past()
-  now.is_cut()
+  now.was_ever_cut()
     and now.saved_past is some(saved)
     and saved.delivered.low == max(known.delivered.low, was.limits.low - known.change.high)
     and saved.delivered.high == min(known.delivered.high, was.limits.high - known.change.low)

@@ -31,7 +31,7 @@ pub spec fn Part.has_sizes_of(self, earlier: Part) -> Bool {
 
 pub fn Part.cut(edit self, feature: Feature, depth: Depth) {
   claim if succeeds { @is_cut_from(old self, feature, depth) } else { identical(self, old self) }
-  claim if succeeds { outcome.is_cut(old self, self, feature, depth) }
+  claim if succeeds { outcome.is_changed_by_cut(old self, self, feature, depth) }
 
   at = @find(feature) else fail Refusal.no_such_feature
   @dimensions[at].cut(depth)
@@ -80,7 +80,9 @@ pub spec fn is_as_delivered(part: Part, position: Int) -> Bool {
 
   part.kind == kind
     and part.dimensions.map(it => it.feature) == drawing.features_of(kind)
-    and every it in part.dimensions { it.limits == it.feature.as_delivered() and not it.is_cut() }
+    and every it in part.dimensions {
+      it.limits == it.feature.as_delivered() and not it.was_ever_cut()
+    }
 }
 
 // One day's parts. They share a drift, so it can pay to keep a part for another day's lot.

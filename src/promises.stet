@@ -31,13 +31,14 @@ spec fn cut_in(hint: CutHint) -> Cut {
 // Rework accepts a hinted cut if its part is loose.
 pub proof fn hinted_cut_is_accepted(hint: CutHint, game: Game, pairing: Pairing) {
   require is_true_cut(hint, game, pairing)
-  require rulebook.of_loose_part(game, hint.part) is none or rulebook.of_pair(game, pairing) is none
+  require rulebook.refusal_of_loose_part(game, hint.part) is none
+    or rulebook.refusal_of_pair(game, pairing) is none
   claim rulebook.refusal_of(game, :rework(cut_in(hint))) is none
 }
 
 // However much the cut really removes, it leaves the odds that the hint showed.
 pub proof fn hinted_cut_gives_its_odds(hint: CutHint, game: Game, pairing: Pairing, after: Game) {
-  require is_true_cut(hint, game, pairing) and rulebook.of_trial(game, pairing) is none
+  require is_true_cut(hint, game, pairing) and rulebook.refusal_of_trial(game, pairing) is none
   require outcome.is_outcome(game, :rework(cut_in(hint)), after)
   claim pairing.odds(after.parts, hint.design) == hint.odds
 
@@ -81,7 +82,7 @@ proof fn cut_moves_one_size(game: Game, cut: Cut, after: Game, number: Int, feat
 }
 
 // Each hinge can be paired now, is shown as it then would be, and shares no part with another.
-pub spec fn can_follow(hinges: [AdvisedHinge], game: Game) -> Bool {
+pub spec fn is_true_advice(hinges: [AdvisedHinge], game: Game) -> Bool {
   every at, it in hinges {
     rulebook.refusal_of(game, :pair(it.design, it.parts)) is none
       and it.is_true_of(game)
@@ -91,10 +92,10 @@ pub spec fn can_follow(hinges: [AdvisedHinge], game: Game) -> Bool {
 
 // Pairing the first hinge leaves the same true of the rest, so the whole list can be paired.
 pub proof fn rest_can_be_followed(hinges: [AdvisedHinge], game: Game, after: Game) {
-  require can_follow(hinges, game) and hinges.size > 0
+  require is_true_advice(hinges, game) and hinges.size > 0
   require outcome.is_outcome(game, :pair(hinges[0].design, hinges[0].parts), after)
     and after.reports == game.reports
-  claim hinges[0].is_true_of(after) and can_follow(hinges[1..], after)
+  claim hinges[0].is_true_of(after) and is_true_advice(hinges[1..], after)
 
   prove after.parts == game.parts
 }

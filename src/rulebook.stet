@@ -12,12 +12,12 @@ import ./refusals { Refusal }
 pub spec fn refusal_of(game: Game, move: Move) -> Refusal? {
   if game.reports.size >= last_day { return :game_over }
   match move {
-    :enqueue(wanted) => of_enqueue(game, wanted)
+    :enqueue(wanted) => refusal_of_enqueue(game, wanted)
     :clear_queue | :run_queue => none
-    :rework(cut) => of_rework(game, cut)
-    :pair(_, pairing) => of_pair(game, pairing)
-    :take_apart(number) | :ship(number) => of_assembly(game, number)
-    :scrap(part) => of_loose_part(game, part)
+    :rework(cut) => refusal_of_rework(game, cut)
+    :pair(_, pairing) => refusal_of_pair(game, pairing)
+    :take_apart(number) | :ship(number) => refusal_of_assembly(game, number)
+    :scrap(part) => refusal_of_loose_part(game, part)
     :end_day(day) => if day == game.day { none } else { :not_today }
   }
 }
@@ -63,7 +63,7 @@ pub spec fn can_measure(game: Game, wanted: Measurement) -> Bool {
     and parts.dimension_of(game.parts, wanted.part, wanted.feature) is not none
 }
 
-pub spec fn of_enqueue(game: Game, wanted: [Measurement]) -> Refusal? {
+pub spec fn refusal_of_enqueue(game: Game, wanted: [Measurement]) -> Refusal? {
   opaque
   if wanted.find_where(it => not can_measure(game, it)) is some(first) {
     if is_on_bench(game, wanted[first].part) { :no_such_feature } else { :no_such_part }
@@ -74,7 +74,7 @@ pub spec fn of_enqueue(game: Game, wanted: [Measurement]) -> Refusal? {
   }
 }
 
-pub spec fn of_loose_part(game: Game, part: Int) -> Refusal? {
+pub spec fn refusal_of_loose_part(game: Game, part: Int) -> Refusal? {
   if not is_on_bench(game, part) {
     :no_such_part
   } else if is_paired(game, part) {
@@ -85,16 +85,16 @@ pub spec fn of_loose_part(game: Game, part: Int) -> Refusal? {
 }
 
 pub spec fn is_loose(game: Game, part: Int, kind: Kind) -> Bool {
-  of_loose_part(game, part) is none and game.parts[part - 1].kind == kind
+  refusal_of_loose_part(game, part) is none and game.parts[part - 1].kind == kind
 }
 
 pub spec fn loose(game: Game, kind: Kind) -> [Int] {
   range_list(1, game.parts.size + 1).filter(part => is_loose(game, part, kind))
 }
 
-pub spec fn of_rework(game: Game, cut: Cut) -> Refusal? {
+pub spec fn refusal_of_rework(game: Game, cut: Cut) -> Refusal? {
   opaque
-  if of_loose_part(game, cut.part) is some(refusal) { return refusal }
+  if refusal_of_loose_part(game, cut.part) is some(refusal) { return refusal }
   if game.minutes_left - minutes_for(game.queue) < rework_minutes { return :out_of_time }
   if parts.dimension_of(game.parts, cut.part, cut.feature) is none { return :no_such_feature }
   limits = parts.limits_of(game.parts, cut.part, cut.feature)
@@ -102,7 +102,7 @@ pub spec fn of_rework(game: Game, cut: Cut) -> Refusal? {
 }
 
 // A trial takes parts that are paired already, so it's refused only for these reasons.
-pub spec fn of_trial(game: Game, pairing: Pairing) -> Refusal? {
+pub spec fn refusal_of_trial(game: Game, pairing: Pairing) -> Refusal? {
   Pairing { housing, shaft, left_spacer, right_spacer } = pairing
   if not (is_on_bench(game, housing)
       and is_on_bench(game, shaft)
@@ -119,13 +119,13 @@ pub spec fn of_trial(game: Game, pairing: Pairing) -> Refusal? {
   if makes_a_hinge { none } else { :wrong_parts }
 }
 
-pub spec fn of_pair(game: Game, pairing: Pairing) -> Refusal? {
+pub spec fn refusal_of_pair(game: Game, pairing: Pairing) -> Refusal? {
   opaque
-  if of_trial(game, pairing) is some(refusal) { return refusal }
+  if refusal_of_trial(game, pairing) is some(refusal) { return refusal }
   if any part in pairing.numbers() { is_paired(game, part) } { :part_in_use } else { none }
 }
 
-spec fn of_assembly(game: Game, number: Int) -> Refusal? {
+spec fn refusal_of_assembly(game: Game, number: Int) -> Refusal? {
   found = game.assemblies.get(number) else return :no_such_assembly
   if found.shipped_on is none { none } else { :already_shipped }
 }

@@ -53,7 +53,7 @@ spec fn part_looks_alike(one: Part, other: Part) -> Bool {
     and every at in 0..one.dimensions.size {
       one.dimensions[at].feature == other.dimensions[at].feature
         and one.dimensions[at].limits == other.dimensions[at].limits
-        and one.dimensions[at].is_cut() == other.dimensions[at].is_cut()
+        and one.dimensions[at].was_ever_cut() == other.dimensions[at].was_ever_cut()
         and one.dimensions[at].saved_past == other.dimensions[at].saved_past
     }
 }
@@ -164,7 +164,7 @@ pub fn move_reply_hides_sizes(one: Game, other: Game, move: Move) -> ProofOnly<B
 // `Game.check_pairing` claims to refuse a trial just as this says.
 pub proof fn trial_refusal_hides_sizes(one: Game, other: Game, pairing: Pairing) {
   require look_alike(one, other)
-  claim rulebook.of_trial(one, pairing) == rulebook.of_trial(other, pairing)
+  claim rulebook.refusal_of_trial(one, pairing) == rulebook.refusal_of_trial(other, pairing)
 }
 
 // A move is refused in both games or in neither. They then still look alike, unless a gauge gave

@@ -175,7 +175,8 @@ pub spec fn is_true_part(tested: TestedPart, all: [Part], is_needless: Bool) -> 
     and every at, it in part.dimensions {
       tested.sizes[at].feature == it.feature
         and tested.sizes[at].size == it.size()
-        and tested.sizes[at].delivered == (if it.is_cut() { some(it.delivered()) } else { none })
+        and tested.sizes[at].delivered
+          == (if it.was_ever_cut() { some(it.delivered()) } else { none })
         and tested.sizes[at].sound.low == it.feature.nominal - it.feature.tolerance
         and tested.sizes[at].sound.high == it.feature.nominal + it.feature.tolerance
     }

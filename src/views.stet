@@ -148,7 +148,7 @@ pub fn of_trial(game: Game, pairing: Pairing) -> TrialView {
     labels,
     odds: odds_by_design(limits),
     worth: worth_by_design(limits),
-    measure: hints.measure(pairing, limits, best),
+    measure: hints.what_to_measure(pairing, limits, best),
     cut: cut_hint(game, pairing, limits, best, min_odds: 0),
   }
 }
@@ -183,7 +183,7 @@ fn cut_hint(
       and it.is_true_of(pairing, limits)
   }
 
-  if game.has_time_to_rework() { hints.cut(pairing, limits, uncut, min_odds) } else { none }
+  if game.has_time_to_rework() { hints.what_to_cut(pairing, limits, uncut, min_odds) } else { none }
 }
 
 pub type AdvisedHinge {
@@ -219,7 +219,7 @@ pub fn of_pick(game: Game, pick: Pick, min_odds: Odds) -> AdvisedHinge {
     label: stacked.label(choice.design),
     odds: choice.odds,
     worth: choice.worth(),
-    measure: hints.measure(pick.pairing, limits, choice),
+    measure: hints.what_to_measure(pick.pairing, limits, choice),
     cut: cut_hint(game, pick.pairing, limits, choice, min_odds),
   }
 }
@@ -228,7 +228,7 @@ pub type AdviceView { pub readonly hinges: List<AdvisedHinge> }
 pub AdviceView is Json
 
 pub fn of_advice(game: Game, min_odds: Odds) -> AdviceView {
-  claim promises.can_follow(result.hinges, game)
+  claim promises.is_true_advice(result.hinges, game)
   claim if game.is_over() {
     result.hinges.is_empty()
   } else {
