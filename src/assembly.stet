@@ -65,9 +65,7 @@ pub fn Pairing.hinge(self, all: [Part]) -> Hinge {
 fn link(all: [Part], number: Int, feature: Feature) -> Link {
   claim is_link(result, all, number, feature)
 
-  part = all[number - 1]
-  at = part.find(feature) else panic("a part's kind is checked before it's paired")
-  Link { part: number, dimension: part.dimensions[at] }
+  Link { part: number, dimension: all[number - 1].dimension(feature) }
 }
 
 spec fn is_link(found: Link, all: [Part], number: Int, feature: Feature) -> Bool {

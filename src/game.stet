@@ -177,11 +177,23 @@ pub fn Game.is_on_bench(self, part: Int) -> Bool {
     and not @assemblies.any((_, it) => it.is_shipped() and it.pairing.has(part))
 }
 
+// A loose part is on the bench and in no assembly. One that has shipped is still in its assembly.
+pub fn Game.is_loose(self, part: Int) -> Bool {
+  claim result == (rulebook.refusal_of_loose_part(self, part) is none)
+
+  1 <= part <= @parts.size and not @scrapped_on.has(part) and @assembly_with(part) is none
+}
+
+fn Game.part_numbers(self) -> List<Int> {
+  claim result == range_list(1, @parts.size + 1)
+
+  List.filled_by(@parts.size, at => at + 1)
+}
+
 pub fn Game.parts_on_bench(self) -> List<Int> {
   claim result == rulebook.bench(self)
 
-  numbers = List.filled_by(@parts.size, at => at + 1)
-  prove numbers == range_list(1, @parts.size + 1)
+  numbers = @part_numbers()
   proof filter_same(
     numbers,
     number => @is_on_bench(number),
@@ -249,20 +261,13 @@ pub fn Game.loose_parts(self) -> LooseParts {
 fn Game.loose(self, kind: Kind) -> List<Int> {
   claim result == rulebook.loose(self, kind)
 
-  numbers = List.filled_by(@parts.size, at => at + 1)
-  prove numbers == range_list(1, @parts.size + 1)
-  numbers.filter(
-    number => @parts[number - 1].kind == kind
-      and not @scrapped_on.has(number)
-      and @assembly_with(number) is none
-  )
+  @part_numbers().filter(number => @parts[number - 1].kind == kind and @is_loose(number))
 }
 
 fn Game.limits(self, number: Int, feature: Feature) -> Limits {
   claim result == parts.limits_of(@parts, number, feature)
 
-  part = @parts[number - 1]
-  part.dimensions[part.find(feature) else panic("a part has its kind's features")].limits
+  @parts[number - 1].dimension(feature).limits
 }
 
 fn Game.check_loose(self, part: Int) {
@@ -272,8 +277,8 @@ fn Game.check_loose(self, part: Int) {
     rulebook.refusal_of_loose_part(self, part) is none
   }
 
-  _ = @part_on_bench(part)
-  if @assembly_with(part) is not none { fail Refusal.part_in_use }
+  if @is_loose(part) { return }
+  fail if @is_on_bench(part) { Refusal.part_in_use } else { Refusal.no_such_part }
 }
 
 fn Game.enqueue(edit self, measurements: [Measurement]) {

@@ -15,12 +15,16 @@ pub fn Part.find(self, feature: Feature) -> Int? {
   @dimensions.find_where(it => it.feature == feature)
 }
 
+// This is for a feature that the part is known to have. Use `find` for one that a player has named.
+pub fn Part.dimension(self, feature: Feature) -> edit Dimension {
+  @dimensions[@find(feature) else panic("the caller knows that the part has this feature")]
+}
+
 pub fn Part.measure(edit self, feature: Feature, gauge: Gauge) -> Int {
   claim @has_sizes_of(old self)
   claim outcome.is_measured(old self, self, feature, gauge, result)
 
-  at = @find(feature) else panic("a feature is checked before it's queued")
-  @dimensions[at].measure(gauge)
+  @dimension(feature).measure(gauge)
 }
 
 pub spec fn Part.has_sizes_of(self, earlier: Part) -> Bool {

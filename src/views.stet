@@ -44,10 +44,8 @@ pub fn of_part(game: Game, number: Int) -> PartView {
 
   part = game.parts[number - 1]
   limits = Map.of_pairs(part.dimensions.map(it => (Text(it.feature.name), it.limits)))
-  assembly = game.assembly_with(number)
-  can_scrap = not game.is_over() and game.is_on_bench(number) and assembly is none
-  scrap_cost = if can_scrap { scrap.cost(part) } else { none }
-  PartView { number, kind: part.kind, limits, assembly, scrap_cost }
+  scrap_cost = if not game.is_over() and game.is_loose(number) { scrap.cost(part) } else { none }
+  PartView { number, kind: part.kind, limits, assembly: game.assembly_with(number), scrap_cost }
 }
 
 pub type AssemblyView {
