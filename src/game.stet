@@ -1,10 +1,9 @@
 // One trainee's course at the bench. `Game.play` is the only way to change it.
 import server/store
-import ./advice { Housing, LooseParts, Shaft, Spacer }
 import ./assembly { Assembly, Pairing }
 import ./designs { Design }
 import ./dimension { Depth }
-import ./drawing { Feature, Kind, Limits }
+import ./drawing { Feature }
 import ./gauges { Measurement, Reading }
 import ./history
 import ./outcome
@@ -184,7 +183,7 @@ pub fn Game.is_loose(self, part: Int) -> Bool {
   1 <= part <= @parts.size and not @scrapped_on.has(part) and @assembly_with(part) is none
 }
 
-fn Game.part_numbers(self) -> List<Int> {
+pub fn Game.part_numbers(self) -> List<Int> {
   claim result == range_list(1, @parts.size + 1)
 
   List.filled_by(@parts.size, at => at + 1)
@@ -216,58 +215,6 @@ pub fn Game.assembly_with(self, part: Int) -> Int? {
   }
 
   none
-}
-
-// The limits of the parts that are on the bench and in no assembly.
-pub fn Game.loose_parts(self) -> LooseParts {
-  claim advice.are_in_order(result.spacers)
-  claim every pairing: Pairing {
-    if result.can_make(pairing) { rulebook.refusal_of_pair(self, pairing) is none }
-  }
-
-  claim result.housings.map(it => it.number) == rulebook.loose(self, :housing)
-  claim result.shafts.map(it => it.number) == rulebook.loose(self, :shaft)
-  claim result.spacers.map(it => it.number) == rulebook.loose(self, :spacer)
-  claim every it in result.housings {
-    it.span == parts.limits_of(@parts, it.number, :span)
-      and it.bore == parts.limits_of(@parts, it.number, :bore)
-  }
-
-  claim every it in result.shafts {
-    it.length == parts.limits_of(@parts, it.number, :length)
-      and it.diameter == parts.limits_of(@parts, it.number, :diameter)
-  }
-
-  claim every it in result.spacers {
-    it.thickness == parts.limits_of(@parts, it.number, :thickness)
-  }
-
-  LooseParts {
-    housings: @loose(:housing).map(number => Housing {
-      number,
-      span: @limits(number, :span),
-      bore: @limits(number, :bore),
-    }),
-    shafts: @loose(:shaft).map(number => Shaft {
-      number,
-      length: @limits(number, :length),
-      diameter: @limits(number, :diameter),
-    }),
-    spacers: @loose(:spacer)
-      .map(number => Spacer { number, thickness: @limits(number, :thickness) }),
-  }
-}
-
-fn Game.loose(self, kind: Kind) -> List<Int> {
-  claim result == rulebook.loose(self, kind)
-
-  @part_numbers().filter(number => @parts[number - 1].kind == kind and @is_loose(number))
-}
-
-fn Game.limits(self, number: Int, feature: Feature) -> Limits {
-  claim result == parts.limits_of(@parts, number, feature)
-
-  @parts[number - 1].dimension(feature).limits
 }
 
 fn Game.check_loose(self, part: Int) {

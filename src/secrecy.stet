@@ -3,6 +3,7 @@
 part proofs/secrecy
 
 import ./advice { Pick }
+import ./advice_input { loose_parts }
 import ./assembly { Pairing }
 import ./designs { Design }
 import ./drawing { Feature, Kind }
@@ -112,7 +113,7 @@ pub fn advice_hides_sizes(one: Game, other: Game, min_odds: Odds) -> ProofOnly<B
   if not one.is_over() {
     proof same_limits(one.parts, other.parts)
     proof same_loose_parts(one, other)
-    (ones, others) = (one.loose_parts(), other.loose_parts())
+    (ones, others) = (loose_parts(one), loose_parts(other))
     prove ones.housings == others.housings
     prove ones.shafts == others.shafts
     prove ones.spacers == others.spacers

@@ -2,6 +2,7 @@
 // accident. Only this module can make or alter one that has limits or a label.
 import json { Json }
 import ./advice { Pick }
+import ./advice_input { loose_parts }
 import ./assembly { Pairing }
 import ./combinations
 import ./designs { Design }
@@ -230,14 +231,14 @@ pub fn of_advice(game: Game, min_odds: Odds) -> AdviceView {
   claim if game.is_over() {
     result.hinges.is_empty()
   } else {
-    picks = advice.pick_all(game.loose_parts(), min_odds)
+    picks = advice.pick_all(loose_parts(game), min_odds)
     result.hinges.size == picks.size and every at, pick in picks {
       of_pick(game, pick, min_odds) returns _ and result.hinges[at] == of_pick(game, pick, min_odds)
     }
   }
 
   if game.is_over() { return AdviceView { hinges: [] } }
-  picks = advice.pick_all(game.loose_parts(), min_odds)
+  picks = advice.pick_all(loose_parts(game), min_odds)
   AdviceView { hinges: picks.map(pick => of_pick(game, pick, min_odds)) }
 }
 
