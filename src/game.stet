@@ -79,51 +79,35 @@ pub fn Game.play(edit self, move: Move) {
     rulebook.refusal_of(old self, move) is none
   }
 
+  // This settles all that a player can see, apart from the reports.
   claim if succeeds { outcome.is_outcome(old self, move, self) } else { identical(self, old self) }
 
-  // The store accepts the game that any move leaves.
+  // `is_outcome` covers this. It stays because `State.make_move` needs it for the reply, and that
+  // proof takes a minute if it has to work this out.
+  claim if succeeds and move is :pair(design, pairing) {
+    @assemblies.get(@last_assembly) == some(Assembly { design, pairing })
+  }
+
+  // The store accepts the game that any move leaves, so no shipment, scrap or report is undone.
   claim history.can_follow(old self, self)
 
-  // True sizes change only through rework, which only removes material. Delivered sizes never do.
+  // True sizes change only by the cut that was asked for, and delivered sizes never do. The claims
+  // above don't say how much a cut really removes.
   claim if succeeds and move is :rework(cut) {
     makes_only(cut, old @parts, @parts)
   } else {
     keeps_sizes(old @parts, @parts)
   }
 
-  // The newest assembly is the one that was asked for.
-  claim if succeeds and move is :pair(design, pairing) {
-    @assemblies.get(@last_assembly) == some(Assembly { design, pairing })
-  }
-
-  // Shipping is final, so its parts are never free again, and nor can they be reworked.
-  claim every number, was in old @assemblies {
-    if was.is_shipped() { @assemblies.get(number) == some(was) }
-  }
-
-  claim if succeeds and move is :rework(cut) {
-    every _, each in @assemblies { not each.pairing.has(cut.part) }
-  }
-
-  // Scrapping is final too.
-  claim every part, day in old @scrapped_on { @scrapped_on.get(part) == some(day) }
-
-  // Only ending a day adds a report, and no report is ever rewritten.
-  claim if succeeds and move is :end_day(_) {
-    @reports.size == old @reports.size + 1 and @reports[..old @reports.size] == old @reports
-  } else {
-    @reports == old @reports
-  }
-
-  // What's shipped or scrapped is dated today, and so goes into tonight's report and no other.
-  claim if succeeds and move is :ship(number) { @assemblies.get(number)?.shipped_on == some(@day) }
-  claim if succeeds and move is :scrap(part) { @scrapped_on.get(part) == some(@day) }
+  // Only ending a day adds a report, and that report is the truth about the night.
+  claim @reports.size == old @reports.size + Int(succeeds and move is :end_day(_))
   claim if succeeds and move is :end_day(day) {
     @reports.last() is some(report)
       and report.day == day == old @day
       and truth.is_tonights_report(report, self, rulebook.bench(old self).size)
   }
 
+  // This follows from the claims above, but only by a lemma, so it's proved here for `State.rules`.
   claim if truth.has_true_reports(old self) { truth.has_true_reports(self) } by {
     truth.reports_stay_true(old self, self)
   }

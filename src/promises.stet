@@ -16,10 +16,14 @@ import ./rulebook
 import ./truth
 import ./views { AdvisedHinge }
 
-// There's time for the cut, and it's a cut of one of the pairing's sizes that pays as it says.
-pub spec fn is_true_cut(hint: CutHint, game: Game, pairing: Pairing) -> Bool {
+pub spec fn has_time_to_cut(game: Game) -> Bool {
   game.reports.size < last_day
     and game.minutes_left - rulebook.minutes_for(game.queue) >= rework_minutes
+}
+
+// There's time for the cut, and it's a cut of one of the pairing's sizes that pays as it says.
+pub spec fn is_true_cut(hint: CutHint, game: Game, pairing: Pairing) -> Bool {
+  has_time_to_cut(game)
     and parts.dimension_of(game.parts, hint.part, hint.feature) is not none
     and hint.is_true_of(pairing, pairing.limits(game.parts))
 }

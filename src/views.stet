@@ -7,7 +7,7 @@ import ./assembly { Pairing }
 import ./combinations
 import ./designs { Design }
 import ./drawing { Kind, Limits }
-import ./game { Game, Move, last_day, rework_minutes }
+import ./game { Game, Move }
 import ./gauges { Measurement, Reading }
 import ./hinge { Label }
 import ./hints { CutHint, MeasureHint }
@@ -177,9 +177,7 @@ fn cut_hint(
   min_odds: Odds,
 ) -> CutHint? {
   claim if result is some(it) {
-    game.reports.size < last_day
-      and game.minutes_left - rulebook.minutes_for(game.queue) >= rework_minutes
-      and it.is_true_of(pairing, limits)
+    promises.has_time_to_cut(game) and it.is_true_of(pairing, limits)
   }
 
   if game.has_time_to_rework() { hints.what_to_cut(pairing, limits, uncut, min_odds) } else { none }
