@@ -51,7 +51,9 @@ fn join(_: Anyone<NoLimit>, request: Request) -> Response {
     fail error.forbidden("Joining takes this course's code.", code: "bad_code")
   }
 
-  // Charging first and refunding a right code would turn away a class that joins together.
+  // Other guesses from this address may have used up the allowance since the first check. A wrong
+  // code would then get 429 from `rate.enforce`, so a right one has to as well. Otherwise guesses
+  // that are sent together could find the code beyond the allowance.
   check_allowance(address)
   members.sign_up_by_name(request, database)
 }

@@ -68,11 +68,14 @@ spec fn is_free(part: Int, picks: [Pick]) -> Bool {
 data Frame {
   housing: Int,
   shaft: Int,
+  design: Design,
   end_play: EndPlayTable,
   clearance_fits: Int,
-  combinations: Int,  // Of the housing's and the shaft's four sizes.
-  at_best: Choice,    // No spacers that remain do better than this.
+  combinations: Int,   // Of the housing's and the shaft's four sizes.
+  odds_at_best: Odds,  // No spacers that remain do better than this.
 }
+
+fn Frame.at_best(self) -> Choice { Choice { design: @design, odds: @odds_at_best } }
 
 spec fn Frame.is_from(self, loose: LooseParts) -> Bool {
   any it in loose.housings { it.number == @housing }
@@ -93,16 +96,19 @@ fn frames_of(loose: LooseParts, min_odds: Odds) -> List<Frame> {
       for design in Design.all {
         fits = counting.clearance_fits(bore, diameter, designs.window(design, :clearance))
         clearance = Share { fits, all: bore.count() * diameter.count() }
+
+        // Spacers only affect the end play, so none can beat the clearance's odds.
         at_best = Choice { design, odds: clearance.odds() }
         if not at_best.is_worth_making(min_odds) { continue }
 
         frames.push(Frame {
           housing,
           shaft,
+          design,
           end_play: EndPlayTable(span, length, thickness, designs.window(design, :end_play)),
           clearance_fits: fits,
           combinations: clearance.all * span.count() * length.count(),
-          at_best,
+          odds_at_best: at_best.odds,
         })
       }
     }
@@ -124,9 +130,9 @@ fn pick_best(edit frames: [Frame], spacers: [Spacer], min_odds: Odds) -> Pick? {
 
   var best: Pick? = none
   for edit frame in frames {
-    if not improves(frame.at_best, best, min_odds) { continue }
+    if not improves(frame.at_best(), best, min_odds) { continue }
     found = try frame.with_best_spacers(spacers)
-    frame.at_best = found.choice
+    frame.odds_at_best = found.choice.odds
     if improves(found.choice, best, min_odds) { best = found }
   }
 
@@ -157,7 +163,7 @@ fn Frame.with_best_spacers(self, spacers: [Spacer]) -> Pick? {
           left_spacer: left.number,
           right_spacer: right.number,
         },
-        choice: Choice { design: @at_best.design, odds },
+        choice: Choice { design: @design, odds },
       }
     }
   }

@@ -56,9 +56,12 @@ pub fn EndPlayTable.new(
   thickness: Limits,
   window: Limits,
 ) -> EndPlayTable {
-  first_shift = -2 * (thickness.high + 1)
+  // `fits` looks up shifts from -(left.low + right.low) down to that less both spacers' counts,
+  // which is -(left.high + 1) - (right.high + 1). So the table runs from there for the two thickest
+  // spacers, up to the shift of the two thinnest.
+  (first_shift, last_shift) = (-2 * (thickness.high + 1), -2 * thickness.low)
   totals = List.filled_by(
-    2 * thickness.count() + 1,
+    last_shift - first_shift + 1,
     at => end_play_totals(span, length, window, first_shift + at),
   )
   EndPlayTable { first_shift, totals }

@@ -25,15 +25,16 @@ pub type Dimension {
   pub readonly feature: Feature,
   pub readonly limits: Limits,
   actual: Int,
-  // The first cut saves the size as delivered here. A size that was saved before this field was
-  // added counts as uncut, and so as delivered at the value that it had then.
+  // The first cut saves the true size as delivered. `past`, below, says when these two are none.
   before_cuts: Int? = none,
-  // Each cut saves this. A size that was last cut before this field was added has none.
+  // Each cut saves a record of what the player can tell.
   pub readonly saved_past: Past? = none,
 }
   claim @limits.low <= @actual <= @limits.high
   claim @actual > 0
   claim @feature.around_nominal(rework_allowance).contains(@limits)
+
+  // What the player can tell of a cut size's past is true, and an uncut size has no record.
   claim if @before_cuts is some(delivered) {
     past = @saved_past else unrecorded_past(@feature)
     @feature.around_nominal(rework_allowance).has(delivered)
@@ -45,6 +46,34 @@ pub type Dimension {
 
 pub Dimension is store.Row
 pub Dimension is Equal
+
+// A size is in one of three states, which `before_cuts` and `saved_past` tell apart. They're two
+// fields, and not one variant, because different versions added them to the saved data.
+pub fn Dimension.past(self) -> Past {
+  claim result.delivered.has(@delivered())
+  claim result.change.low <= @size() - @delivered() <= result.change.high
+
+  match (@before_cuts, @saved_past) {
+    // It's uncut, and so is as it was delivered. A size from before there were these fields counts
+    // as uncut too, since nothing shows whether it was.
+    (none, _) => Past { delivered: @limits, change: Limits { low: 0, high: 0 } }
+    // It was last cut by a version that keeps a record.
+    (some(_), some(record)) => record
+    // It was cut by an earlier version, which saved the size as delivered and no record.
+    (some(_), none) => unrecorded_past(@feature)
+  }
+}
+
+// Of the cuts that an earlier version made, all that's known is that they removed something.
+fn unrecorded_past(feature: Feature) -> Past {
+  most = 2 * rework_allowance
+  change = match feature.side {
+    :inside => Limits { low: 1, high: most }
+    :outside => Limits { low: -most, high: -1 }
+  }
+
+  Past { delivered: feature.around_nominal(rework_allowance), change }
+}
 
 pub fn Dimension.new(feature: Feature, deviation: Int) -> Dimension {
   require -(feature.drift + feature.scatter) <= deviation <= feature.drift + feature.scatter
@@ -72,28 +101,6 @@ pub spec fn Dimension.has_size_of(self, earlier: Dimension) -> Bool {
     and @actual == earlier.actual
     and @before_cuts == earlier.before_cuts
     and @saved_past == earlier.saved_past
-}
-
-pub fn Dimension.past(self) -> Past {
-  claim result.delivered.has(@delivered())
-  claim result.change.low <= @size() - @delivered() <= result.change.high
-
-  if @before_cuts is none {
-    return Past { delivered: @limits, change: Limits { low: 0, high: 0 } }
-  }
-
-  @saved_past else unrecorded_past(@feature)
-}
-
-// Of the cuts that an earlier version made, all that's known is that they removed something.
-fn unrecorded_past(feature: Feature) -> Past {
-  most = 2 * rework_allowance
-  change = match feature.side {
-    :inside => Limits { low: 1, high: most }
-    :outside => Limits { low: -most, high: -1 }
-  }
-
-  Past { delivered: feature.around_nominal(rework_allowance), change }
 }
 
 // Returns a reading, and narrows the limits to the sizes that could have given it.
