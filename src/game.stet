@@ -176,13 +176,7 @@ pub fn Game.part_numbers(self) -> List<Int> {
 pub fn Game.parts_on_bench(self) -> List<Int> {
   claim result == rulebook.bench(self)
 
-  numbers = @part_numbers()
-  proof filter_same(
-    numbers,
-    number => @is_on_bench(number),
-    number => rulebook.is_on_bench(self, number),
-  )
-  numbers.filter(number => @is_on_bench(number))
+  @part_numbers().filter(number => @is_on_bench(number))
 }
 
 fn Game.part_on_bench(self, number: Int) -> read Part {

@@ -192,7 +192,5 @@ pub proof fn one_more_reading(
   claim are_narrowed(was, after, readings + [next])
 
   prove (readings + [next])[..readings.size] == readings
-  prove every at, part in was { is_narrowed(part, after[at], at + 1, readings + [next]) } by {
-    prove before[at].find(next.feature) == part.find(next.feature)
-  }
+  prove every at, part in was { is_narrowed(part, after[at], at + 1, readings + [next]) }
 }

@@ -75,7 +75,6 @@ proof fn step_differences(n: Int) {
   // The divisions leave no remainder, so these are identities between polynomials.
   step_4_is_exact(n)
   step_4_is_exact(n - 1)
-  step_4_is_exact(n - 2)
 }
 
 // The same for a window, which steps up at one end and down after the other.
