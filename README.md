@@ -1,93 +1,80 @@
 # Parts That Must Fit
 
-An inspection game, served as JSON over HTTP. You're a trainee on a five-day course, building hinges
-from parts whose true sizes you can't see. Measure them, pair them so that their errors cancel, and
-ship what you trust before the overnight test.
+This is an inspection game for trainees, served as JSON over HTTP. You're on a five-day course,
+building hinges from parts whose true sizes you can't see. You measure them, pair them so that their
+errors cancel, and ship what you trust before the overnight test.
 
-## Running it
+To build the server and start it, run:
 
     stet build
     tmp/main
 
-It listens on `HOST`:`PORT` (127.0.0.1:8080), and keeps its data in the folder `DATA` (./data). Set
-`HOSTS` to the names that it's served under, if any.
+## Your first day
 
-Anyone may join, unless you set `JOIN_CODE`. `POST /join` then needs exactly that as its `code`, and
-otherwise gets 403 `bad_code`, whether or not the name is taken. Logging in needs no code, so you
-can change it without locking anyone out. If it's shorter than 16 bytes, even empty, the server says
-so and exits before it opens its data.
+Play this in another shell, with `curl` and `jq`. Each game draws its own sizes, so **your numbers
+will differ** from the replies below. All sizes are in micrometers.
 
-Each client address has an allowance of 60 wrong codes, and regains one every 10 seconds, up to 60.
-Each 403 `bad_code` uses one, and nothing else does. While none is left, every sign-up from that
-address gets 429 with `Retry-After`, even with the right code. Logging in and playing still work,
-and a restart refills every allowance. That's still 8,640 guesses a day, so avoid an obvious code.
-
-**People behind one address or proxy share an allowance,** and so does a whole IPv6 /48. If the
-proxy is your own and adds `X-Forwarded-For`, set `STET_BEHIND_PROXY` to `https` or `http`, and the
-server will go by the addresses that it reports.
-
-A first day, with no join code, in another shell:
+**Join, start a game, and look at the first part on your bench.**
 
     S=http://127.0.0.1:8080
-    TOKEN=$(curl -s $S/join --json '{"name":"ann","password":"a long password"}' | sed 's/.*"token":"\([^"]*\)".*/\1/')
-    api() { curl -s -H "Authorization: Bearer $TOKEN" "$@"; echo; }
-    G=$S/games/$(api -X POST $S/games | cut -d'"' -f4)
+    TOKEN=$(curl -s $S/join --json '{"name":"ann","password":"a long password"}' | jq -r .token)
+    api() { curl -s -H "Authorization: Bearer $TOKEN" "$@"; }
+    G=$S/games/$(api -X POST $S/games | jq -r .id)
+    api $G | jq -c '.parts[0]'
 
-    api $G/queue --json '{"measurements":[{"part":1,"feature":"bore","gauge":"micrometer"},
-                                          {"part":7,"feature":"diameter","gauge":"micrometer"}]}'
-    api -X POST $G/queue/run
-    api $G/advice
-    api $G/parts/13/rework --json '{"feature":"thickness","depth":5}'
-    api $G/assemblies --json '{"design":"gatewing",
-      "parts":{"housing":1,"shaft":7,"left_spacer":13,"right_spacer":14}}'
-    api -X POST $G/assemblies/1/ship
-    api -X POST $G/parts/24/scrap
-    api -X POST $G/days/1/end
+```json
+{"number":1,"kind":"housing","limits":{"span":{"low":39960,"high":40040},"bore":{"low":8012,"high":8052}}}
+```
 
-### What to watch
+Each true size is somewhere within its *limits*, which are still too wide to pair parts by.
 
-**`GET /healthz` doesn't show whether moves can be saved.** With the disk or memory full, it still
-says `ok`, since players can still read their games. So alert on replies with status 507, or on
-`http: 507` in the log, which goes to standard error. To act before that, watch the free space on
-the data folder's disk, and the log's `store: WARNING` lines about memory. Logging in needs a write,
-so it can fail too. Once the disk has room, play goes on without a restart.
+**Measure all 24 parts with the micrometer.** Queue each of their sizes, and then run the queue.
 
-### Backups
+    api $G |
+      jq '{measurements: [.parts[] | {part: .number, feature: (.limits | keys[]), gauge: "micrometer"}]}' |
+      api $G/queue --json @- | jq -c '{minutes_free}'
+    api -X POST $G/queue/run | jq -c '.readings[0]'
 
-**Don't copy the data folder while the server runs.** Such a copy can start normally, and yet lack
-moves that were acknowledged before the copying began.
+```json
+{"minutes_free":74}
+{"part":1,"feature":"bore","gauge":"micrometer","value":8027}
+```
 
-**To back up,** stop the server with Ctrl-C or SIGTERM, and wait until it has exited. Then run this
-in the folder that you start it from, with `DATA` set as it is for the server:
+That leaves 74 of the day's 300 minutes. A micrometer is off by at most 4, so this bore's limits are
+now 8,023 to 8,031.
 
-    (umask 077 && tar -czf backup.tgz.part -C "${DATA:-data}" .) && sync &&
-      mv backup.tgz.part backup.tgz && echo "backed up"
+**Ask for advice, and then pair and ship each hinge that it lists.**
 
-Once it says `backed up`, start the server again. `backup.tgz` has every move that was acknowledged.
-The next backup replaces it, so keep a dated copy on another machine. Keep that private, since it
-has the password hashes and the true sizes. The server isn't told of these backups, so its log says
-that it knows of none, unless you set `BACKUP_SENT=none`.
+    api $G/advice | jq -c '.hinges[] | {design, parts}' | while read -r hinge; do
+      number=$(api $G/assemblies --json "$hinge" | jq .number)
+      api -X POST $G/assemblies/$number/ship | jq -c '{number, design, "label", odds, worth}'
+    done
 
-**To restore,** stop the server and wait in the same way. Then run this in the same place, with the
-backup there as `backup.tgz`:
+```json
+{"number":1,"design":"stargazer","label":"may_fit","odds":87,"worth":54}
+{"number":2,"design":"stargazer","label":"may_fit","odds":83,"worth":46}
+{"number":3,"design":"larkspur","label":"may_fit","odds":96,"worth":35}
+{"number":4,"design":"gatewing","label":"certain_to_fit","odds":100,"worth":20}
+{"number":5,"design":"gatewing","label":"may_fit","odds":99,"worth":19}
+```
 
-    D=$(realpath "${DATA:-data}") && NEW=$(mktemp -d "$D.new-XXXXXX") &&
-      tar -xzf backup.tgz -C "$NEW" && mkdir -p "$D" &&
-      mv "$D" "$(mktemp -d "$D.old-XXXXXX")" && mv "$NEW" "$D" && sync && echo "restored"
+The first hinge fits for 87% of the sizes that its limits allow. A `stargazer` earns 80 if it fits
+and costs 120 if it doesn't, so at those odds it's worth 54 points. The fourth can't fail.
 
-Once it says `restored`, start the server. All that happened after the backup is undone, even a
-logout or a deleted account. What was in the data folder is kept beside it, as in `data.old-k3Qx7b`.
+**End the day, and read the report.** The `jq` here shows just the length of each list.
 
-**If a data file was cut short,** the server may start anyway, without the moves that it lost. So
-read its log after each start:
+    api -X POST $G/days/1/end | jq -c 'map_values(if type == "array" then length else . end)'
 
-- `The 569 bytes after them weren't complete lines, so they're being removed` means that it has
-  started without the end of a file, however few bytes it names. A crash during a write can leave
-  this line with nothing acknowledged lost. In any other case, or if moves are missing, restore.
-- `the journal state in data is cut short` or `the journal is damaged` means that it has refused to
-  start, with exit code 4. Restore a backup.
-- Data that wasn't stopped cleanly, such as a copy of a running server's, logs nothing if it was cut
-  at just the end of a line. So a quiet log doesn't show that such data is whole.
+```json
+{"day":1,"points":232,"expected_points":166,"good_fits":5,"escaped_faults":0,"needlessly_scrapped":0,"rightly_scrapped":0,"parts_stored":4}
+```
+
+All five hinges fit, and earned 240. The four parts left on the bench cost 2 each, so the day scored
+232, where the odds led you to expect 166. A hinge that doesn't fit is an *escaped fault*. The whole
+report, at `$G/days/1/report`, has the true sizes of all that you shipped.
+
+Day 2 has now begun, with 24 new parts. To score more, spend your spare minutes on the advice's
+hints, and scrap the leftovers that show a `scrap_cost` of 0.
 
 ## The game
 
@@ -175,19 +162,6 @@ each hinge's worth in place of its reward or penalty. They don't count toward th
 difference between the two is partly luck, but you'll tend to beat them, since parts come near
 nominal more often than the odds assume.
 
-### Games from earlier versions
-
-A report that was saved before there were odds has no `odds` or `expected_points`.
-
-Versions before `scrap_cost` didn't keep a size's limits from before a cut, or the cut's depth. So a
-part that one of them cut shows a cost only where that doesn't depend on them, as when it's sound
-now, or an uncut size is faulty.
-
-The first versions didn't keep delivered sizes. So a size in a game that one of them saved counts as
-delivered at the value that it has on upgrading, and shows no `delivered` unless it's cut again.
-Saved reports and scores stay as written. Once a day has ended or a part has been cut under this
-version, an earlier one may refuse the data, so take a backup if you may go back.
-
 ## Routes
 
 | Route | What it does |
@@ -231,6 +205,85 @@ Read the bench for the current ones.
 
 A move gets 507 `full` if the data files can't grow, or 507 `memory` if memory is full. **That move
 wasn't made,** and you can send it again, with the same key, once there's room.
+
+## For the operator
+
+The server listens on `HOST`:`PORT` (127.0.0.1:8080), and keeps its data in the folder `DATA`
+(./data). Set `HOSTS` to the names that it's served under, if any.
+
+### Join codes
+
+Anyone may join, unless you set `JOIN_CODE`. `POST /join` then needs exactly that as its `code`, and
+otherwise gets 403 `bad_code`, whether or not the name is taken. Logging in needs no code, so you
+can change it without locking anyone out. If it's shorter than 16 bytes, even empty, the server says
+so and exits before it opens its data.
+
+Each client address has an allowance of 60 wrong codes, and regains one every 10 seconds, up to 60.
+Each 403 `bad_code` uses one, and nothing else does. While none is left, every sign-up from that
+address gets 429 with `Retry-After`, even with the right code. Logging in and playing still work,
+and a restart refills every allowance. That's still 8,640 guesses a day, so avoid an obvious code.
+
+**People behind one address or proxy share an allowance,** and so does a whole IPv6 /48. If the
+proxy is your own and adds `X-Forwarded-For`, set `STET_BEHIND_PROXY` to `https` or `http`, and the
+server will go by the addresses that it reports.
+
+### What to watch
+
+**`GET /healthz` doesn't show whether moves can be saved.** With the disk or memory full, it still
+says `ok`, since players can still read their games. So alert on replies with status 507, or on
+`http: 507` in the log, which goes to standard error. To act before that, watch the free space on
+the data folder's disk, and the log's `store: WARNING` lines about memory. Logging in needs a write,
+so it can fail too. Once the disk has room, play goes on without a restart.
+
+### Backups
+
+**Don't copy the data folder while the server runs.** Such a copy can start normally, and yet lack
+moves that were acknowledged before the copying began.
+
+**To back up,** stop the server with Ctrl-C or SIGTERM, and wait until it has exited. Then run this
+in the folder that you start it from, with `DATA` set as it is for the server:
+
+    (umask 077 && tar -czf backup.tgz.part -C "${DATA:-data}" .) && sync &&
+      mv backup.tgz.part backup.tgz && echo "backed up"
+
+Once it says `backed up`, start the server again. `backup.tgz` has every move that was acknowledged.
+The next backup replaces it, so keep a dated copy on another machine. Keep that private, since it
+has the password hashes and the true sizes. The server isn't told of these backups, so its log says
+that it knows of none, unless you set `BACKUP_SENT=none`.
+
+**To restore,** stop the server and wait in the same way. Then run this in the same place, with the
+backup there as `backup.tgz`:
+
+    D=$(realpath "${DATA:-data}") && NEW=$(mktemp -d "$D.new-XXXXXX") &&
+      tar -xzf backup.tgz -C "$NEW" && mkdir -p "$D" &&
+      mv "$D" "$(mktemp -d "$D.old-XXXXXX")" && mv "$NEW" "$D" && sync && echo "restored"
+
+Once it says `restored`, start the server. All that happened after the backup is undone, even a
+logout or a deleted account. What was in the data folder is kept beside it, as in `data.old-k3Qx7b`.
+
+**If a data file was cut short,** the server may start anyway, without the moves that it lost. So
+read its log after each start:
+
+- `The 569 bytes after them weren't complete lines, so they're being removed` means that it has
+  started without the end of a file, however few bytes it names. A crash during a write can leave
+  this line with nothing acknowledged lost. In any other case, or if moves are missing, restore.
+- `the journal state in data is cut short` or `the journal is damaged` means that it has refused to
+  start, with exit code 4. Restore a backup.
+- Data that wasn't stopped cleanly, such as a copy of a running server's, logs nothing if it was cut
+  at just the end of a line. So a quiet log doesn't show that such data is whole.
+
+### Games from earlier versions
+
+A report that was saved before there were odds has no `odds` or `expected_points`.
+
+Versions before `scrap_cost` didn't keep a size's limits from before a cut, or the cut's depth. So a
+part that one of them cut shows a cost only where that doesn't depend on them, as when it's sound
+now, or an uncut size is faulty.
+
+The first versions didn't keep delivered sizes. So a size in a game that one of them saved counts as
+delivered at the value that it has on upgrading, and shows no `delivered` unless it's cut again.
+Saved reports and scores stay as written. Once a day has ended or a part has been cut under this
+version, an earlier one may refuse the data, so take a backup if you may go back.
 
 ## What's proved, and what's tested
 

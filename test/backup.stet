@@ -5,19 +5,13 @@ import json { Json }
 import tasks
 import web
 import ./built_server
-
-const readme: [u8] = embed "../README.md"
+import ./readme
 
 data Part is Json { number: Int }
 data Game is Json { id: Text, parts: List<Part> }
 
-// Runs the indented lines that come first after those words in README.md.
-fn follow_readme(words: Str) {
-  rest = readme.utf8_lossy().cut_text(words).1 else panic("README.md doesn't say {words}")
-  block =
-    rest.split_text("\n\n").first_where(it => it.starts_with("    ")) else panic("no commands")
-  _ = exec.output(exec.any_shell("sh", block), timeout: 60s)
-}
+// Runs the first block of commands after those words in README.md.
+fn follow_readme(words: Str) { _ = readme.run(readme.commands_after(words)[0]) }
 
 fn back_up(edit server: exec.Child) {
   _ = exec.stop(server, :term, 30s)
