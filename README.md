@@ -184,6 +184,14 @@ nominal more often than the odds assume.
 | `POST /games/:id/days/:day/end` | End that day, and return its report |
 | `GET /games/:id/days/:day/report` | Show a report again |
 
+Queuing, rework and pairing take bodies like these:
+
+```json
+{"measurements":[{"part":1,"feature":"bore","gauge":"micrometer"}]}
+{"feature":"thickness","depth":5}
+{"design":"gatewing","parts":{"housing":1,"shaft":7,"left_spacer":13,"right_spacer":14}}
+```
+
 A session lasts 30 days from joining or logging in, however much it's used. A player may have 20,
 and a 21st ends the one that was least recently used.
 
@@ -287,119 +295,67 @@ version, an earlier one may refuse the data, so take a backup if you may go back
 
 ## What's proved, and what's tested
 
-Proved about sizes and labels:
-- No move changes a true size except rework, which removes material from just the feature that was
-  named, by the depth that was asked for and at most 2 more. A size remembers its value as
-  delivered, and no move changes that.
-- A size's limits always contain its true value. A reading is as close as its gauge promises, and
-  narrows the limits to just the sizes that could have given it.
-- An assembly or a trial is shown with the gaps' limits of its own parts, and the label for its
-  design. That's `certain_to_fit` exactly when every value within those limits would fit, and
-  `cannot_fit` exactly when none would. True sizes never contradict the label, a paired part can't
-  be reworked, and no report has a `certain_to_fit` hinge among its escaped faults.
-- Only a reading or an overnight report tells you anything about a true size, present or as
-  delivered. Take two games with the same moves, readings and reports, but different true sizes.
-  They show the same bench, list entry, trials, advice and replies to moves, down to the odds, hints
-  and scrap costs. They also refuse the same moves for the same reasons.
+`stet prove --thorough` checks the proofs, and `stet test --thorough --scripts` runs the tests. The
+tests that run the whole server are in `src/scenes/`, by subject, and in `test/`.
 
-Proved about odds, hints and advice:
-- The odds and worth of an assembly, a trial or an advised hinge are just what going through every
-  combination of sizes would give. Odds are 100 exactly when the label is `certain_to_fit`, and 0
-  exactly when it's `cannot_fit`.
-- The whole list of advice can be paired as given, and each hinge then has the label, odds and worth
-  that it showed. A finished game's list is empty.
-- Rework accepts any one hinted cut of a loose part, and the pairing then has the odds that the hint
-  showed, however much the cut really removes.
-- It's only tested that advice or a hint is the *best*, and that one is given whenever it applies.
-  So are `min_odds`, the `measure` hint and the time that advice takes. The tests compare the list
-  with a plain version that rates every choice.
+### Proved
 
-Proved about scrap costs:
-- A cost is shown only for a part that can be scrapped now. If scrapping it is your next move, that
-  night's report charges exactly that cost for it, whatever you do afterward. That's for the bench
-  and for a fresh reply, and not for a retry's.
-- It's only tested that a cost is shown *whenever* readings and cuts settle it, and that it stays
-  the same over a restart.
+- **Sizes.** Only rework changes a true size, by removing the depth that you asked for and at most 2
+  more. Limits always contain the true size, and a reading is as close as its gauge promises.
+- **Secrecy.** Two games with the same moves, readings and reports show the same bench, trials,
+  advice, refusals and replies to moves, whatever their true sizes are.
+- **Labels and odds.** A label, odds and worth are just what trying every combination of sizes
+  within the limits would give. A `certain_to_fit` hinge never fails the overnight test.
+- **Advice.** Its whole list can be paired, with the odds that it showed. Any one hinted cut of a
+  loose part is accepted, and gives the odds that the hint showed.
+- **Scrap costs.** If you scrap a part next, that night's report charges the cost that it showed.
+- **Moves.** A move is refused just when `src/rulebook.stet` says so, and then changes nothing.
+  Otherwise it does what `src/outcome.stet` says. No part is in two assemblies, or in one once it's
+  scrapped.
+- **Reports.** Each lists just what was shipped or scrapped that day, once, with the true sizes and
+  the right verdicts and points. A part that came sound is never listed as rightly scrapped.
+- **Saved games.** Players change only their own. No route can swap a game for one with other parts,
+  or take back a day, spent minutes, a shipment, a scrap or a report. Each write checks that too.
+- **Accounts.** Nobody joins without passing the check of the join code, and while a code is set,
+  only its exact bytes pass. A code is checked only while some allowance is left, and the rate
+  limiter is asked to charge each wrong one. Deleting an account never takes a recent login in place
+  of the password.
+- **Retries.** The limits on them allow a player at most 100 MB of kept replies.
 
-Proved about moves and reports:
-- The game refuses a move exactly when its rules say so, and the move then changes nothing. Any
-  other move changes the day, the minutes, the queue, the limits and the assemblies just as the
-  rules say. `src/rulebook.stet` and `src/outcome.stet` spell those rules out.
-- The queue gives one reading for each measurement.
-- No part is in two assemblies, or twice in one, and a scrapped part is in none. Shipping and
-  scrapping are never undone.
-- All that's shipped or scrapped is listed once in that day's report, and in no other, and nothing
-  else is listed. Each is shown with its true sizes. Scrap also shows how each cut size was
-  delivered.
-- A hinge is a good fit exactly when its sizes fit. Scrap is needless exactly when the whole part
-  was sound as delivered, or is sound when it's scrapped. The points follow from those verdicts and
-  the parts left on the bench.
-- Each hinge in a new report has the odds that its limits give that night, and the expected points
-  follow from those. That they're still the odds that it shipped with is only tested.
-- No report lists a part that was delivered sound as rightly scrapped, whatever was cut from it.
-- A report is never rewritten, and no route can make a saved game's reports untrue.
+The compiler also checks which modules may read a true size or the join code, use a gauge, save a
+game or make an account. The limit of 100 games isn't proved, but is checked on every write.
 
-Proved for every route, and also checked on every write:
-- Players change only their own games.
-- A game is first saved on day 1, with no minutes spent and no assemblies, scrap or reports.
-- A saved part's true size changes only by losing material, while the part is loose and at the cost
-  of a rework's minutes. Its delivered size never changes.
-- Nothing takes back a day, spent minutes, a shipment, a scrap or a report. So a saved game can't be
-  swapped for one with other parts, or for an earlier copy that would undo one of those.
+### Only tested
 
-Proved about sign-up: `POST /join` makes an account only once the check of the join code has passed,
-and while a code is set, that passes for exactly its bytes. That the check is given the setting and
-the request's `code` is only tested.
+- **Requests and replies.** Requests are read correctly, a good read isn't refused, and the JSON,
+  the status codes and the list of games are right. The bench shows the right day, score, free
+  minutes, queue and readings, and each part's kind and assembly.
+- **The game's numbers.** The code has those in the tables above, and sizes, readings and cuts vary
+  as they should. Whole courses agree with a plain model.
+- **Advice.** Advice and hints are the *best*, are given whenever they apply, obey `min_odds` and
+  come quickly. The `measure` hint is right, and a report has the odds that a hinge shipped with.
+- **Scrap costs.** One is shown *whenever* readings and cuts settle it, and a restart keeps it.
+- **Privacy.** Players can't see each other's games. The join code is in no reply, log or file.
+- **Accounts.** The check of the join code is given the right setting and the request's `code`, and
+  a short setting stops the server. Each address has its own allowance, which works as described
+  above. Wrong passwords are refused, and guesses and sessions are limited.
+- **Retries.** The server applies their limits, and marks only a retry with `x-already-done`.
+- **Saving.** An acknowledged move is saved, and survives crashes, disk faults and races. One that
+  gets 507 `full` isn't made. Earlier versions' data still opens.
+- **This page.** The first day and the commands for backups are run as they're written here.
 
-Proved about guesses: only `POST /join` checks a code, and only after finding that some allowance is
-left. It asks the rate limiter to charge every wrong one, and lets a right one in only if some is
-still left after the check. It's only tested that the allowance is the caller's own, that it has the
-numbers above, that nothing else uses it, and that the 429 is the same for any code.
+### Where the proofs stop
 
-Proved about leaving: no route lets a recent login stand in for the password when it deletes an
-account. The accounts library checks the password. That it refuses a wrong or missing one, and
-limits guesses, is only tested.
-
-Checked by the compiler:
-- Only the overnight test (`src/overnight.stet`) and the check on every write (`src/history.stet`)
-  may ask for a true size, present or as delivered.
-- Only the game's own code (`src/game.stet`) may measure a part or run the overnight test. Today it
-  does so only in a move, but the compiler doesn't check that.
-- A saved game can only be read through `src/access.stet`, and only be saved by `src/state.stet`,
-  whose methods start a new game or make a move in one. So a route can't save a copy of a game.
-- Every move goes through one function, `moves.play`. It's proved to play a move only inside a write
-  to the store, and at most once in each. That the write then saves the move is only tested.
-- Only `POST /join` can use the accounts library to make an account, and only `src/join_code.stet`
-  can read the join code's text.
-
-Checked on every write, but not proved: a player keeps at most 100 games.
-
-The limits on retries are proved to allow a player at most 100 MB of kept replies. That the server
-applies those limits is only tested.
-
-Where the proofs stop:
-- What's proved of a reply is about the game when that reply was first made, and a retry repeats it
-  unchanged. That a retry has `x-already-done`, and a fresh reply doesn't, is only tested.
+- What's proved of a reply is about the game when that reply was first made, so a retry's may be out
+  of date.
 - In a game that the first versions saved, "as delivered" means as it was on upgrading. So a sound
   part that was spoiled before then can cost 0, and be reported as rightly scrapped.
 - Odds are an exact count of combinations, and not the real chance of a fit. An unmeasured
   `gatewing` shows odds of 51, but fits about 70 times in 100.
-- Reading requests, writing JSON, status codes and what `GET /games` lists are only tested. So is
-  that a good request for a bench, a trial, advice or a report isn't refused.
-- On the bench, the limits, scrap costs and assemblies are proved. That it shows the right day,
-  score, free minutes, queue and readings, and each part's kind and assembly, is only tested.
-- The proof that sizes stay hidden covers today's replies. A new route would only be covered by a
-  test, which compares replies on two games that differ in their true sizes. That test has to try
-  every route but the two that are meant to tell: running the queue and ending the day.
-- Neither that proof nor that test looks at timing, or rules out a good guess at a size, such as one
-  from a lot's shared drift.
-- It's only tested that the code has the numbers in the tables above, and that sizes, readings and
-  cuts vary as they should.
+- The proof of secrecy covers today's replies. A new route would be covered only by a test, which
+  has to try every route but running the queue and ending the day. Neither looks at timing, or rules
+  out a good guess at a size, such as one from a lot's shared drift.
+- Only the game's own code may use a gauge or the overnight test. Today it does so only in a move,
+  but nothing checks that.
 - The proofs don't rule out a panic, which a search of generated requests looks for. They assume
   that the store works as its authors say.
-
-Also only tested: whole courses against a plain model, that players can't see each other's games,
-that acknowledged moves survive crashes, disk faults and races, that a move that gets 507 `full`
-isn't made, the limits on sessions, that earlier versions' data still opens, that a short join code
-stops the server, and that the code is in no reply, log or file. The commands for backups are tested
-as they're written here.
