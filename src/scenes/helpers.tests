@@ -23,15 +23,26 @@ fn Details.as_form(self) -> Text {
   fields.filter_map(((field, value)) => value.map(it => "{field}={it.replace(" ", "+")}")).join("&")
 }
 
+fn Details.post(self, path: Str, body_type: BodyType, from: TestClient) -> Reply {
+  from.post(path, if body_type is :form { @as_form() } else { json.encode(self) }, body_type)
+}
+
+// These two return the server's reply, whatever it is.
 pub fn join(sent: Details, body_type: BodyType = :form, from: TestClient = anonymous()) -> Reply {
-  from.post("/join", if body_type is :form { sent.as_form() } else { json.encode(sent) }, body_type)
+  sent.post("/join", body_type, from)
 }
 
+pub fn try_log_in(
+  sent: Details,
+  body_type: BodyType = :form,
+  from: TestClient = anonymous(),
+) -> Reply {
+  sent.post("/login", body_type, from)
+}
+
+// These two have to work, and return a client who is signed in.
 pub fn sign_up(name: Str) -> TestClient { as_user(name).with_login(join(details(name))) }
-
-pub fn log_in(name: Str) -> TestClient {
-  as_user(name).with_login(anonymous().post("/login", details(name).as_form(), :form))
-}
+pub fn log_in(name: Str) -> TestClient { as_user(name).with_login(try_log_in(details(name))) }
 
 pub fn leave_with(player: TestClient, password: Str) -> Reply {
   player.call("DELETE", "/me", json.object().put("password", password).finish())

@@ -6,7 +6,7 @@ import server/scenarios {
   wait,
 }
 import ../main { with_server }
-import ./helpers { Details, details, join, log_in, refusal_in, sign_up, start_game }
+import ./helpers { Details, details, join, log_in, refusal_in, sign_up, start_game, try_log_in }
 
 with scenarios
 
@@ -41,7 +41,7 @@ test "while a join code is set, only that code makes an account" {
       }
     }
 
-    expect anonymous().post("/login", json.encode(details("bo"))).status() == 401
+    expect try_log_in(details("bo"), :json).status() == 401
     expect refusal_in(join(details("ann", spring_code), :json)) == "409 taken"
     expect anonymous().post("/join", each("\{", `{"name":"bo"}`)).status() == 400
 
@@ -117,8 +117,8 @@ test "an address gets 60 wrong codes, and then one every 10 seconds" {
       expect (refusal_in(reply), reply.header("retry-after")) == ("429 too_many", "10")
     }
 
-    expect client_at(school).post("/login", json.encode(details("bo"))).status() == 401
-    expect client_at(school).post("/login", json.encode(details("ann"))).status() == 200
+    expect try_log_in(details("bo"), :json, from: client_at(school)).status() == 401
+    expect try_log_in(details("ann"), :json, from: client_at(school)).status() == 200
     expect ann.post("{start_game(ann)}/parts/1/scrap", "").status() == 204
     expect join(details("cy", spring_code), from: client_at(library)).status() == 200
 

@@ -1,12 +1,12 @@
 // No route gives away a true size, apart from the two that are meant to.
 import json
-import server/scenarios { Reply, TestClient, anonymous, as_user, served_routes }
+import server/scenarios { Reply, TestClient, as_user, served_routes }
 import server/two_worlds
 import ../main { with_loaded_dice }
 import ./dice { FixedLuck, Luck }
 import ./helpers {
   cutting, details, first_game, first_trial, measuring, nth_parts, pairing, sign_up, sizes_of,
-  start_game,
+  start_game, try_log_in,
 }
 
 with scenarios, Luck = FixedLuck {}
@@ -92,7 +92,7 @@ const not_compared: List<(Text, Text)> = [
 
 // Ann sends these from a spare account, since the last of them deletes it.
 fn log_in_to_spare() -> TestClient {
-  as_user("ann").with_login(anonymous().post("/login", json.encode(details("spare"))))
+  as_user("ann").with_login(try_log_in(details("spare"), :json))
 }
 
 // two_worlds makes up requests for every route too, but only leaves a note if none of them works.
